@@ -1,0 +1,64 @@
+fn read(report: Str) -> Map<Text, Measurement> { parse(report, name => name.trim_prefix("./")) }
+
+fn read_record(body: Str) -> Measurement {
+  read("SF:a.c\n{body}\nend_of_record\n").get("a.c") else panic("a.c is missing")
+}
+
+test "lines and branches are read, and summaries are ignored" {
+  measured = read_record("DA:1,5\nDA:3,0,c2VjcmV0\nBRDA:1,0,0,5\nBRDA:1,0,a, b,-\nLF:9\nLH:9")
+  expect measured.lines == Map.of_pairs([(1, 5), (3, 0)])
+  expect measured.branches == Map.of_pairs([
+    (Branch { line: 1, label: "0,0" }, 5),
+    (Branch { line: 1, label: "0,a, b" }, 0),
+  ])
+}
+
+test "functions are read in each version's form" {
+  expect read_record("FN:1,f\nFN:4,9,g\nFN:10,h(int, int)\nFN:20,3,macro").functions == [
+    Function { name: "f", first_line: 1 },
+    Function { name: "g", first_line: 4, last_line: 9 },
+    Function { name: "h(int, int)", first_line: 10 },
+    Function { name: "macro", first_line: 20 },
+  ]
+  expect read_record("FNL:0,2,6\nFNA:0,1,f\nFNA:0,0,alias\nFNL:1,8\nFNA:1,0,g").functions
+    == [Function { name: "f", first_line: 2, last_line: 6 }, Function { name: "g", first_line: 8 }]
+}
+
+test "records for one file are added together, however it's spelled" {
+  files = read("TN:a\nSF:a.c\nDA:1,2\nend_of_record\nTN:b\nSF:./a.c\nDA:1,3\nDA:2,0\nend_of_record")
+  expect files == Map.of_pairs([("a.c", Measurement { lines: Map.of_pairs([(1, 5), (2, 0)]) })])
+}
+
+test "a stated length is kept, and other comments are ignored" {
+  expect read_record("# by hand\n#LINES:12") == Measurement { stated_lengths: [12] }
+}
+
+test "line 0 is skipped" {
+  expect read_record("DA:0,1\nBRDA:0,0,0,1\nFN:0,f\nFNL:0,0\nFNA:0,1,g") == Measurement {}
+}
+
+test "a report from Windows is read" {
+  expect read("\u{feff}SF:a.c\r\nDA:1,1\r\nend_of_record\r\n")
+    == read("SF:a.c\nDA:1,1\nend_of_record")
+}
+
+test "a damaged report is refused, with the line at fault" {
+  expect read("") fails Invalid { problem: :empty, .. }
+  expect read("mode: set\n") fails Invalid { line_number: 1, problem: :not_lcov }
+  expect read("<?xml?>") fails Invalid { line_number: 1, problem: :not_lcov }
+  expect read("TN:\nDA:1,1") fails Invalid { line_number: 2, problem: :outside_record }
+  expect read("SF:a.c\nDA:1,1\n") fails Invalid { line_number: 2, problem: :unfinished }
+  expect read("SF:a.c\nSF:b.c\n") fails Invalid { line_number: 2, problem: :unfinished }
+  expect read_record(
+    each("DA:1", "DA:x,1", "DA:1,-1", "BRDA:1,1", "FN:f", "#LINES:many")
+  ) fails Invalid { line_number: 2, problem: :bad_field }
+  expect read_record("DA:1,18446744073709551615\nDA:1,1") fails Invalid {
+    line_number: 3,
+    problem: :too_many_runs,
+  }
+}
+
+test "any fields are read or refused, with no panic" (fields: List<u8>) {
+  tag = each("SF", "DA", "BRDA", "FN", "FNL", "FNA", "#LINES")
+  _ = parse(concat(["SF:a\n{tag}:1,", fields, "\nend_of_record"]), name => name) catch _ { return }
+}
