@@ -1,0 +1,97 @@
+// One source file, with every suite's report on it merged. A suite is known by its position among
+// the reports.
+import ./measurement { Branch, Function, LineNumber, Measurement, Mismatch }
+
+// How often each suite ran one line, or took one branch.
+pub type Runs = List<u64>
+
+// A line or a branch is a key here, so it's counted once however many reports list it.
+pub data Counts { lines: Map<LineNumber, Runs> = Map(), branches: Map<Branch, Runs> = Map() }
+
+pub type Source = text(Text) | unreadable(reason: Text)
+
+pub data SourceFile {
+  path: List<Text>,  // The folders below the root, and then the file's name.
+  source: Source,
+  counts: Counts = Counts {},
+  functions: List<Function> = [],     // As the reports list them, so there may be repeats.
+  stale: Map<Int, Mismatch> = Map(),  // The suites whose reports were left out, and why.
+}
+
+// What a suite's report adds to a line's or a branch's count: nothing, if the report is stale.
+spec fn runs_in<K: Key>(counts: Map<K, u64>, key: K, fits: Bool) -> Int {
+  if fits { counts.get(key) else 0 } else { 0 }
+}
+
+// `reports` has an entry for each suite, which is empty if its report doesn't name this file.
+pub fn merge(take path: List<Text>, take text: Text, reports: [Measurement]) -> SourceFile {
+  // Exactly the reports that disagree with the file's length are marked stale.
+  claim every suite, report in reports {
+    result.stale.has(suite) == not report.fits(text.lines().size)
+  }
+
+  // The file has just the lines and branches that a report lists, unless that report is stale.
+  claim every line: LineNumber {
+    result.counts.lines.has(line)
+      == any report in reports { report.fits(text.lines().size) and report.lines.has(line) }
+  }
+
+  claim every branch: Branch {
+    result.counts.branches.has(branch) == any report in reports {
+      report.fits(text.lines().size) and report.branches.has(branch)
+    }
+  }
+
+  // Each suite's counts are those in its own report.
+  claim every line, runs in result.counts.lines {
+    runs.size == reports.size and every suite, report in reports {
+      runs[suite] == runs_in(report.lines, line, report.fits(text.lines().size))
+    }
+  }
+
+  claim every branch, runs in result.counts.branches {
+    runs.size == reports.size and every suite, report in reports {
+      runs[suite] == runs_in(report.branches, branch, report.fits(text.lines().size))
+    }
+  }
+
+  length = text.lines().size
+  var stale = Map<Int, Mismatch>()
+  for suite, report in reports {
+    if report.mismatch(length) is some(mismatch) { stale[suite] = mismatch }
+  }
+
+  usable = List.filled_by(reports.size, suite => if stale.has(suite) {
+    Measurement {}
+  } else {
+    reports[suite]
+  })
+
+  counts = Counts {
+    lines: side_by_side(usable.map(report => report.lines)),
+    branches: side_by_side(usable.map(report => report.branches)),
+  }
+
+  functions = usable.flat_map(report => report.functions)
+  SourceFile { path, source: :text(text), counts, functions, stale }
+}
+
+// Turns a map for each suite into one map that has every suite's count.
+fn side_by_side<K: Key + Copy + Owned>(by_suite: [Map<K, u64>]) -> Map<K, Runs> {
+  claim every key: K {
+    result.has(key) == any counts in by_suite { counts.has(key) }
+  }
+
+  claim every key, runs in result {
+    identical(runs, by_suite.map(counts => counts.get(key) else 0))
+  }
+
+  var merged = Map<K, Runs>()
+  for listed in by_suite {
+    for key, _ in listed {
+      if not merged.has(key) { merged[key] = by_suite.map(counts => counts.get(key) else 0) }
+    }
+  }
+
+  merged
+}
