@@ -1,0 +1,141 @@
+// Counts what's covered, given which suites are on. `is_on` has an entry for each suite.
+import ./measurement { LineNumber }
+import ./source_file { Counts, Runs }
+
+pub data Tally {
+  lines: Size = 0,     // Executable lines, whichever suites are on.
+  covered: Size = 0,   // Those that a suite that's on ran.
+  revealed: Size = 0,  // Those that are untested only because the suites that ran them are off.
+  branches: Size = 0,
+  taken: Size = 0,
+}
+
+// One suite's part in a tally, whether it's on or off.
+pub data Share {
+  reached: Size,  // The lines that it ran.
+  alone: Size,    // Those of them that no other suite that's on ran.
+}
+
+pub data Summary { tally: Tally, shares: List<Share> }
+
+pub type Status = covered | revealed | never_run
+
+pub spec fn is_reached(runs: [u64], is_on: [Bool]) -> Bool {
+  any suite, count in runs { count > 0 and is_on.get(suite) == true }
+}
+
+spec fn is_revealed(runs: [u64], is_on: [Bool]) -> Bool {
+  (any count in runs { count > 0 }) and not is_reached(runs, is_on)
+}
+
+pub fn status(runs: [u64], is_on: [Bool]) -> Status {
+  claim (result is :covered) == is_reached(runs, is_on)
+  claim (result is :never_run) == every count in runs { count == 0 }
+
+  var found = Status.never_run
+  for suite, count in runs {
+    if count > 0 {
+      if is_on[suite] { return :covered }
+      found = :revealed
+    }
+  }
+
+  found
+}
+
+spec fn is_only_reached_by(suite: Int, runs: [u64], is_on: [Bool]) -> Bool {
+  (runs.get(suite) else 0) > 0
+    and every other, count in runs { other == suite or count == 0 or is_on.get(other) != true }
+}
+
+fn is_alone(runs: [u64], is_on: [Bool], suite: Size) -> Bool {
+  claim result == is_only_reached_by(suite, runs, is_on)
+
+  if runs[suite] == 0 { return false }
+  for other, count in runs {
+    if other != suite and count > 0 and is_on[other] { return false }
+  }
+
+  true
+}
+
+pub fn count(counts: Counts, is_on: [Bool]) -> Tally {
+  claim result.lines == counts.lines.size and result.branches == counts.branches.size
+  claim result.covered == counts.lines.count((_, runs) => is_reached(runs, is_on))
+  claim result.taken == counts.branches.count((_, runs) => is_reached(runs, is_on))
+  claim result.revealed == counts.lines.count((_, runs) => is_revealed(runs, is_on))
+
+  Tally {
+    lines: counts.lines.size,
+    covered: counts.lines.count((_, runs) => status(runs, is_on) is :covered),
+    revealed: counts.lines.count((_, runs) => status(runs, is_on) is :revealed),
+    branches: counts.branches.size,
+    taken: counts.branches.count((_, runs) => status(runs, is_on) is :covered),
+  }
+}
+
+pub fn summarize(counts: Counts, is_on: [Bool]) -> Summary {
+  shares = List.filled_by(is_on.size, suite => share(counts, is_on, suite))
+  Summary { tally: count(counts, is_on), shares }
+}
+
+fn share(counts: Counts, is_on: [Bool], suite: Size) -> Share {
+  claim result.alone == counts.lines.count((_, runs) => is_only_reached_by(suite, runs, is_on))
+
+  Share {
+    reached: counts.lines.count((_, runs) => runs[suite] > 0),
+    alone: counts.lines.count((_, runs) => is_alone(runs, is_on, suite)),
+  }
+}
+
+// Switching a suite off uncovers as many lines as it was said to run alone, and takes no line out
+// of the total. Nothing calls this: it's here for its claim.
+pub fn switching_off_reveals_share(counts: Counts, is_on: [Bool], suite: Size) -> Bool {
+  require suite < is_on.size, is_on[suite]
+  claim result
+
+  var without = copy is_on
+  without[suite] = false
+  (before, after) = (count(counts, is_on), count(counts, without))
+  alone = share(counts, is_on, suite).alone
+  proof counts_after_switching_off(counts.lines.entry_list(), is_on, without, suite)
+  after.lines == before.lines
+    and after.covered == before.covered - alone
+    and after.revealed == before.revealed + alone
+}
+
+proof fn counts_after_switching_off(
+  lines: [MapEntry<LineNumber, Runs>],
+  is_on: [Bool],
+  without: [Bool],
+  suite: Size,
+) {
+  require suite < is_on.size, is_on[suite], without == is_on.with_item_at(suite, false)
+  claim lines.count(line => is_reached(line.value, without))
+    == lines.count(line => is_reached(line.value, is_on))
+      - lines.count(line => is_only_reached_by(suite, line.value, is_on))
+  claim lines.count(line => is_revealed(line.value, without))
+    == lines.count(line => is_revealed(line.value, is_on))
+      + lines.count(line => is_only_reached_by(suite, line.value, is_on))
+
+  if lines.last() is some(last) {
+    counts_after_switching_off(lines[..lines.size - 1], is_on, without, suite)
+    prove is_reached(last.value, is_on)
+      == (is_reached(last.value, without) or is_only_reached_by(suite, last.value, is_on))
+    prove not (is_reached(last.value, without) and is_only_reached_by(suite, last.value, is_on))
+  }
+}
+
+pub fn Tally.untested(self) -> Int { @lines - @covered }
+
+pub fn Tally.untaken(self) -> Int { @branches - @taken }
+
+// Returns the covered part of the lines in tenths of a percent, or none if there are no lines. It's
+// rounded down, so that 100% means that nothing is left.
+pub fn Tally.permille(self) -> Int? {
+  claim (result is none) == (@lines == 0)
+  claim if result is some(part) { part * @lines <= @covered * 1000 < (part + 1) * @lines }
+  claim if @covered < @lines { (result else 0) < 1000 }
+
+  if @lines == 0 { none } else { @covered * 1000 / @lines }
+}
