@@ -1,0 +1,54 @@
+// The whole project: its files, which suites are on, and what that covers.
+import ./source_file { SourceFile }
+import ./tally { Share, Summary, Tally }
+
+// The large parts are Frozen, because the screen's library copies the state for every key.
+pub type Coverage {
+  pub readonly suites: List<Text>,
+  pub readonly is_on: List<Bool>,
+  pub readonly files: Frozen<List<SourceFile>>,
+  pub readonly summaries: Frozen<List<Summary>>,
+}
+  claim @is_on.size == @suites.size and @summaries.size == @files.size
+  // Each file's numbers are always those for the suites that are on now.
+  claim every i, file in @files.value { @summaries[i] == tally.summarize(file.counts, @is_on) }
+
+// Every suite starts switched on.
+pub fn Coverage.new(take suites: List<Text>, take files: List<SourceFile>) -> Coverage {
+  is_on = List.filled(suites.size, true)
+  summaries = summarize_each(files, is_on)
+  Coverage { suites, is_on, files: Frozen.of(files), summaries }
+}
+
+pub fn Coverage.toggle(edit self, suite: Size) {
+  require suite < @suites.size
+  claim @is_on == (old @is_on).with_item_at(suite, not (old @is_on)[suite])
+  claim identical(@files, old @files)
+
+  @is_on[suite] = not @is_on[suite]
+  @summaries = summarize_each(@files.value, @is_on)
+}
+
+fn summarize_each(files: [SourceFile], is_on: [Bool]) -> Frozen<List<Summary>> {
+  Frozen.of(files.map(file => tally.summarize(file.counts, is_on)))
+}
+
+// Adds up the files at these positions. Only counts are added, and never percentages.
+pub fn Coverage.total(self, members: [Size]) -> Summary {
+  claim result.tally.lines == members.sum(i => @summaries[i].tally.lines)
+  claim result.tally.covered == members.sum(i => @summaries[i].tally.covered)
+
+  Summary {
+    tally: Tally {
+      lines: members.sum(i => @summaries[i].tally.lines),
+      covered: members.sum(i => @summaries[i].tally.covered),
+      revealed: members.sum(i => @summaries[i].tally.revealed),
+      branches: members.sum(i => @summaries[i].tally.branches),
+      taken: members.sum(i => @summaries[i].tally.taken),
+    },
+    shares: List.filled_by(@suites.size, suite => Share {
+      reached: members.sum(i => @summaries[i].shares[suite].reached),
+      alone: members.sum(i => @summaries[i].shares[suite].alone),
+    }),
+  }
+}

@@ -1,0 +1,61 @@
+import ./measurement { Measurement }
+import ./source_file { SourceFile }
+
+// A file of `length` lines, of which each of two suites ran the first few.
+fn file(path: Str, length: Size, unit: Size, browser: Size) -> SourceFile {
+  reports = [unit, browser].map(reached => Measurement {
+    lines: Map.of_pairs(List.filled_by(length, i => (i + 1, u64(Int(i < reached))))),
+  })
+
+  source_file.merge(path.split('/').map(name => Text(name)), "x\n".repeat(length), reports)
+}
+
+fn project() -> Coverage {
+  Coverage.new(
+    ["unit", "browser"],
+    [
+      file("src/tiny.c", 2, 2, 0),
+      file("src/deep/huge.c", 98, 8, 4),
+      file("src2/other.c", 100, 0, 99),
+      file("main.c", 5, 1, 1),
+    ],
+  )
+}
+
+fn untested_in(coverage: Coverage, folder: [Text]) -> List<Text> {
+  in_folder(coverage, folder).map(entry => "{entry.name} {entry.summary.tally.untested()}")
+}
+
+test "a folder's percentage comes from its lines, and not from its files' percentages" {
+  expect folder_total(project(), ["src"]).summary.tally.permille() == 100
+  expect in_folder(project(), [])[0] == folder_total(project(), ["src"])
+}
+
+test "the most untested comes first" {
+  expect untested_in(project(), []) == ["src 90", "main.c 4", "src2 1"]
+  expect untested_in(project(), ["src"]) == ["deep 90", "tiny.c 0"]
+}
+
+test "switching a suite off ranks everything again, and switching it on undoes that" {
+  var coverage = project()
+  coverage.toggle(1)
+  expect untested_in(coverage, []) == ["src2 100", "src 90", "main.c 4"]
+  coverage.toggle(1)
+  expect coverage == project()
+}
+
+test "files that couldn't be measured are counted, and rank above covered ones" {
+  stale =
+    source_file.merge(["z", "old.c"], "x\n", [Measurement { stated_lengths: [2] }, Measurement {}])
+  gone = SourceFile { path: ["z", "gone.c"], source: :unreadable("missing") }
+  [first, _] = in_folder(Coverage.new(["a", "b"], [file("a.c", 1, 1, 1), stale, gone]), [])
+    else panic("two entries")
+  expect first.name == "z" and first.stale_files == 1 and first.unreadable_files == 1
+  expect first.summary.tally.lines == 0
+}
+
+test "a deleted file and a folder that took its name are kept apart" {
+  gone = SourceFile { path: ["a"], source: :unreadable("it's a folder") }
+  listed = in_folder(Coverage.new(["a", "b"], [gone, file("a/b.c", 1, 0, 0)]), [])
+  expect listed.map(entry => entry.target) == [:folder, :file(0)]
+}
