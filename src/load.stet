@@ -1,0 +1,104 @@
+// Reads the reports and the source files that they name. This is the only module that uses files.
+import io
+import ./coverage { Coverage }
+import ./lcov
+import ./measurement { Measurement }
+import ./source_file { SourceFile }
+
+pub data Failure { message: Text }
+
+// Where the sources are. `prefixes` are folders to take off the front of the reports' paths.
+type Root { path: Path, real_path: Text, prefixes: List<Text> }
+
+pub fn read(reports: [Path], folder: Path, prefixes: [Text]) -> Coverage {
+  root = Root { path: folder, real_path: io.real_path(folder), prefixes }
+  var by_path = Map<Text, List<Measurement>>()
+  for suite, report in reports {
+    // A suite that was loaded twice would always cover for itself when it was switched off.
+    if reports[..suite].any(earlier => io.is_same_file(earlier, report)) {
+      fail Failure { message: "{report.display()} is given twice" }
+    }
+
+    measurements = lcov.parse(
+      io.reader(report).read_all(),
+      name => root.locate(name),
+    ) catch lcov.Invalid(e) {
+      fail Failure { message: "{report.display()}:{e.line_number}: {e.problem.message}" }
+    }
+
+    for path, measured in take measurements {
+      by_path.get_or_insert_by(path, () => List.filled(reports.size, Measurement {}))[suite] =
+        measured
+    }
+  }
+
+  var files = List<SourceFile>()
+  for path, by_suite in take by_path { files.push(root.read_source(path, by_suite)) }
+  if files.all(file => file.source is :unreadable(_)) and files[0].source is :unreadable(reason) {
+    fail Failure {
+      message: "none of the reports' source files can be read, such as {files[0].path.join("/")} ({reason}). Try --root or --strip",
+    }
+  }
+
+  Coverage.new(suite_names(reports.map(report => report.display())), files)
+}
+
+// Names each suite after its report's file, or after the whole path if that would be ambiguous.
+fn suite_names(paths: [Text]) -> List<Text> {
+  stems = paths.map(path => stem(path))
+  List.filled_by(paths.size, i => if stems.count(other => other == stems[i]) > 1 {
+    paths[i]
+  } else {
+    stems[i]
+  })
+}
+
+fn stem(path: Str) -> Text {
+  name = path.cut_last('/').1 else path
+  before_dot = name.cut_last('.').0
+  if before_dot.is_empty() { name } else { before_dot }
+}
+
+// Returns one spelling for a file that a report names, so that its lines are never counted under
+// two names. That's its path below the root, or an absolute path if it's somewhere else.
+fn Root.locate(self, name: Str) -> Text {
+  stripped = @prefixes.filter_map(prefix => below(prefix, name)).first() else name
+  absolute =
+    normalized(if stripped.starts_with("/") { stripped } else { "{@real_path}/{stripped}" })
+  relative = @path.relative_path_of(absolute) catch _ { return absolute }
+  inside = @path.inside(relative) else return absolute
+
+  // If links can't be followed, reading the file will fail too, and that's where it's reported.
+  real = io.real_path(inside) catch _ { return relative }
+  below(@real_path, real) else relative
+}
+
+fn below(folder: Str, path: Str) -> Text? { try path.strip_prefix("{folder.trim_suffix("/")}/") }
+
+// Takes each ., .. and repeated slash out of an absolute path.
+fn normalized(absolute: Str) -> Text {
+  var names = List<Str>()
+  for name in absolute.split('/') {
+    match name {
+      "" | "." => {}
+      ".." => _ = names.pop()
+      else => names.push(name)
+    }
+  }
+
+  "/" + names.join("/")
+}
+
+fn Root.read_source(self, located: Str, reports: [Measurement]) -> SourceFile {
+  var path = located.trim_prefix("/").split('/').map(name => Text(name))
+  inside = @path.inside(located) else {
+    path[0].insert(0, "/")
+    return SourceFile { path, source: :unreadable("it's outside the root") }
+  }
+
+  bytes = io.read(inside) catch e {
+    return SourceFile { path, source: :unreadable("{e.reason}") }
+  }
+
+  source_file.merge(path, bytes.utf8_lossy(), reports)
+}
