@@ -27,7 +27,8 @@ fn untested_in(coverage: Coverage, folder: [Text]) -> List<Text> {
 }
 
 test "a folder's percentage comes from its lines, and not from its files' percentages" {
-  expect folder_total(project(), ["src"]).summary.tally.permille() == 100
+  total = folder_total(project(), ["src"]).summary.tally
+  expect (total.covered, total.lines) == (10, 100)
   expect in_folder(project(), [])[0] == folder_total(project(), ["src"])
 }
 

@@ -130,12 +130,12 @@ pub fn Tally.untested(self) -> Int { @lines - @covered }
 
 pub fn Tally.untaken(self) -> Int { @branches - @taken }
 
-// Returns the covered part of the lines in tenths of a percent, or none if there are no lines. It's
-// rounded down, so that 100% means that nothing is left.
-pub fn Tally.permille(self) -> Int? {
-  claim (result is none) == (@lines == 0)
-  claim if result is some(part) { part * @lines <= @covered * 1000 < (part + 1) * @lines }
-  claim if @covered < @lines { (result else 0) < 1000 }
+// Returns `part` in tenths of a percent of `whole`, or none if that's 0. It's rounded down, so that
+// 100% means that nothing is left.
+pub fn permille(part: Size, whole: Size) -> Int? {
+  claim (result is none) == (whole == 0)
+  claim if result is some(tenths) { tenths * whole <= part * 1000 < (tenths + 1) * whole }
+  claim if part < whole { (result else 0) < 1000 }
 
-  if @lines == 0 { none } else { @covered * 1000 / @lines }
+  if whole == 0 { none } else { part * 1000 / whole }
 }

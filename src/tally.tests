@@ -27,7 +27,7 @@ test "with every suite off, every line is still counted" {
 }
 
 test "a percentage is never rounded up to 100" {
-  expect Tally { lines: 100_000, covered: 99_999 }.permille() == 999
-  expect Tally { lines: 3, covered: 3 }.permille() == 1000
-  expect Tally {}.permille() is none
+  expect permille(99_999, 100_000) == 999
+  expect permille(3, 3) == 1000
+  expect permille(0, 0) is none
 }

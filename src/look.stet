@@ -1,0 +1,22 @@
+// The styles and small pieces that the parts of the screen share. Nothing is told by color alone.
+import extra/tui { Style }
+import ./tally
+
+pub const plain = Style {}
+pub const muted = Style { dim: true }
+pub const strong = Style { bold: true }
+pub const selection = Style { reverse: true }
+pub const covered = Style { color: :green }
+pub const untested = Style { color: :red }
+pub const revealed = Style { color: :magenta }
+pub const warning = Style { color: :yellow }
+
+pub fn percent(part: Size, whole: Size) -> Text {
+  permille = tally.permille(part, whole) else return "–"
+  "{permille / 10}.{permille % 10}%"
+}
+
+// Returns the first of `count` rows to draw in `height`, so that the cursor is near the middle.
+pub fn first_visible(cursor: Size, count: Size, height: Size) -> Size {
+  max(min(cursor - height / 2, count - height), 0)
+}

@@ -1,0 +1,100 @@
+// Draws a ranked table.
+import extra/tui { Frame, Run, Style }
+import ./entries { Entry }
+import ./look
+import ./ranking { Ranking }
+import ./tally { Tally }
+
+// On a narrow screen, the columns of the highest `rank` are the first to go.
+table Column | title: Str | width: Size | rank: Int {
+  untested   | "Untested" | 10          | 0
+  lines      | "Lines"    | 11          | 4
+  percent    | "Covered"  | 9           | 1
+  bar        | ""         | 11          | 2
+  branches   | "Branches" | 10          | 3
+}
+
+const bar_width = 10
+const min_name_width = 28
+
+pub fn draw(edit frame: Frame, ranking: Ranking) {
+  columns = columns_that_fit(frame.columns)
+  name_width = max(frame.columns - columns.sum(column => column.width) - 1, 0)
+  frame.put(0, 0, " Name".pad_end(name_width), look.muted)
+  for column in columns {
+    frame.append(column.title.pad_start(column.width), look.muted)
+  }
+
+  height = max(frame.rows - 1, 0)
+  first = look.first_visible(ranking.selected, ranking.rows.size, height)
+  for at in first..min(first + height, ranking.rows.size) {
+    entry = ranking.rows[at]
+    var runs = name_cell(entry, name_width)
+    for column in columns { runs.append(cell(column, entry.summary.tally)) }
+    runs.push(Run { text: " " })
+
+    frame.put(0, at - first + 1, "", look.plain)
+    for run in runs {
+      frame.append(run.text, if at == ranking.selected { look.selection } else { run.style })
+    }
+  }
+}
+
+fn columns_that_fit(width: Size) -> List<Column> {
+  Column.all.filter(column => {
+    needed = Column.all.sum(other => if other.rank <= column.rank { other.width } else { 0 })
+    column.rank == 0 or needed + min_name_width <= width
+  })
+}
+
+// However long the name is, its marks keep a third of the room.
+fn name_cell(entry: Entry, width: Size) -> List<Run> {
+  is_folder = entry.target is :folder
+  all_marks = marks_for(entry)
+  name = tui.truncate(
+    " {entry.name}{if is_folder { "/" } else { "" }}",
+    width - min(all_marks.size, width / 3),
+  )
+  room = width - tui.display_width(name)
+  [
+    Run { text: name, style: if is_folder { look.strong } else { look.plain } },
+    Run { text: tui.truncate(all_marks, room).pad_end(room), style: look.warning },
+  ]
+}
+
+pub fn marks_for(entry: Entry) -> Text {
+  var marks = List<Text>()
+  for (count, word) in [(entry.stale_files, "stale"), (entry.unreadable_files, "no source")] {
+    if count > 0 {
+      marks.push(if entry.target is :folder { "{count} {word}" } else { word })
+    }
+  }
+
+  if marks.is_empty() { "" } else { " [{marks.join(", ")}]" }
+}
+
+fn cell(column: Column, tally: Tally) -> List<Run> {
+  (text, style): (Text, Style) = match column {
+    :bar => return bar(tally)
+    :untested if tally.lines == 0 => ("–", look.muted)
+    :untested => (
+      tally.untested().with_commas(),
+      if tally.untested() > 0 { look.untested } else { look.muted },
+    )
+    :lines => (tally.lines.with_commas(), look.plain)
+    :percent => (look.percent(tally.covered, tally.lines), look.plain)
+    :branches => (look.percent(tally.taken, tally.branches), look.plain)
+  }
+
+  [Run { text: text.pad_start(column.width), style }]
+}
+
+// Like the percentage, the bar is full only if every line is covered.
+fn bar(tally: Tally) -> List<Run> {
+  if tally.lines == 0 { return [Run { text: " ".repeat(bar_width + 1) }] }
+  filled = tally.covered * bar_width / tally.lines
+  [
+    Run { text: " " + "■".repeat(filled), style: look.covered },
+    Run { text: "·".repeat(bar_width - filled), style: look.untested },
+  ]
+}
