@@ -1,5 +1,5 @@
 // The styles and small pieces that the parts of the screen share. Nothing is told by color alone.
-import extra/tui { Style }
+import extra/tui { Frame, Style }
 import ./tally
 
 pub const plain = Style {}
@@ -19,4 +19,9 @@ pub fn percent(part: Size, whole: Size) -> Text {
 // Returns the first of `count` rows to draw in `height`, so that the cursor is near the middle.
 pub fn first_visible(cursor: Size, count: Size, height: Size) -> Size {
   max(min(cursor - height / 2, count - height), 0)
+}
+
+// Draws a line across the top of a frame, with a title in it.
+pub fn draw_rule(edit frame: Frame, title: Str) {
+  frame.put(0, 0, "─ {title} {"─".repeat(frame.columns)}", muted)
 }

@@ -13,6 +13,7 @@ pub type Source = text(Text) | unreadable(reason: Text)
 pub data SourceFile {
   path: List<Text>,  // The folders below the root, and then the file's name.
   source: Source,
+  length: Size = 0,  // In lines.
   counts: Counts = Counts {},
   functions: List<Function> = [],     // As the reports list them, so there may be repeats.
   stale: Map<Int, Mismatch> = Map(),  // The suites whose reports were left out, and why.
@@ -73,7 +74,7 @@ pub fn merge(take path: List<Text>, take text: Text, reports: [Measurement]) -> 
   }
 
   functions = usable.flat_map(report => report.functions)
-  SourceFile { path, source: :text(text), counts, functions, stale }
+  SourceFile { path, source: :text(text), length, counts, functions, stale }
 }
 
 // Turns a map for each suite into one map that has every suite's count.

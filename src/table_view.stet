@@ -8,17 +8,19 @@ import ./tally { Tally }
 // On a narrow screen, the columns of the highest `rank` are the first to go.
 table Column | title: Str | width: Size | rank: Int {
   untested   | "Untested" | 10          | 0
-  lines      | "Lines"    | 11          | 4
+  revealed   | "Revealed" | 11          | 2
+  lines      | "Lines"    | 11          | 5
   percent    | "Covered"  | 9           | 1
-  bar        | ""         | 11          | 2
-  branches   | "Branches" | 10          | 3
+  bar        | ""         | 11          | 3
+  branches   | "Branches" | 10          | 4
 }
 
 const bar_width = 10
 const min_name_width = 28
 
-pub fn draw(edit frame: Frame, ranking: Ranking) {
-  columns = columns_that_fit(frame.columns)
+pub fn draw(edit frame: Frame, ranking: Ranking, has_suite_off: Bool) {
+  wanted = Column.all.filter(column => has_suite_off or column != :revealed)
+  columns = columns_that_fit(wanted, frame.columns)
   name_width = max(frame.columns - columns.sum(column => column.width) - 1, 0)
   frame.put(0, 0, " Name".pad_end(name_width), look.muted)
   for column in columns {
@@ -40,9 +42,9 @@ pub fn draw(edit frame: Frame, ranking: Ranking) {
   }
 }
 
-fn columns_that_fit(width: Size) -> List<Column> {
-  Column.all.filter(column => {
-    needed = Column.all.sum(other => if other.rank <= column.rank { other.width } else { 0 })
+fn columns_that_fit(wanted: [Column], width: Size) -> List<Column> {
+  wanted.filter(column => {
+    needed = wanted.sum(other => if other.rank <= column.rank { other.width } else { 0 })
     column.rank == 0 or needed + min_name_width <= width
   })
 }
@@ -81,6 +83,8 @@ fn cell(column: Column, tally: Tally) -> List<Run> {
       tally.untested().with_commas(),
       if tally.untested() > 0 { look.untested } else { look.muted },
     )
+    :revealed if tally.revealed == 0 => ("", look.plain)
+    :revealed => ("+{tally.revealed.with_commas()}", look.revealed)
     :lines => (tally.lines.with_commas(), look.plain)
     :percent => (look.percent(tally.covered, tally.lines), look.plain)
     :branches => (look.percent(tally.taken, tally.branches), look.plain)

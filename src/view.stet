@@ -4,20 +4,36 @@ import extra/tui { Frame, Key }
 import ./app { Action, App }
 import ./entries { Entry }
 import ./look
+import ./suites_view
 import ./table_view
 
 // This runs again after every key, so change the state only inside a handler.
 pub fn show(edit app: App) {
-  ui.canvas(
-    height: :fixed(2),
-    (edit frame) => draw_heading(edit frame, app.folder, app.folder_total),
-  )
   ui.with_size((_, rows) => {
-    ui.canvas((edit frame) => table_view.draw(edit frame, app.contents))
-    handle_keys(edit app, max(rows - 2, 1))
-  })
+    ui.canvas(
+      height: :fixed(2),
+      (edit frame) => draw_heading(edit frame, app.folder, app.folder_total),
+    )
+    ui.canvas(
+      (edit frame) => table_view.draw(edit frame, app.contents, app.coverage.is_on.has(false))
+    )
 
-  ui.label(" ↑↓ move  Enter open  ← back  q quit", style: look.muted)
+    suites_height = suites_view.height(app.coverage, rows)
+    ui.canvas(height: :fixed(suites_height), (edit frame) => {
+      notes = suites_view.notes_on_entry(app.coverage, app.contents.current())
+      suites_view.draw(edit frame, app.coverage, notes, app.suite_cursor)
+    })
+
+    ui.label(hints(app), style: look.muted)
+
+    // A page is what's left beside the heading, the hints and a table's titles.
+    handle_keys(edit app, max(rows - suites_height - 4, 1))
+  })
+}
+
+fn hints(app: App) -> Str {
+  if app.suite_cursor is not none { return " ↑↓ move  Space switch on or off  Tab back  q quit" }
+  " ↑↓ move  Enter open  ← back  1-9 switch a suite  Tab suites  q quit"
 }
 
 fn handle_keys(edit app: App, page: Size) {
@@ -37,8 +53,10 @@ fn action_for(key: Key, page: Size) -> Action? {
     :page_up => :move(:up(page))
     :home | :char('g') => :move(:first)
     :end | :char('G') => :move(:last)
-    :enter | :right | :char('l') => :open
+    :enter | :char(' ') | :right | :char('l') => :open
     :left | :backspace | :escape | :char('h') => :back
+    :char(c) if c is '1'..='9' => :toggle(Int(c) - Int('1'))
+    :tab => :switch_focus
     else => none
   }
 }
@@ -52,16 +70,14 @@ fn draw_heading(edit frame: Frame, path: [Text], total: Entry) {
   if tally.lines == 0 {
     frame.put(1, 1, "No lines counted", look.plain)
   } else {
-    frame.put(
-      1,
-      1,
-      "{look.percent(tally.covered, tally.lines)} of {tally.lines.with_noun("line", "lines")} covered, ",
-      look.plain,
-    )
-    frame.append(
-      "{tally.untested().with_commas()} untested",
-      if tally.untested() > 0 { look.untested } else { look.covered },
-    )
+    part = look.percent(tally.covered, tally.lines)
+    frame.put(1, 1, "{part} of {tally.lines.with_noun("line", "lines")} covered, ", look.plain)
+    style = if tally.untested() > 0 { look.untested } else { look.covered }
+    frame.append("{tally.untested().with_commas()} untested", style)
+  }
+
+  if tally.revealed > 0 {
+    frame.append(" ({tally.revealed.with_commas()} revealed)", look.revealed)
   }
 
   frame.append(table_view.marks_for(total), look.warning)

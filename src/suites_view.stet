@@ -1,0 +1,75 @@
+// Draws the list of suites, with what each one does for the selected code.
+import extra/tui { Frame, Run }
+import ./coverage { Coverage }
+import ./entries { Entry }
+import ./look
+import ./source_file { SourceFile }
+
+// The first suites can be switched with the keys 1 to 9.
+pub const numbered_suites = 9
+
+const max_rows = 5
+
+// `about_each` has a note for each suite.
+pub data Notes { subject: Text, about_each: List<Run> }
+
+pub fn height(coverage: Coverage, screen_rows: Size) -> Size {
+  1 + min(min(coverage.suites.size, max_rows), screen_rows / 4)
+}
+
+pub fn draw(edit frame: Frame, coverage: Coverage, notes: Notes, cursor: Size?) {
+  count = coverage.suites.size
+  rows = max(frame.rows - 1, 0)
+  title = if count > rows { "{count} suites (Tab scrolls)" } else { "Suites" }
+  look.draw_rule(edit frame, "{title} · {notes.subject}")
+
+  longest = coverage.suites.map(name => tui.display_width(name)).max() else 0
+  name_width = min(longest, frame.columns / 4)
+  first = look.first_visible(cursor else 0, count, rows)
+  for suite in first..min(first + rows, count) {
+    row = suite - first + 1
+    is_on = coverage.is_on[suite]
+    name = tui.truncate(coverage.suites[suite], name_width)
+    key = if suite < numbered_suites { "{suite + 1}" } else { "+" }
+    style = if cursor == suite { look.selection } else if is_on { look.plain } else { look.muted }
+    frame.put(1, row, "{key} [{if is_on { "x" } else { " " }}] {name}", style)
+    frame.put(name_width + 9, row, notes.about_each[suite].text, notes.about_each[suite].style)
+  }
+}
+
+pub fn notes_on_entry(coverage: Coverage, entry: Entry) -> Notes {
+  about_each = List.filled_by(coverage.suites.size, suite => {
+    if entry.target is :file(at) and stale_note(coverage.files[at], suite) is some(note) {
+      note
+    } else {
+      share_note(entry, suite, coverage.is_on[suite])
+    }
+  })
+
+  Notes { subject: entry.name, about_each }
+}
+
+fn share_note(entry: Entry, suite: Size, is_on: Bool) -> Run {
+  share = entry.summary.shares[suite]
+  if share.reached == 0 {
+    return Run { text: "reaches nothing here", style: look.muted }
+  }
+
+  part = look.percent(share.reached, entry.summary.tally.lines)
+  reach = "reaches {share.reached.with_noun("line", "lines")} ({part})"
+  alone = if share.alone == 0 { "none" } else { share.alone.with_commas() }
+  if is_on { return Run { text: "{reach}, {alone} of them alone" } }
+  Run {
+    text: "{reach}, {alone} of them now untested",
+    style: if share.alone > 0 { look.revealed } else { look.muted },
+  }
+}
+
+fn stale_note(file: SourceFile, suite: Size) -> Run? {
+  claimed = match try file.stale.get(suite) {
+    :stated_length(length) => "it's for {length.with_noun("line", "lines")}"
+    :past_end(line) => "it names line {line}"
+  }
+
+  Run { text: "stale: {claimed}, but the file has {file.length}", style: look.warning }
+}
