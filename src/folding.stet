@@ -1,0 +1,70 @@
+// Decides which lines of a file are shown, and which are folded away. Lines here count from 0.
+import ./source_file { Counts }
+import ./tally
+
+// This many lines stay in view on each side of a gap.
+const context = 2
+
+// A shorter stretch isn't worth folding.
+const shortest_fold = 5
+
+// One row of the listing: the lines from `start` up to but not including `end`.
+pub data Row { start: Size, end: Size }
+
+pub fn Row.is_fold(self) -> Bool { @end > @start + 1 }
+
+// A gap is a line that's untested, or that has an untaken branch.
+pub spec fn is_gap(counts: Counts, is_on: [Bool], at: Int) -> Bool {
+  (any line, runs in counts.lines { line == at + 1 and not tally.is_reached(runs, is_on) })
+    or any branch, runs in counts.branches {
+      branch.line == at + 1 and not tally.is_reached(runs, is_on)
+    }
+}
+
+// Returns whether each line of a file is a gap.
+pub fn find_gaps(counts: Counts, is_on: [Bool], length: Size) -> List<Bool> {
+  claim result.size == length
+  claim every at, found in result { found == is_gap(counts, is_on, at) }
+
+  var gaps = List.filled(length, false)
+  for line, runs in counts.lines {
+    if tally.status(runs, is_on) is not :covered { gaps[line - 1] = true }
+  }
+
+  for branch, runs in counts.branches {
+    if tally.status(runs, is_on) is not :covered { gaps[branch.line - 1] = true }
+  }
+
+  gaps
+}
+
+// Returns the rows for a file with these gaps. `opened` has the folds that the user has opened.
+pub fn fold(gaps: [Bool], opened: [Row]) -> List<Row> {
+  claim covers_in_order(result, gaps.size)
+  claim every row in result {
+    not row.is_fold() or every at in row.start..row.end { not gaps[at] }
+  }
+
+  var rows = List<Row>(), start = 0
+  while start < gaps.size {
+    var end = start
+    while end < gaps.size and can_hide(gaps, opened, end) { end += 1 }
+    if end - start < shortest_fold { end = start + 1 }
+    rows.push(Row { start, end })
+    start = end
+  }
+
+  rows
+}
+
+// Whether every line is in exactly one row, in order.
+spec fn covers_in_order(rows: [Row], length: Int) -> Bool {
+  (rows.last()?.end else 0) == length and every i, row in rows {
+    row.start < row.end <= length and row.start == if i == 0 { 0 } else { rows[i - 1].end }
+  }
+}
+
+fn can_hide(gaps: [Bool], opened: [Row], at: Size) -> Bool {
+  nearby = gaps[max(at - context, 0)..min(at + context + 1, gaps.size)]
+  not nearby.has(true) and not opened.any(row => row.start <= at < row.end)
+}
