@@ -9,6 +9,8 @@ pub const selection = Style { reverse: true }
 pub const covered = Style { color: :green }
 pub const untested = Style { color: :red }
 pub const revealed = Style { color: :magenta }
+pub const suite_on = Style { color: :cyan }
+pub const suite_off = Style { dim: true, strike: true }
 pub const warning = Style { color: :yellow }
 
 pub fn percent(part: Size, whole: Size) -> Text {

@@ -13,6 +13,10 @@ const max_rows = 5
 // `about_each` has a note for each suite.
 pub data Notes { subject: Text, about_each: List<Run> }
 
+pub fn key_of(suite: Size) -> Text {
+  if suite < numbered_suites { "{suite + 1}" } else { "+" }
+}
+
 pub fn height(coverage: Coverage, screen_rows: Size) -> Size {
   1 + min(min(coverage.suites.size, max_rows), screen_rows / 4)
 }
@@ -30,9 +34,8 @@ pub fn draw(edit frame: Frame, coverage: Coverage, notes: Notes, cursor: Size?) 
     row = suite - first + 1
     is_on = coverage.is_on[suite]
     name = tui.truncate(coverage.suites[suite], name_width)
-    key = if suite < numbered_suites { "{suite + 1}" } else { "+" }
     style = if cursor == suite { look.selection } else if is_on { look.plain } else { look.muted }
-    frame.put(1, row, "{key} [{if is_on { "x" } else { " " }}] {name}", style)
+    frame.put(1, row, "{key_of(suite)} [{if is_on { "x" } else { " " }}] {name}", style)
     frame.put(name_width + 9, row, notes.about_each[suite].text, notes.about_each[suite].style)
   }
 }
@@ -65,7 +68,7 @@ fn share_note(entry: Entry, suite: Size, is_on: Bool) -> Run {
   }
 }
 
-fn stale_note(file: SourceFile, suite: Size) -> Run? {
+pub fn stale_note(file: SourceFile, suite: Size) -> Run? {
   claimed = match try file.stale.get(suite) {
     :stated_length(length) => "it's for {length.with_noun("line", "lines")}"
     :past_end(line) => "it names line {line}"

@@ -43,6 +43,16 @@ pub fn status(runs: [u64], is_on: [Bool]) -> Status {
   found
 }
 
+// Returns how often the suites that are on ran a line, all together.
+pub fn total_runs(runs: [u64], is_on: [Bool]) -> i128 {
+  var total: i128 = 0
+  for suite, count in runs {
+    if is_on[suite] { total += count }
+  }
+
+  total
+}
+
 spec fn is_only_reached_by(suite: Int, runs: [u64], is_on: [Bool]) -> Bool {
   (runs.get(suite) else 0) > 0
     and every other, count in runs { other == suite or count == 0 or is_on.get(other) != true }

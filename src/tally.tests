@@ -31,3 +31,8 @@ test "a percentage is never rounded up to 100" {
   expect permille(3, 3) == 1000
   expect permille(0, 0) is none
 }
+
+test "run counts add up over the suites that are on, however large they are" {
+  expect total_runs([3, 4, 5], [true, false, true]) == 8
+  expect total_runs([u64.max_value(), 1], [true, true]) == i128(1) << 64
+}

@@ -1,27 +1,21 @@
 // How the screen is laid out, and what each key does.
 import extra/term_ui as ui
 import extra/tui { Frame, Key }
-import ./app { Action, App }
+import ./app { Action, App, OpenFile }
 import ./entries { Entry }
 import ./look
+import ./source_view
 import ./suites_view
 import ./table_view
 
 // This runs again after every key, so change the state only inside a handler.
 pub fn show(edit app: App) {
   ui.with_size((_, rows) => {
-    ui.canvas(
-      height: :fixed(2),
-      (edit frame) => draw_heading(edit frame, app.folder, app.folder_total),
-    )
-    ui.canvas(
-      (edit frame) => table_view.draw(edit frame, app.contents, app.coverage.is_on.has(false))
-    )
+    if app.file is some(file) { show_file(app, file) } else { show_folder(app) }
 
     suites_height = suites_view.height(app.coverage, rows)
     ui.canvas(height: :fixed(suites_height), (edit frame) => {
-      notes = suites_view.notes_on_entry(app.coverage, app.contents.current())
-      suites_view.draw(edit frame, app.coverage, notes, app.suite_cursor)
+      suites_view.draw(edit frame, app.coverage, suite_notes(app), app.suite_cursor)
     })
 
     ui.label(hints(app), style: look.muted)
@@ -31,8 +25,37 @@ pub fn show(edit app: App) {
   })
 }
 
+fn show_folder(app: App) {
+  show_heading(app.folder, app.folder_total)
+  ui.canvas(
+    (edit frame) => table_view.draw(edit frame, app.contents, app.coverage.is_on.has(false))
+  )
+}
+
+fn show_file(app: App, file: OpenFile) {
+  source = app.coverage.files[file.at]
+  show_heading(source.path, app.contents.current())
+  ui.canvas((edit frame) => source_view.draw(edit frame, app.coverage, source, file.listing, true))
+}
+
+fn show_heading(path: [Text], total: Entry) {
+  ui.canvas(height: :fixed(2), (edit frame) => draw_heading(edit frame, path, total))
+}
+
+fn suite_notes(app: App) -> suites_view.Notes {
+  if app.file is some(file) and file.listing.current() is some(row) {
+    return source_view.notes(app.coverage, app.coverage.files[file.at], file.listing, row)
+  }
+
+  suites_view.notes_on_entry(app.coverage, app.contents.current())
+}
+
 fn hints(app: App) -> Str {
   if app.suite_cursor is not none { return " ↑↓ move  Space switch on or off  Tab back  q quit" }
+  if app.file is not none {
+    return " n/p next/previous gap  Enter unfold  z all folds  ← back  1-9 suite  q quit"
+  }
+
   " ↑↓ move  Enter open  ← back  1-9 switch a suite  Tab suites  q quit"
 }
 
@@ -56,6 +79,11 @@ fn action_for(key: Key, page: Size) -> Action? {
     :enter | :char(' ') | :right | :char('l') => :open
     :left | :backspace | :escape | :char('h') => :back
     :char(c) if c is '1'..='9' => :toggle(Int(c) - Int('1'))
+    :char('n') => :jump(:forward)
+    :char('p') => :jump(:backward)
+    :char('>') => :scroll(:forward)
+    :char('<') => :scroll(:backward)
+    :char('z') => :toggle_folds
     :tab => :switch_focus
     else => none
   }
