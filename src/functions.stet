@@ -1,0 +1,73 @@
+// Divides a file's lines among its functions. Lines here count from 0, apart from a report's.
+import ./measurement { Function }
+import ./source_file { Counts, SourceFile }
+
+pub data Part { name: Text, counts: Counts = Counts {} }
+
+// `owners` has the position in `parts` for each line. Part 0 is what's outside any function.
+pub data Outline { parts: List<Part>, owners: List<Size> }
+
+// A line belongs to the innermost function around it, so the parts add up to the file.
+pub fn outline(file: SourceFile, lines: [Text]) -> Outline {
+  functions = one_for_each_start(file.functions)
+  starts = Set.of(functions.map(function => function.first_line - 1))
+  var parts: List<Part> = [Part { name: "(outside any function)" }]
+  var owners = List.filled(lines.size, Size(0))
+  for function in functions {
+    start = function.first_line - 1
+    end = function.last_line
+      else guess_end(lines, start, at => starts.has(at) or file.counts.lines.has(at + 1))
+    for at in start..end { owners[at] = parts.size }
+    parts.push(Part { name: readable_name(function.name, lines[start]) })
+  }
+
+  for line, runs in file.counts.lines { parts[owners[line - 1]].counts.lines[line] = runs }
+  for branch, runs in file.counts.branches {
+    parts[owners[branch.line - 1]].counts.branches[branch] = runs
+  }
+
+  Outline { parts, owners }
+}
+
+// Each suite lists the same functions, and a generic one is listed for each of its instances. Of
+// those that start on one line, this keeps the one that's known to be longest.
+fn one_for_each_start(functions: [Function]) -> List<Function> {
+  var sorted = functions.sorted_by(function => (function.first_line, -(function.last_line else 0)))
+  sorted.dedup_by(function => function.first_line)
+  sorted
+}
+
+// Returns the line after a function's last, going by indentation, for a report that doesn't say.
+fn guess_end(lines: [Text], start: Size, is_code: fn(Size) -> Bool) -> Size {
+  depth = indentation(lines[start])
+  for at in start + 1..lines.size {
+    text = lines[at].trim()
+    if text.is_empty() or indentation(lines[at]) > depth { continue }
+    if text.starts_with("}") or text == "end" {
+      // A line such as `}: Options) {` is still part of the signature.
+      if text.ends_with("\{") and indentation(lines[at]) == depth { continue }
+      return if indentation(lines[at]) == depth { at + 1 } else { at }
+    }
+
+    if is_code(at) and not continues_function(text) { return at }
+  }
+
+  lines.size
+}
+
+fn indentation(line: Str) -> Int { line.size - line.trim_start().size }
+
+// Whether a line that isn't indented can be the rest of a signature, or a label in C.
+fn continues_function(text: Str) -> Bool {
+  is_label = text.ends_with(":")
+    and not text.has(' ')
+    and text is not "try:" | "else:" | "except:" | "finally:"
+  text.starts_with("\{") or text.starts_with(")") or is_label
+}
+
+// C++ and Rust reports have mangled names, which say less than the function's own first line does.
+fn readable_name(name: Str, first_line: Str) -> Text {
+  symbol = name.cut_last(':').1 else name
+  if not ["_Z", "__Z", "_RN", "_RI"].any(prefix => symbol.starts_with(prefix)) { return name }
+  first_line.trim().trim_suffix("\{").trim()
+}
