@@ -2,7 +2,8 @@
 import ./coverage { Coverage }
 import ./tally { Summary }
 
-pub type Target = folder | file(Size)
+// A file is known by its position in the Coverage, and a function by its position in the Outline.
+pub type Target = folder | file(Size) | function(Size)
 
 pub data Entry {
   name: Text,

@@ -1,5 +1,5 @@
 // The styles and small pieces that the parts of the screen share. Nothing is told by color alone.
-import extra/tui { Frame, Style }
+import extra/tui { Frame, Run, Style }
 import ./tally
 
 pub const plain = Style {}
@@ -26,4 +26,12 @@ pub fn first_visible(cursor: Size, count: Size, height: Size) -> Size {
 // Draws a line across the top of a frame, with a title in it.
 pub fn draw_rule(edit frame: Frame, title: Str) {
   frame.put(0, 0, "─ {title} {"─".repeat(frame.columns)}", muted)
+}
+
+// Writes from the left edge, and unlike `Frame.put_row`, keeps the spaces at the end.
+pub fn put_runs(edit frame: Frame, row: Int, runs: [Run], is_selected: Bool) {
+  frame.put(0, row, "", plain)
+  for run in runs {
+    frame.append(run.text, if is_selected { selection } else { run.style })
+  }
 }

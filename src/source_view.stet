@@ -5,6 +5,7 @@ import ./coverage { Coverage }
 import ./folding { Row }
 import ./listing { Listing }
 import ./look
+import ./open_file { OpenFile }
 import ./source_file { Runs, SourceFile }
 import ./suites_view { Notes, numbered_suites }
 import ./tally
@@ -12,50 +13,37 @@ import ./tally
 const runs_width = 7
 const branches_width = 6
 
-pub fn draw(
-  edit frame: Frame,
-  coverage: Coverage,
-  file: SourceFile,
-  listing: Listing,
-  has_focus: Bool,
-) {
+pub fn draw(edit frame: Frame, coverage: Coverage, open: OpenFile) {
+  file = coverage.files[open.at]
+  listing = open.listing
+  look.draw_rule(edit frame, title(open))
   if file.source is :unreadable(reason) {
-    look.draw_rule(edit frame, "Source")
     return frame.put(1, 1, "This file isn't counted, as it can't be read: {reason}.", look.warning)
   }
 
-  look.draw_rule(
-    edit frame,
-    if file.length == 0 {
-      "Source · empty"
-    } else {
-      "Source · line {listing.cursor + 1} of {file.length}"
-    },
-  )
   height = max(frame.rows - 1, 0)
   selected = listing.selected()
   first = look.first_visible(selected, listing.rows.size, height)
   for at in first..min(first + height, listing.rows.size) {
     row = listing.rows[at]
+    screen_row = at - first + 1
     cells = margin(coverage, file, listing, row)
-    width = cells.sum(cell => tui.display_width(cell.text))
-    code = code_for(coverage, file, listing, row)
+    margin_width = cells.sum(cell => tui.display_width(cell.text))
 
     // The code goes first, so that the margin covers whatever has been scrolled to the left.
-    frame.put(
-      width - if row.is_fold() { 0 } else { listing.first_column },
-      at - first + 1,
-      code.text,
-      code.style,
-    )
-    frame.put(0, at - first + 1, "", look.plain)
-    for cell in cells {
-      frame.append(
-        cell.text,
-        if at == selected and has_focus { look.selection } else { cell.style },
-      )
-    }
+    code = code_for(coverage, file, listing, row)
+    scrolled = if row.is_fold() { 0 } else { listing.first_column }
+    frame.put(margin_width - scrolled, screen_row, code.text, code.style)
+
+    has_cursor = at == selected and open.choices is none
+    look.put_runs(edit frame, screen_row, cells, has_cursor)
   }
+}
+
+fn title(open: OpenFile) -> Text {
+  if open.listing.lines.is_empty() { return "Source" }
+  place = "Source · line {open.listing.cursor + 1} of {open.listing.lines.size}"
+  if open.current_function() is some(name) { "{place} · {name}" } else { place }
 }
 
 fn code_for(coverage: Coverage, file: SourceFile, listing: Listing, row: Row) -> Run {
@@ -159,7 +147,6 @@ fn suite_marks(reached: [Int], is_on: [Bool]) -> List<Run> {
 pub fn notes(coverage: Coverage, file: SourceFile, listing: Listing, row: Row) -> Notes {
   reached = lines_reached(coverage, file, row)
   about_each = List.filled_by(coverage.suites.size, suite => {
-    if suites_view.stale_note(file, suite) is some(note) { return note }
     if row.is_fold() {
       return Run { text: "reaches {reached[suite]} of these lines" }
     }

@@ -41,14 +41,8 @@ pub fn draw(edit frame: Frame, coverage: Coverage, notes: Notes, cursor: Size?) 
 }
 
 pub fn notes_on_entry(coverage: Coverage, entry: Entry) -> Notes {
-  about_each = List.filled_by(coverage.suites.size, suite => {
-    if entry.target is :file(at) and stale_note(coverage.files[at], suite) is some(note) {
-      note
-    } else {
-      share_note(entry, suite, coverage.is_on[suite])
-    }
-  })
-
+  about_each =
+    List.filled_by(coverage.suites.size, suite => share_note(entry, suite, coverage.is_on[suite]))
   Notes { subject: entry.name, about_each }
 }
 
@@ -68,11 +62,17 @@ fn share_note(entry: Entry, suite: Size, is_on: Bool) -> Run {
   }
 }
 
-pub fn stale_note(file: SourceFile, suite: Size) -> Run? {
-  claimed = match try file.stale.get(suite) {
-    :stated_length(length) => "it's for {length.with_noun("line", "lines")}"
-    :past_end(line) => "it names line {line}"
-  }
+// Replaces the note on each suite whose report is stale for this file with the reason.
+pub fn Notes.mark_stale(edit self, file: SourceFile) {
+  for suite, mismatch in file.stale {
+    claimed = match mismatch {
+      :stated_length(length) => "it's for {length.with_noun("line", "lines")}"
+      :past_end(line) => "it names line {line}"
+    }
 
-  Run { text: "stale: {claimed}, but the file has {file.length}", style: look.warning }
+    @about_each[suite] = Run {
+      text: "stale: {claimed}, but the file has {file.length}",
+      style: look.warning,
+    }
+  }
 }

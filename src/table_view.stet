@@ -1,5 +1,6 @@
 // Draws a ranked table.
 import extra/tui { Frame, Run, Style }
+import ./coverage { Coverage }
 import ./entries { Entry }
 import ./look
 import ./ranking { Ranking }
@@ -18,27 +19,26 @@ table Column | title: Str | width: Size | rank: Int {
 const bar_width = 10
 const min_name_width = 28
 
-pub fn draw(edit frame: Frame, ranking: Ranking, has_suite_off: Bool) {
+pub fn draw(edit frame: Frame, ranking: Ranking, coverage: Coverage) {
+  has_suite_off = coverage.is_on.has(false)
   wanted = Column.all.filter(column => has_suite_off or column != :revealed)
   columns = columns_that_fit(wanted, frame.columns)
   name_width = max(frame.columns - columns.sum(column => column.width) - 1, 0)
-  frame.put(0, 0, " Name".pad_end(name_width), look.muted)
+  count = ranking.rows.size
+  height = max(frame.rows - 1, 0)
+  title = if count > height { " Name ({ranking.selected + 1} of {count})" } else { " Name" }
+  frame.put(0, 0, tui.truncate(title, name_width).pad_end(name_width), look.muted)
   for column in columns {
     frame.append(column.title.pad_start(column.width), look.muted)
   }
 
-  height = max(frame.rows - 1, 0)
-  first = look.first_visible(ranking.selected, ranking.rows.size, height)
-  for at in first..min(first + height, ranking.rows.size) {
+  first = look.first_visible(ranking.selected, count, height)
+  for at in first..min(first + height, count) {
     entry = ranking.rows[at]
     var runs = name_cell(entry, name_width)
     for column in columns { runs.append(cell(column, entry.summary.tally)) }
     runs.push(Run { text: " " })
-
-    frame.put(0, at - first + 1, "", look.plain)
-    for run in runs {
-      frame.append(run.text, if at == ranking.selected { look.selection } else { run.style })
-    }
+    look.put_runs(edit frame, at - first + 1, runs, at == ranking.selected)
   }
 }
 

@@ -1,9 +1,10 @@
 // How the screen is laid out, and what each key does.
 import extra/term_ui as ui
 import extra/tui { Frame, Key }
-import ./app { Action, App, OpenFile }
+import ./app { Action, App }
 import ./entries { Entry }
 import ./look
+import ./open_file { OpenFile }
 import ./source_view
 import ./suites_view
 import ./table_view
@@ -11,7 +12,7 @@ import ./table_view
 // This runs again after every key, so change the state only inside a handler.
 pub fn show(edit app: App) {
   ui.with_size((_, rows) => {
-    if app.file is some(file) { show_file(app, file) } else { show_folder(app) }
+    if app.file is some(file) { show_file(app, file, rows) } else { show_folder(app) }
 
     suites_height = suites_view.height(app.coverage, rows)
     ui.canvas(height: :fixed(suites_height), (edit frame) => {
@@ -27,15 +28,20 @@ pub fn show(edit app: App) {
 
 fn show_folder(app: App) {
   show_heading(app.folder, app.folder_total)
-  ui.canvas(
-    (edit frame) => table_view.draw(edit frame, app.contents, app.coverage.is_on.has(false))
-  )
+  ui.canvas((edit frame) => table_view.draw(edit frame, app.contents, app.coverage))
 }
 
-fn show_file(app: App, file: OpenFile) {
-  source = app.coverage.files[file.at]
-  show_heading(source.path, app.contents.current())
-  ui.canvas((edit frame) => source_view.draw(edit frame, app.coverage, source, file.listing, true))
+fn show_file(app: App, file: OpenFile, screen_rows: Size) {
+  show_heading(app.coverage.files[file.at].path, app.contents.current())
+  if file.choices is some(choices) {
+    height = 1 + min(choices.rows.size, max(screen_rows / 4, 1))
+    ui.canvas(
+      height: :fixed(height),
+      (edit frame) => table_view.draw(edit frame, choices, app.coverage),
+    )
+  }
+
+  ui.canvas((edit frame) => source_view.draw(edit frame, app.coverage, file))
 }
 
 fn show_heading(path: [Text], total: Entry) {
@@ -43,16 +49,19 @@ fn show_heading(path: [Text], total: Entry) {
 }
 
 fn suite_notes(app: App) -> suites_view.Notes {
-  if app.file is some(file) and file.listing.current() is some(row) {
-    return source_view.notes(app.coverage, app.coverage.files[file.at], file.listing, row)
+  selected = app.contents.current()
+  var notes = suites_view.notes_on_entry(app.coverage, app.file?.choices?.current() else selected)
+  if app.file is some(file) and file.choices is none and file.listing.current() is some(row) {
+    notes = source_view.notes(app.coverage, app.coverage.files[file.at], file.listing, row)
   }
 
-  suites_view.notes_on_entry(app.coverage, app.contents.current())
+  if selected.target is :file(at) { notes.mark_stale(app.coverage.files[at]) }
+  notes
 }
 
 fn hints(app: App) -> Str {
   if app.suite_cursor is not none { return " ↑↓ move  Space switch on or off  Tab back  q quit" }
-  if app.file is not none {
+  if app.file is some(file) and file.choices is none {
     return " n/p next/previous gap  Enter unfold  z all folds  ← back  1-9 suite  q quit"
   }
 
@@ -79,11 +88,11 @@ fn action_for(key: Key, page: Size) -> Action? {
     :enter | :char(' ') | :right | :char('l') => :open
     :left | :backspace | :escape | :char('h') => :back
     :char(c) if c is '1'..='9' => :toggle(Int(c) - Int('1'))
-    :char('n') => :jump(:forward)
-    :char('p') => :jump(:backward)
-    :char('>') => :scroll(:forward)
-    :char('<') => :scroll(:backward)
-    :char('z') => :toggle_folds
+    :char('n') => :in_file(:jump(:forward))
+    :char('p') => :in_file(:jump(:backward))
+    :char('>') => :in_file(:scroll(:forward))
+    :char('<') => :in_file(:scroll(:backward))
+    :char('z') => :in_file(:toggle_folds)
     :tab => :switch_focus
     else => none
   }

@@ -124,3 +124,35 @@ test "long lines scroll sideways under the margin" {
     .text()
     .contains(" 1      1 1 │ TAIL")
 }
+
+test "a file's functions are ranked above its source, and ranked again when a suite is switched" {
+  expect rows_after("\r\r")[3..6] == [
+    "refund 3 3 0.0% ·········· –",
+    "bulk 0 2 100.0% ■■■■■■■■■■ –",
+    "total 0 4 100.0% ■■■■■■■■■■ 100.0%",
+  ]
+  expect rows_after("\r\r")[6].starts_with("─ Source · line 11 of 14 · refund ─")
+
+  rows = rows_after("\r\rG2")
+  expect rows[1] == "33.3% of 9 lines covered, 6 untested (3 revealed)"
+  expect rows[4..6] == ["bulk 2 +2 0.0% ·········· –", "total 1 +1 75.0% ■■■■■■■··· 50.0%"]
+  expect rows[6].starts_with("─ Source · line 2 of 14 · total ─")
+}
+
+test "a function opens at its first gap, and going back selects the function at the cursor" {
+  expect selection_after("\r\r\r") == "11 ✗ 0 │"
+  expect selection_after("\r\r\r2nh").starts_with("total")
+  expect selection_after("\r\r\rhh").starts_with("cart.c")
+}
+
+test "no keys and no size of screen cause a panic" (choices: List<u8>, columns: u8, rows: u8) {
+  keys: List<Str> = [
+    "\r", "\r", "\r", "j", "k", "h", "g", "G", "n", "p", "z", "<", ">", "1", "2", "3", "\t",
+    "\x1b[5~", "\x1b[6~",
+  ]
+  var app = App.new(sample.project()), session = ui.Session.new((columns % 100, rows % 30))
+  for choice in choices.first_items(30) {
+    session.send_keys(keys[choice % keys.size])
+    _ = session.render((edit provider) => with ui.View = edit provider { show(edit app) })
+  }
+}

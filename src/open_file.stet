@@ -1,0 +1,103 @@
+// A file that the user has opened: its ranked functions, and its source.
+import ./coverage { Coverage }
+import ./entries { Entry }
+import ./functions { Outline }
+import ./listing { Direction, Listing }
+import ./ranking { Motion, Ranking }
+import ./tally
+
+pub type FileAction =
+  | jump(Direction)    // To a gap in the source.
+  | scroll(Direction)  // Sideways.
+  | toggle_folds
+
+pub type OpenFile {
+  pub readonly at: Size,  // The file's position in the Coverage.
+  pub readonly listing: Listing,
+  // The functions, while the user is choosing one. The source then follows the selection.
+  pub readonly choices: Ranking? = none,
+  outline: Frozen<Outline>,
+}
+
+// Starts at the function with the most untested lines, or if there are none, in the source.
+pub fn OpenFile.new(coverage: Coverage, at: Size) -> OpenFile {
+  listing = Listing.new(coverage.files[at], coverage.is_on)
+  outline = Frozen.of(functions.outline(coverage.files[at], listing.lines.value))
+  var file = OpenFile { at, listing, outline }
+  if file.has_functions() {
+    file.list_functions(coverage, selecting: none)
+  } else {
+    file.show_part(0)
+  }
+
+  file
+}
+
+fn OpenFile.has_functions(self) -> Bool { @outline.parts.size > 1 }
+
+// Returns the name of the function that the cursor is in, unless it's on a fold.
+pub fn OpenFile.current_function(self) -> Text? {
+  row = try @listing.current()
+  part = @outline.owners[row.start]
+  if part == 0 or row.is_fold() { none } else { @outline.parts[part].name }
+}
+
+pub fn OpenFile.move(edit self, motion: Motion) {
+  edit choices = @choices else return @listing.move(motion)
+  choices.move(motion)
+  @show_choice()
+}
+
+pub fn OpenFile.open(edit self) {
+  if @choices.take() is none { @listing.open_fold() }
+}
+
+// Goes from the source back to the function that the cursor is in. Returns false if there's nothing
+// to go back to in this file.
+pub fn OpenFile.back(edit self, coverage: Coverage) -> Bool {
+  if @choices is not none or not @has_functions() { return false }
+  @list_functions(coverage, selecting: @entry_for(coverage, @outline.owners[@listing.cursor]))
+  true
+}
+
+pub fn OpenFile.act(edit self, coverage: Coverage, action: FileAction) {
+  match action {
+    :jump(direction) => {
+      @choices = none
+      @listing.jump(coverage.files[@at], direction)
+    }
+    :scroll(direction) => @listing.scroll(direction)
+    :toggle_folds => @listing.toggle_folds(coverage.files[@at])
+  }
+}
+
+// Call this when a suite has been switched.
+pub fn OpenFile.recount(edit self, coverage: Coverage) {
+  @listing.recount(coverage.files[@at], coverage.is_on)
+  if @choices is some(choices) { @list_functions(coverage, selecting: choices.current()) }
+}
+
+fn OpenFile.list_functions(edit self, coverage: Coverage, selecting: Entry?) {
+  var rows = List.filled_by(@outline.parts.size, part => @entry_for(coverage, part))
+  if rows[0].summary.tally == tally.Tally {} { _ = rows.remove(0) }
+  @choices = Ranking.new(entries.ranked(rows), selecting)
+  @show_choice()
+}
+
+fn OpenFile.entry_for(self, coverage: Coverage, part: Size) -> Entry {
+  summary = tally.summarize(@outline.parts[part].counts, coverage.is_on)
+  Entry { name: @outline.parts[part].name, target: :function(part), summary }
+}
+
+fn OpenFile.show_choice(edit self) {
+  if @choices is some(choices) and choices.current().target is :function(part) { @show_part(part) }
+}
+
+fn OpenFile.show_part(edit self, part: Size) {
+  var lines = List<Size>()
+  for at, owner in @outline.owners {
+    if owner == part { lines.push(at) }
+  }
+
+  @listing.show(lines)
+}
