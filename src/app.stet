@@ -10,6 +10,7 @@ pub type Action =
   | back
   | in_file(FileAction)
   | toggle(suite: Size)
+  | toggle_help
   | switch_focus  // Between the code and the list of suites.
 
 pub type App {
@@ -17,7 +18,8 @@ pub type App {
   pub readonly folder: List<Text>,
   pub readonly folder_total: Entry,
   pub readonly contents: Ranking,
-  pub readonly file: OpenFile? = none,      // While it's open, it's the selected row of `contents`.
+  pub readonly file: OpenFile? = none,  // While it's open, it's the selected row of `contents`.
+  pub readonly is_help_open: Bool = false,
   pub readonly suite_cursor: Size? = none,  // None unless the list of suites has the focus.
 }
 
@@ -34,6 +36,7 @@ pub fn App.act(edit self, action: Action) {
     :back => @back()
     :in_file(file_action) => if edit @file is some(file) { file.act(@coverage, file_action) }
     :toggle(suite) => if suite < @coverage.suites.size { @toggle(suite) }
+    :toggle_help => @is_help_open = not @is_help_open
     :switch_focus => @suite_cursor = if @suite_cursor is none { 0 } else { none }
   }
 }

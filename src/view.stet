@@ -9,8 +9,31 @@ import ./source_view
 import ./suites_view
 import ./table_view
 
+const help = """
+  ↑ ↓ j k        Move. So do Page Up, Page Down, Home or g, and End or G.
+  Enter → l      Open a folder, a file, a function or a fold.
+  ← Esc h        Go back.
+  n p            Go to the next or the previous gap in a file.
+  z              Open every fold, or close them again.
+  < >            Scroll the source sideways.
+  1 to 9         Switch that suite off or on.
+  Tab            Move among all the suites, and switch one with Space.
+  q              Quit.
+
+  A gap is an untested line, marked ✗, or a line with an untaken branch.
+  The margin has the line's number, its runs in the suites that are on, the
+  numbers of the suites that reach it, and its branches that were taken.
+
+  Revealed       Untested only because a suite is switched off.
+  Alone          Run by this suite and by no other that's on.
+  Stale          A report disagrees with the file's length, and is left out.
+  No source      The file can't be read, so it's left out.
+  """
+
 // This runs again after every key, so change the state only inside a handler.
 pub fn show(edit app: App) {
+  if app.is_help_open { return show_help(edit app) }
+
   ui.with_size((_, rows) => {
     if app.file is some(file) { show_file(app, file, rows) } else { show_folder(app) }
 
@@ -24,6 +47,17 @@ pub fn show(edit app: App) {
     // A page is what's left beside the heading, the hints and a table's titles.
     handle_keys(edit app, max(rows - suites_height - 4, 1))
   })
+}
+
+fn show_help(edit app: App) {
+  ui.panel("Help", height: :fill, padding: (1, 0), () => ui.scroll("help", () => {
+    ui.text(help)
+    if ui.is_pressed(:escape) or ui.is_pressed(:char('?')) or ui.is_pressed(:char('q')) {
+      app.act(:toggle_help)
+    }
+  }))
+
+  ui.label(" Esc close", style: look.muted)
 }
 
 fn show_folder(app: App) {
@@ -62,10 +96,10 @@ fn suite_notes(app: App) -> suites_view.Notes {
 fn hints(app: App) -> Str {
   if app.suite_cursor is not none { return " ↑↓ move  Space switch on or off  Tab back  q quit" }
   if app.file is some(file) and file.choices is none {
-    return " n/p next/previous gap  Enter unfold  z all folds  ← back  1-9 suite  q quit"
+    return " n next gap  Enter unfold  ← back  1-9 switch a suite  ? help  q quit"
   }
 
-  " ↑↓ move  Enter open  ← back  1-9 switch a suite  Tab suites  q quit"
+  " ↑↓ move  Enter open  ← back  1-9 switch a suite  Tab suites  ? help  q quit"
 }
 
 fn handle_keys(edit app: App, page: Size) {
@@ -93,6 +127,7 @@ fn action_for(key: Key, page: Size) -> Action? {
     :char('>') => :in_file(:scroll(:forward))
     :char('<') => :in_file(:scroll(:backward))
     :char('z') => :in_file(:toggle_folds)
+    :char('?') => :toggle_help
     :tab => :switch_focus
     else => none
   }

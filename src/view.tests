@@ -156,3 +156,8 @@ test "no keys and no size of screen cause a panic" (choices: List<u8>, columns: 
     _ = session.render((edit provider) => with ui.View = edit provider { show(edit app) })
   }
 }
+
+test "the help fits a standard screen, and closing it leaves everything as it was" {
+  expect rows_after("?").any(row => row.contains("No source"))
+  expect rows_after("j?2\r?") == rows_after("j") and rows_after("j?q") == rows_after("j")
+}
