@@ -42,7 +42,8 @@ pub fn draw(edit frame: Frame, coverage: Coverage, open: OpenFile) {
 
 fn title(open: OpenFile) -> Text {
   if open.listing.lines.is_empty() { return "Source" }
-  place = "Source · line {open.listing.cursor + 1} of {open.listing.lines.size}"
+  var place = "Source · line {open.listing.cursor + 1} of {open.listing.lines.size}"
+  if open.listing.first_column > 0 { place.add(", from column {open.listing.first_column + 1}") }
   if open.current_function() is some(name) { "{place} · {name}" } else { place }
 }
 
@@ -71,7 +72,16 @@ fn margin(coverage: Coverage, file: SourceFile, listing: Listing, row: Row) -> L
   ]
   count = if row.is_fold() { Run { text: "" } } else { run_count(coverage, file, row.start) }
   cells.push(Run { text: count.text.pad_start(runs_width) + " ", style: count.style })
-  cells.append(suite_marks(lines_reached(coverage, file, row), coverage.is_on))
+
+  marks = suite_marks(lines_reached(coverage, file, row), coverage.is_on)
+  if row.is_fold() or file.counts.lines.has(row.start + 1) {
+    cells.push(Run { text: "[", style: look.muted })
+    cells.append(marks)
+    cells.push(Run { text: "]", style: look.muted })
+  } else {
+    cells.push(Run { text: " ".repeat(marks.size + 2) })
+  }
+
   if not file.counts.branches.is_empty() {
     branches = if row.is_fold() {
       Run { text: "" }
@@ -129,10 +139,11 @@ fn lines_reached(coverage: Coverage, file: SourceFile, row: Row) -> List<Int> {
 
 // Each numbered suite has a column, and the rest share one.
 fn suite_marks(reached: [Int], is_on: [Bool]) -> List<Run> {
-  var marks = List.filled(min(reached.size, numbered_suites + 1), Run { text: " " })
+  var marks =
+    List.filled(min(reached.size, numbered_suites + 1), Run { text: "·", style: look.muted })
   for suite, lines in reached {
     edit mark = marks[min(suite, numbered_suites)]
-    if lines > 0 and (is_on[suite] or mark.text == " ") {
+    if lines > 0 and (is_on[suite] or mark.text == "·") {
       mark = Run {
         text: suites_view.key_of(suite),
         style: if is_on[suite] { look.suite_on } else { look.suite_off },

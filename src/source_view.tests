@@ -4,5 +4,5 @@ test "the suites that have no number share a mark, which shows if any of them is
   reached = List.filled_by(11, suite => Int(suite == 1 or suite >= 9))
   off = each(9, 10)
   marks = suite_marks(reached, List.filled_by(11, suite => suite != off))
-  expect marks.map(mark => mark.text).join("") == " 2       +" and marks[9].style == look.suite_on
+  expect marks.map(mark => mark.text).join("") == "·2·······+" and marks[9].style == look.suite_on
 }

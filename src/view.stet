@@ -22,7 +22,7 @@ const help = """
 
   A gap is an untested line, marked ✗, or a line with an untaken branch.
   The margin has the line's number, its runs in the suites that are on, the
-  numbers of the suites that reach it, and its branches that were taken.
+  suites that reach it, as in [1·3], and its branches that were taken.
 
   Revealed       Untested only because a suite is switched off.
   Alone          Run by this suite and by no other that's on.

@@ -85,27 +85,28 @@ test "Tab reaches a suite that has no number" {
 test "a file opens at its first gap, with its covered stretches folded" {
   expect rows_after("j\r")[..2] == ["Project › main.c", "97.5% of 40 lines covered, 1 untested"]
   expect rows_after("j\r")[3..10] == [
-    "⋮ 2 │ ⋯ 17 lines folded, nothing untested",
-    "18 1 2 │ step18();",
-    "19 1 2 │ step19();",
-    "20 ✗ 0 │ step20();",
-    "21 1 2 │ step21();",
-    "22 1 2 │ step22();",
-    "⋮ 2 │ ⋯ 18 lines folded, nothing untested",
+    "⋮ [·2] │ ⋯ 17 lines folded, nothing untested",
+    "18 1 [·2] │ step18();",
+    "19 1 [·2] │ step19();",
+    "20 ✗ 0 [··] │ step20();",
+    "21 1 [·2] │ step21();",
+    "22 1 [·2] │ step22();",
+    "⋮ [·2] │ ⋯ 18 lines folded, nothing untested",
   ]
-  expect selection_after("j\r") == "20 ✗ 0 │" and selection_after("j\rg\rjn") == "20 ✗ 0 │"
+  expect selection_after("j\r") == "20 ✗ 0 [··] │"
+    and selection_after("j\rg\rjn") == "20 ✗ 0 [··] │"
   expect rows_after("j\rg")[21..23]
     == ["1 [x] unit reaches 0 of these lines", "2 [x] browser reaches 17 of these lines"]
-  expect rows_after("j\rg\r")[3] == "1 1 2 │ step1();"
+  expect rows_after("j\rg\r")[3] == "1 1 [·2] │ step1();"
   expect selection_after("j\rh").starts_with("main.c")
 }
 
 test "the margin adds up the runs of the suites that are on, and marks who reaches each line" {
   both = rows_after("\r\r\rzgj")
-  expect both.has("2 1203 12 2/2 │ if (n > 9)") and both.has("3 3 2 │ return bulk(n);")
+  expect both.has("2 1203 [12] 2/2 │ if (n > 9)") and both.has("3 3 [·2] │ return bulk(n);")
   expect both.has("1 [x] unit ran it 1200 times, took 1 of 2 branches")
   unit = rows_after("\r\r\r2")
-  expect unit.has("2 1200 12 1/2 │ if (n > 9)") and unit.has("3 ✗ 0 2 │ return bulk(n);")
+  expect unit.has("2 1200 [12] 1/2 │ if (n > 9)") and unit.has("3 ✗ 0 [·2] │ return bulk(n);")
 }
 
 test "a stale file shows its source with no counts, and a missing one says why" {
@@ -122,7 +123,7 @@ test "long lines scroll sideways under the margin" {
   ])
   expect frame_of(Coverage.new(["unit"], [file]), "\r>><", (80, 24))
     .text()
-    .contains(" 1      1 1 │ TAIL")
+    .contains(" 1      1 [1] │ TAIL")
 }
 
 test "a file's functions are ranked above its source, and ranked again when a suite is switched" {
@@ -140,7 +141,7 @@ test "a file's functions are ranked above its source, and ranked again when a su
 }
 
 test "a function opens at its first gap, and going back selects the function at the cursor" {
-  expect selection_after("\r\r\r") == "11 ✗ 0 │"
+  expect selection_after("\r\r\r") == "11 ✗ 0 [··] │"
   expect selection_after("\r\r\r2nh").starts_with("total")
   expect selection_after("\r\r\rhh").starts_with("cart.c")
 }
