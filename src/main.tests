@@ -56,3 +56,18 @@ test "a missing report is named" {
   _ = Fs.files.swap_remove("unit.info")
   expect main() == 1 and Log.lines == ["untested: unit.info: no such file or folder"]
 }
+
+test "--root and --strip say where a report's files are" {
+  run_as_written()
+  io.make_folders("work")
+  io.save("work/pay.c", "one\n")
+  io.save("ci.info", "SF:/ci/pay.c\nDA:1,1\nend_of_record\n")
+  Env.arguments = ["--root", "work", "--strip", "/ci", "ci.info"]
+  Stdin.after(1s, "q")
+  expect main() == 0 and Stdout.out.contains("100.0%")
+}
+
+test "it needs a report" {
+  Env.arguments = []
+  expect main() == 2
+}

@@ -1,43 +1,22 @@
-// Types into the built program, PROGRAM, on a terminal of its own, and checks what it draws.
-//
-// Keep this to starting, a key or two and quitting. Test whole screens with a ui.Session.
-import exec
+// Descends from a folder to a line in the built program, and switches a suite off.
 import io
-import net
-import settings
-import tasks
-import extra/tui
-
-// Plays the program's output on `screen`, which is a terminal emulator, until that shows `text`.
-fn wait_for(terminal: net.Conn, edit screen: tui.Pane, text: Str) {
-  while not screen.frame(0).text().contains(text) {
-    output = tasks.limit_waits(10s, () => terminal.next()) catch _ { none }
-    _ = screen.push(output else panic("it didn't show {text}, but {screen.frame(0).text()}"))
-  }
-}
+import ./driver
 
 fn main() {
-  program = settings.program("PROGRAM") else panic("PROGRAM isn't set")
-  options = exec.Start {
-    input: :terminal,
-    output: :terminal,
-    rows: 24,
-    columns: 80,
-    input_permit: exec.any_input(),
-  }
-
   io.make_folders("src")
-  io.save("src/cart.c", "ran();\nmissed();\n")
-  io.save("unit.info", "SF:src/cart.c\nDA:1,1\nDA:2,0\nend_of_record\n")
-  :started(child) = exec.start("{program} unit.info", options) else panic("it didn't start")
-  terminal = Exec.stream(child, :input) else panic("it has no terminal")
-  var screen = tui.Pane.new(80, 24, 0)
-  wait_for(terminal, edit screen, "50.0% of 2 lines")
-  terminal.add("\r".bytes)
-  wait_for(terminal, edit screen, "cart.c")
-  terminal.add("q".bytes)
+  io.save("src/cart.py", "def pay():\n  by_browser()\n  by_nobody()\n")
+  io.save("src/grown.py", "one\ntwo\n")
+  io.save(
+    "unit.info",
+    "SF:src/cart.py\nFN:1,pay\nDA:1,1\nDA:2,0\nDA:3,0\nend_of_record\n"
+      + "SF:src/grown.py\n#LINES:1\nDA:1,1\nend_of_record\n",
+  )
+  io.save("browser.info", "SF:{io.real_path(".")}/src/cart.py\nDA:1,4\nDA:2,4\nend_of_record\n")
 
-  // Read to the end, since it can't end while the terminal's buffer is full.
-  while tasks.limit_waits(10s, () => terminal.next()) is not none {}
-  if not exec.wait_for_end(child) is :exited(0) { panic("it didn't end cleanly") }
+  var program = driver.start()
+  program.press("", "66.6% of 3 lines covered, 1 untested [1 stale]")
+  program.press("\rj", "stale: it's for 1 line, but the file has 2")
+  program.press("k\r\r", "1      5 [12] │ def pay():")
+  program.press("2", "2    ✗ 0 [·2] │   by_browser()")
+  program.quit()
 }
