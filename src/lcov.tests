@@ -47,6 +47,8 @@ test "a damaged report is refused, with the line at fault" {
   expect read("mode: set\n") fails Invalid { line_number: 1, problem: :not_lcov }
   expect read("<?xml?>") fails Invalid { line_number: 1, problem: :not_lcov }
   expect read("TN:\nDA:1,1") fails Invalid { line_number: 2, problem: :outside_record }
+  expect read("end_of_record") fails Invalid { line_number: 1, problem: :outside_record }
+  expect read("SF:") fails Invalid { line_number: 1, problem: :bad_field }
   expect read("SF:a.c\nDA:1,1\n") fails Invalid { line_number: 2, problem: :unfinished }
   expect read("SF:a.c\nSF:b.c\n") fails Invalid { line_number: 2, problem: :unfinished }
   expect read_record(

@@ -46,6 +46,15 @@ test "a file that's missing or outside the root is listed, but isn't read or cou
   expect loaded.summaries.map(summary => summary.tally.lines) == [2, 0, 0, 0]
 }
 
+test "a report can't read a file outside the root through a link" {
+  write_sources()
+  io.save("secret", "one\ntwo\n")
+  file_details.make_symlink("../secret", "project/link.c")
+  io.save("unit.info", record("src/a.c") + record("link.c") + record("."))
+  loaded = read(["unit.info"], "project", [])
+  expect loaded.files.map(file => file.source is :text(_)) == [true, false, false]
+}
+
 test "a source file needn't be UTF-8" {
   io.save("a.c", [0xe9, '\n', 0xff])
   io.save("unit.info", record("a.c"))

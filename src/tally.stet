@@ -85,6 +85,9 @@ pub fn count(counts: Counts, is_on: [Bool]) -> Tally {
 }
 
 pub fn summarize(counts: Counts, is_on: [Bool]) -> Summary {
+  claim result.tally == count(counts, is_on) and result.shares.size == is_on.size
+  claim every suite, part in result.shares { part == share(counts, is_on, suite) }
+
   shares = List.filled_by(is_on.size, suite => share(counts, is_on, suite))
   Summary { tally: count(counts, is_on), shares }
 }

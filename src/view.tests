@@ -162,3 +162,5 @@ test "the help fits a standard screen, and closing it leaves everything as it wa
   expect rows_after("?").any(row => row.contains("No source"))
   expect rows_after("j?2\r?") == rows_after("j") and rows_after("j?q") == rows_after("j")
 }
+
+test "a key that does nothing changes nothing" { expect rows_after("x0nz>") == rows_after("") }
