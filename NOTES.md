@@ -7,6 +7,9 @@
   may add `#LINES:120` to a file's record, and is then stale at any other length.
 - **Do the lines that only a switched-off suite lists still count?** Here they do, as untested.
   Otherwise a file that only that suite loads would vanish instead of being revealed.
+- **When are two suites' branches the same branch?** Here, when their line, block and branch fields
+  match, as in LCOV's own merge. Node's built-in reporter numbers its branches afresh in each run, so
+  merging its reports can show an untaken branch that another suite took. Lines aren't affected.
 
 ## Rules that must always hold
 1. A line counts once, however many suites reach it, and it's covered only if a suite that's on ran
@@ -19,3 +22,21 @@
    untested, and no line leaves the totals.
 5. Folding never hides an untested line or an untaken branch.
 6. Whatever has the most untested lines is listed first.
+
+## Other rules
+- A suite is named after its report's file, or its whole path if two would share a name. Test names
+  (`TN:`) inside a report are ignored, and its records for one file are added together.
+- A report that's damaged, cut short, empty or given twice stops the program with exit code 1. So does
+  a set of reports none of whose source files can be read.
+- A file that's missing, unreadable or outside the root is marked "no source", and isn't counted.
+- Paths that lead to the same file through `.`, `..` or a symbolic link are one file.
+- Entries for line 0 are skipped, since they aren't on any line of the file.
+- Ties in a ranking go to the most untaken branches, then the most stale or unreadable files, and
+  then the name. When a suite is switched, the selection stays on the same name or line.
+- A line belongs to the innermost function around it, or else to "(outside any function)". Where a
+  report doesn't say where a function ends, that's guessed from the indentation. Functions that start
+  on one line are one row, and a mangled name is replaced by the function's first line.
+- A file whose reports name no functions opens straight into its source.
+- A stretch is folded if at least five lines can be hidden, leaving two on each side of an untested
+  line or untaken branch. A file with no counted lines is never folded.
+- Reports and sources are read once, at the start.
