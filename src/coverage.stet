@@ -1,6 +1,6 @@
 // The whole project: its files, which suites are on, and what that covers.
 import ./source_file { SourceFile }
-import ./tally { Share, Summary, Tally }
+import ./tally { Summary }
 
 // The large parts are Frozen, because the screen's library copies the state for every key.
 pub type Coverage {
@@ -31,24 +31,4 @@ pub fn Coverage.toggle(edit self, suite: Size) {
 
 fn summarize_each(files: [SourceFile], is_on: [Bool]) -> Frozen<List<Summary>> {
   Frozen.of(files.map(file => tally.summarize(file.counts, is_on)))
-}
-
-// Adds up the files at these positions. Only counts are added, and never percentages.
-pub fn Coverage.total(self, members: [Size]) -> Summary {
-  claim result.tally.lines == members.sum(i => @summaries[i].tally.lines)
-  claim result.tally.covered == members.sum(i => @summaries[i].tally.covered)
-
-  Summary {
-    tally: Tally {
-      lines: members.sum(i => @summaries[i].tally.lines),
-      covered: members.sum(i => @summaries[i].tally.covered),
-      revealed: members.sum(i => @summaries[i].tally.revealed),
-      branches: members.sum(i => @summaries[i].tally.branches),
-      taken: members.sum(i => @summaries[i].tally.taken),
-    },
-    shares: List.filled_by(@suites.size, suite => Share {
-      reached: members.sum(i => @summaries[i].shares[suite].reached),
-      alone: members.sum(i => @summaries[i].shares[suite].alone),
-    }),
-  }
 }

@@ -1,6 +1,6 @@
 // The rows of a ranked table.
 import ./coverage { Coverage }
-import ./tally { Summary }
+import ./tally { Share, Summary, Tally }
 
 // A file is known by its position in the Coverage, and a function by its position in the Outline.
 pub type Target = folder | file(Size) | function(Size)
@@ -13,60 +13,74 @@ pub data Entry {
   unreadable_files: Size = 0,
 }
 
-// Whether an entry's line counts are the totals of the files at these positions.
-spec fn adds_up(coverage: Coverage, entry: Entry, members: [Size]) -> Bool {
-  entry.summary.tally.lines == members.sum(i => coverage.summaries[i].tally.lines)
-    and entry.summary.tally.covered == members.sum(i => coverage.summaries[i].tally.covered)
+// A file that's somewhere below a folder. `child` is the name in that folder that leads to it.
+data Member { at: Size, child: Child, summary: Summary, is_stale: Bool, is_unreadable: Bool }
+
+data Child { name: Text, is_folder: Bool }
+
+// Whether an entry's line counts are the totals of these files'.
+spec fn adds_up(entry: Entry, members: [Member]) -> Bool {
+  entry.summary.tally.lines == members.sum(member => member.summary.tally.lines)
+    and entry.summary.tally.covered == members.sum(member => member.summary.tally.covered)
+}
+
+// Whether an entry adds up just those of a folder's files that its name leads to.
+spec fn adds_up_its_own(entry: Entry, below: [Member]) -> Bool {
+  adds_up(
+    entry,
+    below.filter(
+      member => member.child == Child { name: entry.name, is_folder: entry.target is :folder }
+    ),
+  )
 }
 
 // Returns everything at any depth below a folder, as one entry. The root is the empty path.
 pub fn folder_total(coverage: Coverage, folder: [Text]) -> Entry {
-  claim adds_up(coverage, result, files_below(coverage, folder))
+  claim adds_up(result, files_below(coverage, folder))
 
-  entry_for(coverage, folder.last() else "", :folder, files_below(coverage, folder))
+  entry_for(folder.last() else "", :folder, files_below(coverage, folder), coverage.suites.size)
 }
 
 // Returns the files and folders that are directly in a folder, ranked.
 pub fn in_folder(coverage: Coverage, folder: [Text]) -> List<Entry> {
-  claim every entry in result {
-    adds_up(
-      coverage,
-      entry,
-      files_below(coverage, folder).filter(
-        i => child_of(folder, coverage.files[i].path)
-          == Child { name: entry.name, is_folder: entry.target is :folder }
-      ),
-    )
-  }
+  claim every entry in result { adds_up_its_own(entry, files_below(coverage, folder)) }
 
-  groups = files_below(coverage, folder).group_by(i => child_of(folder, coverage.files[i].path))
-  ranked(groups.map((child, members) => {
-    entry_for(
-      coverage,
-      child.name,
-      if child.is_folder { :folder } else { :file(members[0]) },
-      members,
-    )
-  }))
+  ranked(children(files_below(coverage, folder), coverage.suites.size))
 }
 
-data Child { name: Text, is_folder: Bool }
+fn children(below: [Member], suite_count: Size) -> List<Entry> {
+  claim every entry in result { adds_up_its_own(entry, below) }
 
-// Returns the name in `folder` that leads to the file at `path`.
-fn child_of(folder: [Text], path: [Text]) -> Child {
-  Child { name: path[folder.size], is_folder: path.size > folder.size + 1 }
-}
+  var found = List<Entry>()
+  for child, members in below.group_by(member => member.child) {
+    invariant every entry in found { adds_up_its_own(entry, below) }
 
-fn files_below(coverage: Coverage, folder: [Text]) -> List<Size> {
-  claim every i: Size {
-    result.has(i) == (i < coverage.files.size and is_below(coverage.files[i].path, folder))
+    target: Target = if child.is_folder { :folder } else { :file(members[0].at) }
+    found.push(entry_for(child.name, target, members, suite_count))
   }
 
-  claim every at in 1..result.size { result[at - 1] < result[at] }
+  found
+}
 
-  var found = List<Size>()
-  for i, file in coverage.files.value {
-    if is_below(file.path, folder) { found.push(i) }
+fn files_below(coverage: Coverage, folder: [Text]) -> List<Member> {
+  // Each file below the folder is there once, with its own numbers.
+  claim every at, file in coverage.files.value {
+    result.any(member => member.at == at) == is_below(file.path, folder)
+  }
+
+  claim every i in 1..result.size { result[i - 1].at < result[i].at }
+  claim every member in result { coverage.summaries.get(member.at) == member.summary }
+
+  var found = List<Member>()
+  for at, file in coverage.files.value {
+    if not is_below(file.path, folder) { continue }
+    found.push(Member {
+      at,
+      child: Child { name: file.path[folder.size], is_folder: file.path.size > folder.size + 1 },
+      summary: coverage.summaries[at],
+      is_stale: not file.stale.is_empty(),
+      is_unreadable: file.source is :unreadable(_),
+    })
   }
 
   found
@@ -76,13 +90,29 @@ fn is_below(path: [Text], folder: [Text]) -> Bool {
   path.size > folder.size and path[..folder.size] == folder
 }
 
-fn entry_for(coverage: Coverage, name: Str, target: Target, members: [Size]) -> Entry {
+// Only counts are added up, and never percentages.
+fn entry_for(name: Str, target: Target, members: [Member], suite_count: Size) -> Entry {
+  claim adds_up(result, members) and result.name == name and result.target == target
+
+  tally = Tally {
+    lines: members.sum(member => member.summary.tally.lines),
+    covered: members.sum(member => member.summary.tally.covered),
+    revealed: members.sum(member => member.summary.tally.revealed),
+    branches: members.sum(member => member.summary.tally.branches),
+    taken: members.sum(member => member.summary.tally.taken),
+  }
+
+  shares = List.filled_by(suite_count, suite => Share {
+    reached: members.sum(member => member.summary.shares[suite].reached),
+    alone: members.sum(member => member.summary.shares[suite].alone),
+  })
+
   Entry {
     name,
     target,
-    summary: coverage.total(members),
-    stale_files: members.count(i => not coverage.files[i].stale.is_empty()),
-    unreadable_files: members.count(i => coverage.files[i].source is :unreadable(_)),
+    summary: Summary { tally, shares },
+    stale_files: members.count(member => member.is_stale),
+    unreadable_files: members.count(member => member.is_unreadable),
   }
 }
 
