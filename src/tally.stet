@@ -133,9 +133,6 @@ proof fn counts_after_switching_off(
 
   if lines.last() is some(last) {
     counts_after_switching_off(lines[..lines.size - 1], is_on, without, suite)
-    prove is_reached(last.value, is_on)
-      == (is_reached(last.value, without) or is_only_reached_by(suite, last.value, is_on))
-    prove not (is_reached(last.value, without) and is_only_reached_by(suite, last.value, is_on))
   }
 }
 
