@@ -14,8 +14,20 @@ pub const suite_off = Style { dim: true, strike: true }
 pub const warning = Style { color: :yellow }
 
 pub fn percent(part: Size, whole: Size) -> Text {
+  claim result == percent_text(part, whole)
+
+  // However little is left, it never reads as 100%.
+  claim if part < whole { not result.starts_with("100") }
+
   permille = tally.permille(part, whole) else return "–"
   "{permille / 10}.{permille % 10}%"
+}
+
+// A percentage has one decimal place, and is rounded down.
+pub spec fn percent_text(part: Int, whole: Int) -> [u8] {
+  if whole <= 0 { return "–" }
+  tenths = part * 1000 / whole
+  signed_decimal(tenths / 10) + "." + signed_decimal(tenths % 10) + "%"
 }
 
 // Returns the first of `count` rows to draw in `height`, so that the cursor is near the middle.

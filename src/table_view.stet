@@ -76,6 +76,17 @@ pub fn marks_for(entry: Entry) -> Text {
 }
 
 fn cell(column: Column, tally: Tally) -> List<Run> {
+  claim match column {
+    :untested =>
+      tally.lines == 0 or reads(result, column, decimal_with_commas(tally.lines - tally.covered))
+    :revealed =>
+      tally.revealed == 0 or reads(result, column, "+" + decimal_with_commas(tally.revealed))
+    :lines => reads(result, column, decimal_with_commas(tally.lines))
+    :percent => reads(result, column, look.percent_text(tally.covered, tally.lines))
+    :branches => reads(result, column, look.percent_text(tally.taken, tally.branches))
+    :bar => true
+  }
+
   (text, style): (Text, Style) = match column {
     :bar => return bar(tally)
     :untested if tally.lines == 0 => ("–", look.muted)
@@ -93,8 +104,14 @@ fn cell(column: Column, tally: Tally) -> List<Run> {
   [Run { text: text.pad_start(column.width), style }]
 }
 
-// Like the percentage, the bar is full only if every line is covered.
+spec fn reads(runs: [Run], column: Column, text: [u8]) -> Bool {
+  runs is [only] and only.text == text.pad_start(column.width, ' ')
+}
+
 fn bar(tally: Tally) -> List<Run> {
+  // Like the percentage, the bar is full only if every line is covered.
+  claim if tally.covered < tally.lines { result is [_, rest] and not rest.text.is_empty() }
+
   if tally.lines == 0 { return [Run { text: " ".repeat(bar_width + 1) }] }
   filled = tally.covered * bar_width / tally.lines
   [

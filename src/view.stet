@@ -8,6 +8,7 @@ import ./open_file { OpenFile }
 import ./source_view
 import ./suites_view
 import ./table_view
+import ./tally { Tally }
 
 const help = """
   ↑ ↓ j k        Move. So do Page Up, Page Down, Home or g, and End or G.
@@ -139,12 +140,10 @@ fn draw_heading(edit frame: Frame, path: [Text], total: Entry) {
   frame.put(min(frame.columns - tui.display_width(trail), 0), 0, trail, look.strong)
 
   tally = total.summary.tally
-  if tally.lines == 0 {
-    frame.put(1, 1, "No lines counted", look.plain)
-  } else {
-    part = look.percent(tally.covered, tally.lines)
-    frame.put(1, 1, "{part} of {tally.lines.with_noun("line", "lines")} covered, ", look.plain)
+  frame.put(1, 1, covered_phrase(tally), look.plain)
+  if tally.lines > 0 {
     style = if tally.untested() > 0 { look.untested } else { look.covered }
+    frame.append(", ", look.plain)
     frame.append("{tally.untested().with_commas()} untested", style)
   }
 
@@ -153,4 +152,17 @@ fn draw_heading(edit frame: Frame, path: [Text], total: Entry) {
   }
 
   frame.append(table_view.marks_for(total), look.warning)
+}
+
+fn covered_phrase(tally: Tally) -> Text {
+  claim if tally.lines > 0 {
+    (
+      look.percent_text(tally.covered, tally.lines) + " of " + decimal_with_commas(tally.lines)
+    ).is_prefix_of(result.bytes)
+  }
+
+  claim if tally.covered < tally.lines { not result.starts_with("100") }
+
+  if tally.lines == 0 { return "No lines counted" }
+  "{look.percent(tally.covered, tally.lines)} of {tally.lines.with_noun("line", "lines")} covered"
 }

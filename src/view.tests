@@ -1,6 +1,6 @@
 // A Session runs the view with no terminal.
 import ./coverage { Coverage }
-import ./measurement { Measurement }
+import ./measurement { Function, Measurement }
 import ./sample
 import ./source_file
 
@@ -15,8 +15,12 @@ fn frame_of(take project: Coverage, keys: Str, size: (Int, Int)) -> Frame {
 }
 
 // Returns the screen's rows, with single spaces between their words.
+fn rows_of(frame: Frame) -> List<Text> {
+  frame.text().lines().map(row => row.words().list().join(" "))
+}
+
 fn rows_after(keys: Str, size: (Int, Int) = (80, 24)) -> List<Text> {
-  frame_after(keys, size).text().lines().map(row => row.words().list().join(" "))
+  rows_of(frame_after(keys, size))
 }
 
 fn selection_after(keys: Str) -> Text {
@@ -31,6 +35,20 @@ test "the root's folders and files are ranked by untested lines" {
     "src/ [1 stale, 1 no source] 3 9 66.6% ■■■■■■···· 100.0%",
     "main.c 1 40 97.5% ■■■■■■■■■· –",
   ]
+}
+
+test "one untested line in thousands keeps the folder, the file and the function below 100%" {
+  report = Measurement {
+    lines: Map.of_pairs(List.filled_by(3000, at => (at + 1, u64(Int(at > 0))))),
+    functions: [Function { name: "f", first_line: 1, last_line: 3000 }],
+  }
+
+  file = source_file.merge(["src", "a.c"], "x\n".repeat(3000), [report])
+  (keys, name) = each(("", "src/"), ("\r", "a.c"), ("\r\r", "f"))
+  rows = rows_of(frame_of(Coverage.new(["unit"], [file]), keys, (80, 24)))
+  expect rows[1] == "99.9% of 3,000 lines covered, 1 untested"
+  expect rows[3] == "{name} 1 3,000 99.9% ■■■■■■■■■· –"
+  expect rows[22] == "1 [x] unit reaches 2,999 lines (99.9%), 2,999 of them alone"
 }
 
 test "a folder opens, and marks the files that couldn't be measured" {
