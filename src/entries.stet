@@ -116,10 +116,29 @@ fn entry_for(name: Str, target: Target, members: [Member], suite_count: Size) ->
   }
 }
 
-// Puts the most untested lines first. Ties go to the most untaken branches, and then to the most
-// files that couldn't be measured, since those may hide untested code.
+// The most untested lines come first. Ties go to the most untaken branches, then to the most files
+// that couldn't be measured, since those may hide untested code, and then to the name.
+spec fn may_precede(upper: Entry, lower: Entry) -> Bool {
+  (a, b) = (upper.summary.tally, lower.summary.tally)
+  if a.lines - a.covered != b.lines - b.covered { return a.lines - a.covered > b.lines - b.covered }
+  if a.branches - a.taken != b.branches - b.taken {
+    return a.branches - a.taken > b.branches - b.taken
+  }
+
+  if unmeasured(upper) != unmeasured(lower) { return unmeasured(upper) > unmeasured(lower) }
+  upper.name <= lower.name
+}
+
+spec fn unmeasured(entry: Entry) -> Int { entry.stale_files + entry.unreadable_files }
+
+pub spec fn is_ranked(rows: [Entry]) -> Bool {
+  every i in 1..rows.size { may_precede(rows[i - 1], rows[i]) }
+}
+
 pub fn ranked(take entries: List<Entry>) -> List<Entry> {
-  claim is_permutation(result, old entries)
+  claim is_permutation(result, old entries) and is_ranked(result)
+
+  // Whatever the ties do, no row has more untested lines than the one above it.
   claim every i in 1..result.size {
     result[i - 1].summary.tally.lines - result[i - 1].summary.tally.covered
       >= result[i].summary.tally.lines - result[i].summary.tally.covered

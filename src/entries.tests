@@ -37,6 +37,28 @@ test "the most untested comes first" {
   expect untested_in(project(), ["src"]) == ["deep 90", "tiny.c 0"]
 }
 
+// Returns a row with this many untested lines and untaken branches, among many that are covered.
+fn row(name: Str, untested: Size, untaken: Size, stale: Size = 0, unreadable: Size = 0) -> Entry {
+  covered = 90 - 10 * (untested + untaken)
+  tally = Tally { lines: covered + untested, covered, branches: covered + untaken, taken: covered }
+  summary = Summary { tally, shares: [] }
+  Entry { name, target: :folder, summary, stale_files: stale, unreadable_files: unreadable }
+}
+
+test "ties go to untaken branches, then to files that couldn't be measured, and then to the name" {
+  in_order = [
+    row("g", 2, 0),
+    row("f", 1, 2),
+    row("e", 1, 1, stale: 2, unreadable: 1),
+    row("d", 1, 1, unreadable: 2),
+    row("c", 1, 1, stale: 1),
+    row("a", 1, 1),
+    row("b", 1, 1),
+    row("A", 0, 5, stale: 5),
+  ]
+  expect ranked(in_order.reversed()) == in_order
+}
+
 test "switching a suite off ranks everything again, and switching it on undoes that" {
   var coverage = project()
   coverage.toggle(1)
