@@ -18,10 +18,20 @@ data Member { at: Size, child: Child, summary: Summary, is_stale: Bool, is_unrea
 
 data Child { name: Text, is_folder: Bool }
 
-// Whether an entry's line counts are the totals of these files'.
+// Whether each of an entry's numbers is the total of these files'.
 spec fn adds_up(entry: Entry, members: [Member]) -> Bool {
-  entry.summary.tally.lines == members.sum(member => member.summary.tally.lines)
-    and entry.summary.tally.covered == members.sum(member => member.summary.tally.covered)
+  total = entry.summary.tally
+  total.lines == members.sum(member => member.summary.tally.lines)
+    and total.covered == members.sum(member => member.summary.tally.covered)
+    and total.revealed == members.sum(member => member.summary.tally.revealed)
+    and total.branches == members.sum(member => member.summary.tally.branches)
+    and total.taken == members.sum(member => member.summary.tally.taken)
+    and entry.stale_files == members.count(member => member.is_stale)
+    and entry.unreadable_files == members.count(member => member.is_unreadable)
+    and every suite, share in entry.summary.shares {
+      share.reached == members.sum(member => member.summary.shares.get(suite)?.reached else 0)
+        and share.alone == members.sum(member => member.summary.shares.get(suite)?.alone else 0)
+    }
 }
 
 // Whether an entry adds up just those of a folder's files that its name leads to.
@@ -63,13 +73,14 @@ fn children(below: [Member], suite_count: Size) -> List<Entry> {
 }
 
 fn files_below(coverage: Coverage, folder: [Text]) -> List<Member> {
-  // Each file below the folder is there once, with its own numbers.
+  // Each file below the folder is there once, under the right name and with its own numbers.
   claim every at, file in coverage.files.value {
-    result.any(member => member.at == at) == is_below(file.path, folder)
+    result.any(member => member.at == at)
+      == (folder.is_prefix_of(file.path) and file.path != folder)
   }
 
   claim every i in 1..result.size { result[i - 1].at < result[i].at }
-  claim every member in result { coverage.summaries.get(member.at) == member.summary }
+  claim every member in result { describes_its_file(member, coverage, folder) }
 
   var found = List<Member>()
   for at, file in coverage.files.value {
@@ -86,6 +97,15 @@ fn files_below(coverage: Coverage, folder: [Text]) -> List<Member> {
   found
 }
 
+spec fn describes_its_file(member: Member, coverage: Coverage, folder: [Text]) -> Bool {
+  coverage.files.get(member.at) is some(file)
+    and coverage.summaries.get(member.at) == member.summary
+    and file.path.get(folder.size) == member.child.name
+    and member.child.is_folder == (file.path.size != folder.size + 1)
+    and member.is_stale == (file.stale.size > 0)
+    and member.is_unreadable == (file.source is not :text(_))
+}
+
 fn is_below(path: [Text], folder: [Text]) -> Bool {
   path.size > folder.size and path[..folder.size] == folder
 }
@@ -93,6 +113,7 @@ fn is_below(path: [Text], folder: [Text]) -> Bool {
 // Only counts are added up, and never percentages.
 fn entry_for(name: Str, target: Target, members: [Member], suite_count: Size) -> Entry {
   claim adds_up(result, members) and result.name == name and result.target == target
+  claim result.summary.shares.size == suite_count
 
   tally = Tally {
     lines: members.sum(member => member.summary.tally.lines),

@@ -45,6 +45,10 @@ pub fn status(runs: [u64], is_on: [Bool]) -> Status {
 
 // Returns how often the suites that are on ran a line, all together.
 pub fn total_runs(runs: [u64], is_on: [Bool]) -> i128 {
+  claim result == range_list(0, runs.size)
+    .sum(suite => if is_on.get(suite) == true { Int(runs[suite]) } else { 0 })
+  claim (result > 0) == is_reached(runs, is_on)
+
   var total: i128 = 0
   for suite, count in runs {
     if is_on[suite] { total += count }
@@ -93,6 +97,7 @@ pub fn summarize(counts: Counts, is_on: [Bool]) -> Summary {
 }
 
 fn share(counts: Counts, is_on: [Bool], suite: Size) -> Share {
+  claim result.reached == counts.lines.count((_, runs) => (runs.get(suite) else 0) > 0)
   claim result.alone == counts.lines.count((_, runs) => is_only_reached_by(suite, runs, is_on))
 
   Share {
