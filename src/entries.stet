@@ -34,14 +34,19 @@ spec fn adds_up(entry: Entry, members: [Member]) -> Bool {
     }
 }
 
-// Whether an entry adds up just those of a folder's files that its name leads to.
-spec fn adds_up_its_own(entry: Entry, below: [Member]) -> Bool {
-  adds_up(
-    entry,
-    below.filter(
-      member => member.child == Child { name: entry.name, is_folder: entry.target is :folder }
-    ),
-  )
+spec fn child_of(row: Entry) -> Child { Child { name: row.name, is_folder: row.target is :folder } }
+
+// Whether a row adds up just those of a folder's files that its name leads to, and opens them.
+spec fn is_row_for_its_own(row: Entry, below: [Member]) -> Bool {
+  own = below.filter(member => member.child == child_of(row))
+  own.size > 0 and adds_up(row, own) and (row.target is :folder or row.target == :file(own[0].at))
+}
+
+// Whether there's exactly one row for each name that leads to some of these files.
+spec fn has_one_row_each(rows: [Entry], below: [Member]) -> Bool {
+  rows.all_distinct(row => child_of(row)) and every member in below {
+    any row in rows { child_of(row) == member.child }
+  }
 }
 
 // Returns everything at any depth below a folder, as one entry. The root is the empty path.
@@ -53,23 +58,36 @@ pub fn folder_total(coverage: Coverage, folder: [Text]) -> Entry {
 
 // Returns the files and folders that are directly in a folder, ranked.
 pub fn in_folder(coverage: Coverage, folder: [Text]) -> List<Entry> {
-  claim every entry in result { adds_up_its_own(entry, files_below(coverage, folder)) }
+  claim is_ranked(result)
+  claim has_one_row_each(result, files_below(coverage, folder))
+  claim every row in result { is_row_for_its_own(row, files_below(coverage, folder)) }
+
+  // No untested line is left out of the table, or is in it twice.
+  claim result.sum(row => left_in(row.summary))
+    == files_below(coverage, folder).sum(member => left_in(member.summary))
 
   ranked(children(files_below(coverage, folder), coverage.suites.size))
 }
 
+spec fn left_in(summary: Summary) -> Int { summary.tally.lines - summary.tally.covered }
+
 fn children(below: [Member], suite_count: Size) -> List<Entry> {
-  claim every entry in result { adds_up_its_own(entry, below) }
+  claim has_one_row_each(result, below)
+  claim every row in result { is_row_for_its_own(row, below) }
+  claim result.sum(row => left_in(row.summary)) == below.sum(member => left_in(member.summary))
 
-  var found = List<Entry>()
-  for child, members in below.group_by(member => member.child) {
-    invariant every entry in found { adds_up_its_own(entry, below) }
-
+  groups = below.group_by(member => member.child)
+  proof sum_by_groups(below, member => member.child, groups, member => left_in(member.summary))
+  rows = groups.map((child, members) => {
     target: Target = if child.is_folder { :folder } else { :file(members[0].at) }
-    found.push(entry_for(child.name, target, members, suite_count))
+    entry_for(child.name, target, members, suite_count)
+  })
+
+  prove every i, group in groups.entry_list() {
+    left_in(rows[i].summary) == group.value.sum(member => left_in(member.summary))
   }
 
-  found
+  rows
 }
 
 fn files_below(coverage: Coverage, folder: [Text]) -> List<Member> {
@@ -114,6 +132,7 @@ fn is_below(path: [Text], folder: [Text]) -> Bool {
 fn entry_for(name: Str, target: Target, members: [Member], suite_count: Size) -> Entry {
   claim adds_up(result, members) and result.name == name and result.target == target
   claim result.summary.shares.size == suite_count
+  claim left_in(result.summary) == members.sum(member => left_in(member.summary))
 
   tally = Tally {
     lines: members.sum(member => member.summary.tally.lines),
