@@ -40,9 +40,16 @@ pub fn find_gaps(counts: Counts, is_on: [Bool], length: Size) -> List<Bool> {
 
 // Returns the rows for a file with these gaps. `opened` has the folds that the user has opened.
 pub fn fold(gaps: [Bool], opened: [Row]) -> List<Row> {
-  claim covers_in_order(result, gaps.size)
+  claim shows_every_gap(result, gaps)
+
+  // A fold has at least five lines, none of them opened or within two lines of a gap.
   claim every row in result {
-    not row.is_fold() or every at in row.start..row.end { not gaps[at] }
+    row.end == row.start + 1 or is_foldable(gaps, opened, row.start, row.end)
+  }
+
+  // Every such stretch is folded, as far as it goes.
+  claim every row in result {
+    not is_foldable(gaps, opened, row.start, max(row.start + 5, row.end + 1))
   }
 
   var rows = List<Row>(), start = 0
@@ -57,6 +64,12 @@ pub fn fold(gaps: [Bool], opened: [Row]) -> List<Row> {
   rows
 }
 
+pub spec fn shows_every_gap(rows: [Row], gaps: [Bool]) -> Bool {
+  covers_in_order(rows, gaps.size) and every row in rows {
+    row.end == row.start + 1 or every at in row.start..row.end { not gaps[at] }
+  }
+}
+
 // Whether every line is in exactly one row, in order.
 spec fn covers_in_order(rows: [Row], length: Int) -> Bool {
   (rows.last()?.end else 0) == length and every i, row in rows {
@@ -64,7 +77,18 @@ spec fn covers_in_order(rows: [Row], length: Int) -> Bool {
   }
 }
 
+spec fn is_foldable(gaps: [Bool], opened: [Row], start: Int, end: Int) -> Bool {
+  start + 5 <= end <= gaps.size and every at in start..end { is_hideable(gaps, opened, at) }
+}
+
+spec fn is_hideable(gaps: [Bool], opened: [Row], at: Int) -> Bool {
+  (every near in at - 2..=at + 2 { gaps.get(near) != true })
+    and every row in opened { at < row.start or at >= row.end }
+}
+
 fn can_hide(gaps: [Bool], opened: [Row], at: Size) -> Bool {
+  claim result == is_hideable(gaps, opened, at)
+
   nearby = gaps[max(at - context, 0)..min(at + context + 1, gaps.size)]
   not nearby.has(true) and not opened.any(row => row.start <= at < row.end)
 }
