@@ -15,8 +15,22 @@ pub type Listing {
   pub readonly first_column: Size = 0,
   opened: List<Row>,
 }
+  // Whatever the user has done, every line is in one row and no gap is in a fold.
+  claim @gaps.size == @lines.size and folding.shows_every_gap(@rows.value, @gaps.value)
+  claim @rows.value == folding.fold(@gaps.value, @opened)
+
+// Whether the gaps are those that the file has while these suites are on.
+pub spec fn Listing.is_current(self, file: SourceFile, is_on: [Bool]) -> Bool {
+  every at, is_marked in @gaps.value { is_marked == folding.is_gap(file.counts, is_on, at) }
+}
 
 pub fn Listing.new(file: SourceFile, is_on: [Bool]) -> Listing {
+  claim result.is_current(file, is_on)
+  claim if file.source is :text(text) {
+    result.lines.size == text.lines().size
+      and every at, line in result.lines.value { line == text.lines()[at] }
+  }
+
   lines: List<Text> = if file.source is :text(text) {
     text.lines().map(line => Text(line))
   } else {
@@ -48,11 +62,16 @@ pub fn Listing.new(file: SourceFile, is_on: [Bool]) -> Listing {
 
 // Call this when a suite has been switched.
 pub fn Listing.recount(edit self, file: SourceFile, is_on: [Bool]) {
+  claim @is_current(file, is_on)
+
   @gaps = Frozen.of(folding.find_gaps(file.counts, is_on, @lines.size))
-  @refold()
+  @rows = Frozen.of(folding.fold(@gaps.value, @opened))
 }
 
-fn Listing.refold(edit self) { @rows = Frozen.of(folding.fold(@gaps.value, @opened)) }
+fn Listing.refold(edit self, take opened: List<Row>) {
+  @rows = Frozen.of(folding.fold(@gaps.value, opened))
+  @opened = opened
+}
 
 // Returns the position in `rows` of the cursor's row, or 0 if there are no rows.
 pub fn Listing.selected(self) -> Size { @rows.partition_point(row => row.end <= @cursor) }
@@ -71,17 +90,13 @@ pub fn Listing.scroll(edit self, direction: Direction) {
 }
 
 pub fn Listing.open_fold(edit self) {
-  if @current() is some(row) and row.is_fold() {
-    @opened.push(row)
-    @refold()
-  }
+  if @current() is some(row) and row.is_fold() { @refold(@opened + [row]) }
 }
 
 // Opens every fold, or if none is left, closes them all again.
 pub fn Listing.toggle_folds(edit self, file: SourceFile) {
   if file.counts.lines.is_empty() { return }
-  @opened = if @rows.any(row => row.is_fold()) { [Row { start: 0, end: @lines.size }] } else { [] }
-  @refold()
+  @refold(if @rows.any(row => row.is_fold()) { [Row { start: 0, end: @lines.size }] } else { [] })
 }
 
 pub type Direction = forward | backward
