@@ -1,19 +1,52 @@
 // Divides a file's lines among its functions. Lines here count from 0, apart from a report's.
 import ./measurement { Function }
-import ./source_file { Counts, SourceFile }
+import ./source_file { Counts, Runs, SourceFile }
 
 pub data Part { name: Text, counts: Counts = Counts {} }
 
 // `owners` has the position in `parts` for each line. Part 0 is what's outside any function.
 pub data Outline { parts: List<Part>, owners: List<Size> }
 
-// A line belongs to the innermost function around it, so the parts add up to the file.
+// Whether each counted line and branch is in its owner's part and no other, with the same runs.
+pub spec fn Outline.divides(self, counts: Counts) -> Bool {
+  (every line, _ in counts.lines { @has_owner(line) })
+    and (every branch, _ in counts.branches { @has_owner(branch.line) })
+    and every at, part in @parts {
+      has_own(part.counts.lines, counts.lines, line => @owners.get(line - 1) == at)
+        and has_own(
+          part.counts.branches,
+          counts.branches,
+          branch => @owners.get(branch.line - 1) == at,
+        )
+    }
+}
+
+spec fn Outline.has_owner(self, line: Int) -> Bool {
+  @owners.get(line - 1) is some(owner) and owner < @parts.size
+}
+
+spec fn has_own<K: Key>(part: Map<K, Runs>, whole: Map<K, Runs>, is_own: fn(K) -> Bool) -> Bool {
+  every key: K {
+    part.get(key) == if is_own(key) { whole.get(key) } else { none }
+  }
+}
+
+// A line belongs to the innermost function around it.
 pub fn outline(file: SourceFile, lines: [Text]) -> Outline {
+  claim result.divides(file.counts)
+
+  // The parts add up to the file.
+  claim result.parts.sum(part => part.counts.lines.size) == file.counts.lines.size
+
   functions = one_for_each_start(file.functions)
   starts = Set.of(functions.map(function => function.first_line - 1))
   var parts: List<Part> = [Part { name: "(outside any function)" }]
   var owners = List.filled(lines.size, Size(0))
   for function in functions {
+    invariant every part in parts {
+      part.counts.lines.size == 0 and part.counts.branches.size == 0
+    }
+
     start = function.first_line - 1
     end = function.last_line
       else guess_end(lines, start, at => starts.has(at) or file.counts.lines.has(at + 1))
@@ -21,8 +54,41 @@ pub fn outline(file: SourceFile, lines: [Text]) -> Outline {
     parts.push(Part { name: readable_name(function.name, lines[start]) })
   }
 
-  for line, runs in file.counts.lines { parts[owners[line - 1]].counts.lines[line] = runs }
+  for line, runs in file.counts.lines {
+    invariant every done, _ in file.counts.lines {
+      _rest.has(done) or Outline { parts, owners }.has_owner(done)
+    }
+
+    invariant every at, part in parts {
+      part.counts.branches.size == 0
+        and has_own(
+          part.counts.lines,
+          file.counts.lines,
+          done => not _rest.has(done) and owners.get(done - 1) == at,
+        )
+    }
+
+    invariant parts.sum(part => part.counts.lines.size) + _rest.size() == file.counts.lines.size
+
+    parts[owners[line - 1]].counts.lines[line] = runs
+  }
+
   for branch, runs in file.counts.branches {
+    invariant every done, _ in file.counts.branches {
+      _rest.has(done) or Outline { parts, owners }.has_owner(done.line)
+    }
+
+    invariant every at, part in parts {
+      has_own(part.counts.lines, file.counts.lines, line => owners.get(line - 1) == at)
+        and has_own(
+          part.counts.branches,
+          file.counts.branches,
+          done => not _rest.has(done) and owners.get(done.line - 1) == at,
+        )
+    }
+
+    invariant parts.sum(part => part.counts.lines.size) == file.counts.lines.size
+
     parts[owners[branch.line - 1]].counts.branches[branch] = runs
   }
 
