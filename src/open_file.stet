@@ -19,8 +19,48 @@ pub type OpenFile {
   outline: Frozen<Outline>,
 }
 
+// Whether the gaps and the functions' numbers are those for the suites that are on now.
+pub spec fn OpenFile.is_current(self, coverage: Coverage) -> Bool {
+  @belongs_to(coverage)
+    and @listing.is_current(coverage.files[@at], coverage.is_on)
+    and (@choices is not some(choices)
+      or lists_parts(choices.rows.value, @outline.value, coverage.is_on))
+}
+
+pub spec fn OpenFile.belongs_to(self, coverage: Coverage) -> Bool {
+  @at < coverage.files.size and @outline.divides(coverage.files[@at].counts)
+}
+
+// Whether each part that has anything to count has one row, with its own name and numbers.
+spec fn lists_parts(rows: [Entry], outline: Outline, is_on: [Bool]) -> Bool {
+  rows.all_distinct(row => row.target)
+    and (every row in rows { is_row_for_its_part(row, outline, is_on) })
+    and every at, part in outline.parts {
+      part.counts.lines.size + part.counts.branches.size == 0
+        or any row in rows { row.target == :function(at) }
+    }
+}
+
+// Without this lemma, the proof for a ranked table takes a long search.
+proof fn order_is_ignored(rows: [Entry], listed: [Entry], outline: Outline, is_on: [Bool]) {
+  require is_permutation(rows, listed), lists_parts(listed, outline, is_on)
+  claim lists_parts(rows, outline, is_on)
+
+  permutation_has_same_items(rows, listed)
+  permutation_distinct(rows, listed, row => row.target)
+}
+
+spec fn is_row_for_its_part(row: Entry, outline: Outline, is_on: [Bool]) -> Bool {
+  row.target is :function(at)
+    and outline.parts.get(at) is some(part)
+    and row.name == part.name
+    and row.summary == tally.summarize(part.counts, is_on)
+}
+
 // Starts at the function with the most untested lines, or if there are none, in the source.
 pub fn OpenFile.new(coverage: Coverage, at: Size) -> OpenFile {
+  claim result.at == at and result.is_current(coverage)
+
   listing = Listing.new(coverage.files[at], coverage.is_on)
   outline = Frozen.of(functions.outline(coverage.files[at], listing.lines.value))
   var file = OpenFile { at, listing, outline }
@@ -73,15 +113,29 @@ pub fn OpenFile.act(edit self, coverage: Coverage, action: FileAction) {
 
 // Call this when a suite has been switched.
 pub fn OpenFile.recount(edit self, coverage: Coverage) {
+  claim if (old self).belongs_to(coverage) { @is_current(coverage) }
+
   @listing.recount(coverage.files[@at], coverage.is_on)
   if @choices is some(choices) { @list_functions(coverage, selecting: choices.current()) }
 }
 
 fn OpenFile.list_functions(edit self, coverage: Coverage, selecting: Entry?) {
+  claim @choices is some(choices)
+    and lists_parts(choices.rows.value, @outline.value, coverage.is_on)
+
+  rows = entries.ranked(@function_rows(coverage))
+
+  proof order_is_ignored(rows, @function_rows(coverage), @outline.value, coverage.is_on)
+  @choices = Ranking.new(rows, selecting)
+  @show_choice()
+}
+
+fn OpenFile.function_rows(self, coverage: Coverage) -> List<Entry> {
+  claim lists_parts(result, @outline.value, coverage.is_on)
+
   var rows = List.filled_by(@outline.parts.size, part => @entry_for(coverage, part))
   if rows[0].summary.tally == tally.Tally {} { _ = rows.remove(0) }
-  @choices = Ranking.new(entries.ranked(rows), selecting)
-  @show_choice()
+  rows
 }
 
 fn OpenFile.entry_for(self, coverage: Coverage, part: Size) -> Entry {

@@ -3,10 +3,18 @@ import ./entries { Entry }
 
 pub type Ranking { pub readonly rows: Frozen<List<Entry>>, pub readonly selected: Size }
   claim @selected < @rows.size
+  claim entries.is_ranked(@rows.value)
 
 // Selects the row for `wanted` if there is one, and otherwise the first.
 pub fn Ranking.new(take rows: List<Entry>, wanted: Entry? = none) -> Ranking {
   require not rows.is_empty()
+  proved require entries.is_ranked(rows)
+  claim identical(result.rows.value, old rows)
+  claim if (old rows).any(row => row.name == wanted?.name and row.target == wanted?.target) {
+    result.current().name == wanted?.name and result.current().target == wanted?.target
+  } else {
+    result.selected == 0
+  }
 
   selected =
     rows.find_where(row => row.name == wanted?.name and row.target == wanted?.target) else 0
