@@ -22,14 +22,31 @@ pub type App {
   pub readonly is_help_open: Bool = false,
   pub readonly suite_cursor: Size? = none,  // None unless the list of suites has the focus.
 }
+  // After any action, what's shown is for this folder and for the suites that are on now.
+  claim @contents.rows.value == entries.in_folder(@coverage, @folder)
+  claim @folder_total == entries.folder_total(@coverage, @folder)
+  claim if @file is some(file) { file.is_current(@coverage) }
+  // An open file's heading comes from the selected row.
+  claim if @file is some(file) { @contents.current().target == :file(file.at) }
 
 pub fn App.new(take coverage: Coverage) -> App {
-  folder_total = entries.folder_total(coverage, [])
-  contents = Ranking.new(entries.in_folder(coverage, []))
+  claim identical(result.coverage, old coverage)
+
+  (contents, folder_total) = list_folder(coverage, [], selecting: none)
   App { coverage, folder: [], folder_total, contents }
 }
 
 pub fn App.act(edit self, action: Action) {
+  claim identical(@coverage.files, old @coverage.files)
+
+  // The suite that was asked for is switched, and no other.
+  claim @coverage.is_on
+    == if (old self).suite_switched_by(action) is some(suite) {
+      (old @coverage.is_on).with_item_at(suite, not (old @coverage.is_on)[suite])
+    } else {
+      old @coverage.is_on
+    }
+
   match action {
     :move(motion) => @move(motion)
     :open => @open()
@@ -38,6 +55,14 @@ pub fn App.act(edit self, action: Action) {
     :toggle(suite) => if suite < @coverage.suites.size { @toggle(suite) }
     :toggle_help => @is_help_open = not @is_help_open
     :switch_focus => @suite_cursor = if @suite_cursor is none { 0 } else { none }
+  }
+}
+
+spec fn App.suite_switched_by(self, action: Action) -> Size? {
+  match action {
+    :toggle(suite) if suite < @coverage.suites.size => suite
+    :open => @suite_cursor
+    else => none
   }
 }
 
@@ -58,7 +83,7 @@ fn App.open(edit self) {
     @file = OpenFile.new(@coverage, at)
   } else {
     @folder.push(@contents.current().name)
-    @list_folder(selecting: none)
+    (@contents, @folder_total) = list_folder(@coverage, @folder, selecting: none)
   }
 }
 
@@ -68,18 +93,25 @@ fn App.back(edit self) {
   } else if edit @file is some(file) {
     if not file.back(@coverage) { @file = none }
   } else if @folder.pop() is not none {
-    @list_folder(selecting: @folder_total)
+    (@contents, @folder_total) = list_folder(@coverage, @folder, selecting: @folder_total)
   }
 }
 
 // The selection stays on what it was on, wherever that now ranks.
 fn App.toggle(edit self, suite: Size) {
   @coverage.toggle(suite)
-  @list_folder(selecting: @contents.current())
+  proof entries.file_keeps_its_row(
+    @contents.current(),
+    entries.in_folder(@coverage, @folder),
+    @coverage.files.value,
+    @folder,
+  )
+  (@contents, @folder_total) = list_folder(@coverage, @folder, selecting: @contents.current())
   if edit @file is some(file) { file.recount(@coverage) }
 }
 
-fn App.list_folder(edit self, selecting: Entry?) {
-  @contents = Ranking.new(entries.in_folder(@coverage, @folder), selecting)
-  @folder_total = entries.folder_total(@coverage, @folder)
+// Returns a folder's table and its total.
+fn list_folder(coverage: Coverage, folder: [Text], selecting: Entry?) -> (Ranking, Entry) {
+  contents = Ranking.new(entries.in_folder(coverage, folder), selecting)
+  (contents, entries.folder_total(coverage, folder))
 }

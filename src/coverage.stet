@@ -15,6 +15,9 @@ pub type Coverage {
 
 // Every suite starts switched on.
 pub fn Coverage.new(take suites: List<Text>, take files: List<SourceFile>) -> Coverage {
+  claim identical(result.files.value, old files) and result.suites == old suites
+  claim not result.is_on.has(false)
+
   is_on = List.filled(suites.size, true)
   summaries = summarize_each(files, is_on)
   Coverage { suites, is_on, files: Frozen.of(files), summaries }

@@ -1,5 +1,6 @@
 // The rows of a ranked table.
 import ./coverage { Coverage }
+import ./source_file { SourceFile }
 import ./tally { Share, Summary, Tally }
 
 // A file is known by its position in the Coverage, and a function by its position in the Outline.
@@ -66,7 +67,62 @@ pub fn in_folder(coverage: Coverage, folder: [Text]) -> List<Entry> {
   claim result.sum(row => left_in(row.summary))
     == files_below(coverage, folder).sum(member => left_in(member.summary))
 
-  ranked(children(files_below(coverage, folder), coverage.suites.size))
+  claim opens_every_file(result, coverage.files.value, folder)
+
+  below = files_below(coverage, folder)
+  rows = ranked(children(below, coverage.suites.size))
+  prove every row in rows { opens_its_file(row, coverage.files.value, folder) } by {
+    first_member_is_first_file(row, below, coverage, folder)
+  }
+
+  rows
+}
+
+proof fn first_member_is_first_file(
+  row: Entry,
+  below: [Member],
+  coverage: Coverage,
+  folder: [Text],
+) {
+  require is_row_for_its_own(row, below), lists_files_below(below, coverage, folder)
+  claim opens_its_file(row, coverage.files.value, folder)
+
+  if below.find_where(member => member.child == child_of(row)) is some(first) {
+    prove below.filter(member => member.child == child_of(row))[0] == below[first]
+    prove every member in below {
+      member.child != child_of(row) or below[first].at <= member.at
+    }
+  }
+}
+
+// Switching a suite never takes a file's row away.
+pub proof fn file_keeps_its_row(row: Entry, rows: [Entry], files: [SourceFile], folder: [Text]) {
+  require opens_its_file(row, files, folder), opens_every_file(rows, files, folder)
+  claim if row.target is :file(_) {
+    any kept in rows { kept.name == row.name and kept.target == row.target }
+  }
+
+  if row.target is :file(at) { prove is_directly_in(files[at].path, folder) }
+}
+
+// Whether each file that's directly in the folder has a row, and each file's row opens that file.
+pub spec fn opens_every_file(rows: [Entry], files: [SourceFile], folder: [Text]) -> Bool {
+  (every row in rows { opens_its_file(row, files, folder) }) and every file in files {
+    not is_directly_in(file.path, folder) or any row in rows {
+      row.name == file.path[folder.size] and row.target is :file(_)
+    }
+  }
+}
+
+pub spec fn opens_its_file(row: Entry, files: [SourceFile], folder: [Text]) -> Bool {
+  :file(at) = row.target else return true
+  at < files.size and every i in 0..=at {
+    (is_directly_in(files[i].path, folder) and files[i].path[folder.size] == row.name) == (i == at)
+  }
+}
+
+spec fn is_directly_in(path: [Text], folder: [Text]) -> Bool {
+  folder.is_prefix_of(path) and path.size == folder.size + 1
 }
 
 spec fn left_in(summary: Summary) -> Int { summary.tally.lines - summary.tally.covered }
@@ -91,14 +147,7 @@ fn children(below: [Member], suite_count: Size) -> List<Entry> {
 }
 
 fn files_below(coverage: Coverage, folder: [Text]) -> List<Member> {
-  // Each file below the folder is there once, under the right name and with its own numbers.
-  claim every at, file in coverage.files.value {
-    result.any(member => member.at == at)
-      == (folder.is_prefix_of(file.path) and file.path != folder)
-  }
-
-  claim every i in 1..result.size { result[i - 1].at < result[i].at }
-  claim every member in result { describes_its_file(member, coverage, folder) }
+  claim lists_files_below(result, coverage, folder)
 
   var found = List<Member>()
   for at, file in coverage.files.value {
@@ -113,6 +162,17 @@ fn files_below(coverage: Coverage, folder: [Text]) -> List<Member> {
   }
 
   found
+}
+
+// Whether each file below the folder is there once, under the right name and with its own numbers.
+spec fn lists_files_below(members: [Member], coverage: Coverage, folder: [Text]) -> Bool {
+  (every at, file in coverage.files.value {
+    (any member in members { member.at == at })
+      == (folder.is_prefix_of(file.path) and file.path != folder)
+  })
+    and every i, member in members {
+      describes_its_file(member, coverage, folder) and every j in 0..i { members[j].at < member.at }
+    }
 }
 
 spec fn describes_its_file(member: Member, coverage: Coverage, folder: [Text]) -> Bool {

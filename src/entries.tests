@@ -1,5 +1,4 @@
 import ./measurement { Measurement }
-import ./source_file { SourceFile }
 
 // A file of `length` lines, of which each of two suites ran the first few.
 fn file(path: Str, length: Size, unit: Size, browser: Size) -> SourceFile {
