@@ -64,29 +64,36 @@ fn stem(path: Str) -> Text {
 fn Root.locate(self, name: Str) -> Text {
   stripped = @prefixes.filter_map(prefix => below(prefix, name)).first() else name
   absolute =
-    normalized(if stripped.starts_with("/") { stripped } else { "{@real_path}/{stripped}" })
+    @normalized(if stripped.starts_with("/") { stripped } else { "{@real_path}/{stripped}" })
   relative = @path.relative_path_of(absolute) catch _ { return absolute }
-  inside = @path.inside(relative) else return absolute
+  if @path.inside(relative) is none { return absolute }
 
   // If links can't be followed, reading the file will fail too, and that's where it's reported.
-  real = io.real_path(inside) catch _ { return relative }
+  real = @follow_links(absolute) else return relative
   below(@real_path, real) else relative
+}
+
+// Returns where an absolute path really leads, or none unless that's something below the root.
+fn Root.follow_links(self, absolute: Str) -> Text? {
+  relative = @path.relative_path_of(absolute) catch _ { return none }
+  io.real_path(try @path.inside(relative)) catch _ { return none }
 }
 
 fn below(folder: Str, path: Str) -> Text? { try path.strip_prefix("{folder.trim_suffix("/")}/") }
 
 // Takes each ., .. and repeated slash out of an absolute path.
-fn normalized(absolute: Str) -> Text {
-  var names = List<Str>()
+fn Root.normalized(self, absolute: Str) -> Text {
+  var path = ""
   for name in absolute.split('/') {
     match name {
       "" | "." => {}
-      ".." => _ = names.pop()
-      else => names.push(name)
+      // After a link, .. is the folder above the link's target, and not the one that it's in.
+      ".." => path = (@follow_links(path) else path).cut_last('/').0
+      else => path.add("/{name}")
     }
   }
 
-  "/" + names.join("/")
+  if path.is_empty() { "/" } else { path }
 }
 
 fn Root.read_source(self, located: Str, reports: [Measurement]) -> SourceFile {

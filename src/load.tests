@@ -24,6 +24,25 @@ test "a file is counted once, however the reports spell it" {
   expect loaded.files[0].counts.lines == Map.of_pairs([(1, [1, 1]), (2, [0, 0])])
 }
 
+test "the .. after a link leads out of the link's target, as it did for the compiler" {
+  write_sources()
+  io.save("project/a.c", "another\nfile\n")
+  io.make_folders("project/src/deep")
+  file_details.make_symlink("src/deep", "project/build")
+  spelling = each("build/../a.c", "{io.real_path("project")}/build/./../a.c", "build/../../src/a.c")
+  io.save("unit.info", record(spelling))
+  expect paths(read(["unit.info"], "project", [])) == ["src/a.c"]
+}
+
+test "the .. after a folder that's gone, such as a build folder, leads to the one above" {
+  write_sources()
+  io.save(
+    "unit.info",
+    record(each("out/obj/../../src/a.c", "/../..{io.real_path("project")}/src/a.c")),
+  )
+  expect paths(read(["unit.info"], "project", [])) == ["src/a.c"]
+}
+
 test "a report that's stale for one file still counts for another" {
   write_sources()
   io.save("project/short.c", "one\n")
