@@ -1,8 +1,11 @@
-// Compares the whole program, from the text of the reports to each table, with a plain model that's
-// written from SPEC.md and shares no code with it.
+// Compares the whole program, from the text of the reports to each table and the screen, with a
+// plain model that's written from SPEC.md and shares no code with it.
 import io
+import random
 import system { FakeDisk }
+import extra/term_ui as ui
 import ./load
+import ./view
 
 with Fs, Disk, FileInfo, FileControl = FakeDisk.new()
 
@@ -95,18 +98,21 @@ fn expect_file_as_modeled(file: OpenFile, facts: [Fact], is_on: [Bool]) {
 
 type Step = down | open | back | toggle(Suite)
 
+fn take_step(edit app: App, edit is_on: List<Bool>, step: Step) {
+  if step is :toggle(suite) { is_on[suite] = not is_on[suite] }
+  app.act(match step {
+    :down => :move(:down(1))
+    :open => :open
+    :back => :back
+    :toggle(suite) => :toggle(suite)
+  })
+}
+
 test "every table agrees with the model, after any steps" (facts: List<Fact>, steps: List<Step>) {
   run_as_written()  // A disk that fails only stops the program from starting.
   var app = load_app(facts), is_on = List.filled(suite_count, true)
   for step in steps.first_items(20) {
-    if step is :toggle(suite) { is_on[suite] = not is_on[suite] }
-    app.act(match step {
-      :down => :move(:down(1))
-      :open => :open
-      :back => :back
-      :toggle(suite) => :toggle(suite)
-    })
-
+    take_step(edit app, edit is_on, step)
     folder = app.folder.map(name => name + "/").join("")
     expect_as_modeled(app.folder_total, counted(facts, folder), is_on)
     expect_ranked(app.contents.rows.value)
@@ -122,5 +128,138 @@ test "every table agrees with the model, after any steps" (facts: List<Fact>, st
     if app.file is some(file) {
       expect_file_as_modeled(file, counted(facts, folder + app.contents.current().name), is_on)
     }
+  }
+}
+
+// Returns the screen's rows, with single spaces between their words.
+fn screen_of(edit app: App) -> List<Text> {
+  var session = ui.Session.new((100, 24))
+  frame = session.render((edit provider) => with ui.View = edit provider { view.show(edit app) })
+  frame.text().lines().map(row => squeezed(row))
+}
+
+fn squeezed(row: Str) -> Text { row.words().list().join(" ") }
+
+fn percentage(part: Int, whole: Int) -> Text {
+  if whole == 0 { "–" } else { "{100 * part / whole}.{1000 * part / whole % 10}%" }
+}
+
+data Totals { lines: Int, covered: Int, revealed: Int, branches: Int, taken: Int }
+
+fn totals(facts: [Fact], is_on: [Bool]) -> Totals {
+  ran = facts.filter(fact => fact.runs > 0 and is_on[fact.suite])
+  covered = distinct(ran, fact => fact.branch is none)
+  Totals {
+    lines: distinct(facts, fact => fact.branch is none),
+    covered,
+    revealed: distinct(facts, fact => fact.branch is none and fact.runs > 0) - covered,
+    branches: distinct(facts, fact => fact.branch is not none),
+    taken: distinct(ran, fact => fact.branch is not none),
+  }
+}
+
+fn stale_mark(facts: [Fact], prefix: Str, is_folder: Bool) -> Text {
+  stale = facts.filter(fact => paths[fact.file].starts_with(prefix) and fact.line > file_length)
+  count = Set.of(stale.map(fact => fact.file)).size
+  if count == 0 { "" } else if is_folder { " [{count} stale]" } else { " [stale]" }
+}
+
+fn heading_for(total: Totals) -> Text {
+  if total.lines == 0 { return "No lines counted" }
+  part = "{percentage(total.covered, total.lines)} of {total.lines.with_noun("line")}"
+  revealed = if total.revealed > 0 { " ({total.revealed} revealed)" } else { "" }
+  "{part} covered, {total.lines - total.covered} untested{revealed}"
+}
+
+fn table_row_for(name: Str, total: Totals) -> Text {
+  branches = percentage(total.taken, total.branches)
+  if total.lines == 0 { return "{name} – 0 – {branches}" }
+  revealed = if total.revealed > 0 { " +{total.revealed}" } else { "" }
+  bar = "■".repeat(10 * total.covered / total.lines).pad_end(10).replace(" ", "·")
+  part = percentage(total.covered, total.lines)
+  "{name} {total.lines - total.covered}{revealed} {total.lines} {part} {bar} {branches}"
+}
+
+fn source_row_for(line: Int, facts: [Fact], is_on: [Bool]) -> Text {
+  here = facts.filter(fact => fact.line == line)
+  own = here.filter(fact => fact.branch is none)
+  runs = own.sum(fact => if is_on[fact.suite] { fact.runs } else { 0 })
+  marks = List.filled_by(suite_count, suite => {
+    if own.any(fact => fact.suite == suite and fact.runs > 0) { "{suite + 1}" } else { Text("·") }
+  })
+
+  var row = "{line}"
+  if not own.is_empty() {
+    row.add(" {if runs == 0 { "✗ " } else { "" }}{runs} [{marks.join("")}]")
+  }
+
+  total = totals(here, is_on)
+  if total.branches > 0 { row.add(" {total.taken}/{total.branches}") }
+  row + " │ x"
+}
+
+fn expect_file_on_screen(screen: [Text], file: OpenFile, facts: [Fact], is_on: [Bool]) {
+  for line in 1..=file_length {
+    here = totals(facts.filter(fact => fact.line == line), is_on)
+    is_gap = here.covered < here.lines or here.taken < here.branches
+    is_shown = screen.any(row => row.starts_with("{line} ") and row.ends_with("│ x"))
+    expect screen.has(source_row_for(line, facts, is_on))
+      or (not is_gap and not is_shown and screen.any(row => row.contains("lines folded")))
+  }
+
+  choices = file.choices else return
+  for at, row in choices.rows.value {
+    own = facts.filter(fact => (2 <= fact.line <= 4) == (row.name == "middle"))
+    expect screen[3 + at] == table_row_for(row.name, totals(own, is_on))
+  }
+}
+
+fn expect_screen_as_modeled(edit app: App, facts: [Fact], is_on: [Bool]) {
+  screen = screen_of(edit app)
+  folder = app.folder.map(name => name + "/").join("")
+  path = if app.file is none { folder } else { folder + app.contents.current().name }
+  expect screen[0] == "Project/{path}".trim_suffix("/").replace("/", " › ")
+  expect screen[1]
+    == heading_for(totals(counted(facts, path), is_on)) + stale_mark(facts, path, app.file is none)
+  if app.file is some(file) {
+    return expect_file_on_screen(screen, file, counted(facts, path), is_on)
+  }
+
+  for at, row in app.contents.rows.value {
+    name = row.name + if row.target is :folder { "/" } else { "" }
+    marked = name + stale_mark(facts, folder + name, row.target is :folder)
+    expect screen[3 + at] == table_row_for(marked, totals(counted(facts, folder + name), is_on))
+  }
+}
+
+// A generated list of facts is short, so it seldom has two about one line. This draws many.
+fn many_facts(seed: u64) -> List<Fact> {
+  var rng = random.new(seed)
+  List.filled_by(rng.below(150), _ => Fact {
+    suite: rng.below(suite_count),
+    file: rng.below(paths.size),
+    line: if rng.below(40) == 0 { file_length + 1 } else { 1 + rng.below(file_length) },
+    branch: if rng.below(4) == 0 { rng.below(2) == 0 } else { none },
+    runs: rng.below(3),
+  })
+}
+
+test "the screen shows the model's numbers, from the root down to the source" (
+  seed: u64,
+  steps: List<Step>,
+) {
+  run_as_written()  // A disk that fails only stops the program from starting.
+  facts = many_facts(seed)
+  var app = load_app(facts), is_on = List.filled(suite_count, true)
+  for step in steps.first_items(8) {
+    take_step(edit app, edit is_on, step)
+    expect_screen_as_modeled(edit app, facts, is_on)
+  }
+
+  // Whatever the steps were, go on down to a file, and switch a suite there.
+  while app.file is none { app.act(:open) }
+  for step in [Step.toggle(Int(seed % suite_count)), :open] {
+    take_step(edit app, edit is_on, step)
+    expect_screen_as_modeled(edit app, facts, is_on)
   }
 }
