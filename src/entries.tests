@@ -78,6 +78,7 @@ test "files that couldn't be measured are counted, and rank above covered ones" 
 
 test "a deleted file and a folder that took its name are kept apart" {
   gone = SourceFile { path: ["a"], source: :unreadable("it's a folder") }
-  listed = in_folder(Coverage.new(["a", "b"], [gone, file("a/b.c", 1, 0, 0)]), [])
-  expect listed.map(entry => entry.target) == [:folder, :file(0)]
+  coverage = Coverage.new(["a", "b"], [gone, file("a/b.c", 1, 0, 0)])
+  expect in_folder(coverage, []).map(entry => entry.target) == [:folder, :file(0)]
+  expect in_folder(coverage, ["a"]).map(entry => entry.target) == [:file(1)]
 }

@@ -24,6 +24,10 @@ test "functions are read in each version's form" {
     == [Function { name: "f", first_line: 2, last_line: 6 }, Function { name: "g", first_line: 8 }]
 }
 
+test "a function can end on the line that it starts on" {
+  expect read_record("FN:4,4,f").functions == [Function { name: "f", first_line: 4, last_line: 4 }]
+}
+
 test "records for one file are added together, however it's spelled" {
   files = read("TN:a\nSF:a.c\nDA:1,2\nend_of_record\nTN:b\nSF:./a.c\nDA:1,3\nDA:2,0\nend_of_record")
   expect files == Map.of_pairs([("a.c", Measurement { lines: Map.of_pairs([(1, 5), (2, 0)]) })])
@@ -58,6 +62,19 @@ test "a damaged report is refused, with the line at fault" {
     line_number: 3,
     problem: :too_many_runs,
   }
+}
+
+test "a record that lacks its end is refused, even if the next one is whole" {
+  expect read("SF:a.c\nDA:1,0\nSF:b.c\nDA:1,1\nend_of_record") fails Invalid {
+    line_number: 3,
+    problem: :unfinished,
+  }
+}
+
+test "a report that's cut anywhere inside a record is refused" {
+  record = "SF:b.c\n#LINES:20\nFN:1,12,f\nDA:12,10\nBRDA:12,0,0,10\nLF:1\nend_of_record"
+  kept = record[..each(1..record.size)]
+  expect read("SF:a.c\nDA:1,1\nend_of_record\n{kept}") fails Invalid { .. }
 }
 
 test "any fields are read or refused, with no panic" (fields: List<u8>) {

@@ -65,6 +65,18 @@ test "a file that's missing or outside the root is listed, but isn't read or cou
   expect loaded.summaries.map(summary => summary.tally.lines) == [2, 0, 0, 0]
 }
 
+test "one readable file is enough, even if it isn't the first" {
+  write_sources()
+  io.save("unit.info", record("gone.c") + record("src/a.c"))
+  expect read(["unit.info"], "project", []).summaries.map(summary => summary.tally.lines) == [0, 2]
+}
+
+test "the first prefix that fits is the one that's stripped" {
+  write_sources()
+  io.save("unit.info", record("/ci/src/a.c"))
+  expect paths(read(["unit.info"], "project", ["/other", "/ci", "/ci/src"])) == ["src/a.c"]
+}
+
 test "a report can't read a file outside the root through a link" {
   write_sources()
   io.save("secret", "one\ntwo\n")

@@ -56,6 +56,16 @@ pub fn merge(take path: List<Text>, take text: Text, reports: [Measurement]) -> 
     }
   }
 
+  // A stale report's functions are left out too, as they'd divide the file in the wrong places.
+  claim every function: Function {
+    result.functions.has(function) == any report in reports {
+      report.fits(text.lines().size) and report.functions.has(function)
+    }
+  }
+
+  claim result.path == old path and result.source == :text(old text)
+  claim result.length == text.lines().size
+
   length = text.lines().size
   var stale = Map<Int, Mismatch>()
   for suite, report in reports {
