@@ -55,6 +55,40 @@ test "a function with no stated end is followed by its indentation" {
   expect outline_of(python, starting_at([1])).owners == [1, 1, 1, 1, 1, 1, 0, 0]
 }
 
+// Returns the owners in a file whose one function starts on its first line, and has no stated end.
+fn guessed_owners(lines: [Text], counted: [Int]) -> List<Size> {
+  report = Measurement {
+    lines: Map.of(counted, line => (line, u64(1))),
+    functions: starting_at([1]),
+  }
+
+  outline(source_file.merge(["a"], "x\n".repeat(lines.size), [report]), lines).owners
+}
+
+test "a guessed end doesn't depend on the lines around it being executable" {
+  c: List<Text> = [`void f() {`, "  g();", "}", "// A table.", "int x[] = \{", "  h(),", "};"]
+  python: List<Text> = ["def f():", "  g()", "# A comment.", "  g()", "h(", "  1)", ""]
+  expect guessed_owners(c, counted: [2, 6]) == [1, 1, 1, 0, 0, 0, 0]
+  expect guessed_owners(python, counted: [2, 4, 5]) == [1, 1, 1, 1, 0, 0, 0]
+}
+
+type Line = Int where 1 <= it <= 9
+
+test "a line's function is the last to start of those around it" (ends: List<(Line, Line)>) {
+  functions = ends.map(((a, b)) => Function {
+    name: "from {min(a, b)}",
+    first_line: min(a, b),
+    last_line: max(a, b),
+  })
+
+  found = outline_of(List.filled(9, "x"), functions)
+  for line in 1..=9 {
+    starts = ends.filter(((a, b)) => min(a, b) <= line <= max(a, b)).map(((a, b)) => min(a, b))
+    expect found.parts[found.owners[line - 1]].name
+      == if starts.max() is some(start) { "from {start}" } else { "(outside any function)" }
+  }
+}
+
 test "the parts add up to the file, however the functions overlap" (spans: List<(u8, u8?)>) {
   functions = spans.map(((first, last)) => Function {
     name: "f",
