@@ -31,6 +31,11 @@ fn counted(facts: [Fact], prefix: Str) -> List<Fact> {
   })
 }
 
+// Every file has one function, "middle", and its other lines are outside any.
+fn in_function(facts: [Fact], name: Str) -> List<Fact> {
+  facts.filter(fact => (2 <= fact.line <= 4) == (name == "middle"))
+}
+
 fn distinct(facts: [Fact], keep: fn(Fact) -> Bool) -> Int {
   Set.of(
     facts.filter(keep).map(fact => "{fact.file} {fact.line} {fact.branch.map(b => "{b}") else ""}")
@@ -87,13 +92,7 @@ fn expect_file_as_modeled(file: OpenFile, facts: [Fact], is_on: [Bool]) {
 
   choices = file.choices else return
   expect_ranked(choices.rows.value)
-  for row in choices.rows.value {
-    expect_as_modeled(
-      row,
-      facts.filter(fact => (2 <= fact.line <= 4) == (row.name == "middle")),
-      is_on,
-    )
-  }
+  for row in choices.rows.value { expect_as_modeled(row, in_function(facts, row.name), is_on) }
 }
 
 type Step = down | open | back | toggle(Suite)
@@ -198,6 +197,72 @@ fn source_row_for(line: Int, facts: [Fact], is_on: [Bool]) -> Text {
   row + " │ x"
 }
 
+// Returns what the list of suites says about a suite's part in a folder, a file or a function.
+fn share_note_for(suite: Int, facts: [Fact], is_on: [Bool]) -> Text {
+  ran = facts.filter(fact => fact.branch is none and fact.runs > 0)
+  reached = distinct(ran, fact => fact.suite == suite)
+  if reached == 0 { return "reaches nothing here" }
+  others = distinct(ran, fact => fact.suite != suite and is_on[fact.suite])
+  alone = distinct(ran, fact => fact.suite == suite or is_on[fact.suite]) - others
+  part = percentage(reached, totals(facts, is_on).lines)
+  count = if alone == 0 { "none" } else { "{alone}" }
+  ending = if is_on[suite] { "alone" } else { "now untested" }
+  "reaches {reached.with_noun("line")} ({part}), {count} of them {ending}"
+}
+
+// The same for one line, given the facts about it.
+fn line_note_for(suite: Int, facts: [Fact]) -> Text {
+  var parts = List<Text>()
+  if facts.any(fact => fact.branch is none) {
+    runs =
+      facts.sum(fact => if fact.suite == suite and fact.branch is none { fact.runs } else { 0 })
+    parts.push(match runs {
+      0 => "never ran it"
+      1 => "ran it once"
+      else => "ran it {runs} times"
+    })
+  }
+
+  branches = facts.filter(fact => fact.branch is not none)
+  if not branches.is_empty() {
+    taken = distinct(branches, fact => fact.suite == suite and fact.runs > 0)
+    parts.push("took {taken} of {distinct(branches, _ => true).with_noun("branch", "branches")}")
+  }
+
+  if parts.is_empty() { "–" } else { parts.join(", ") }
+}
+
+// Returns what's selected, and what a suite does there unless its report is stale.
+fn suite_note_for(suite: Int, app: App, facts: [Fact], is_on: [Bool]) -> (Text, Text) {
+  name = app.contents.current().name
+  file = app.file else return (name, share_note_for(suite, facts, is_on))
+  if file.choices?.current().name is some(function) {
+    return (function, share_note_for(suite, in_function(facts, function), is_on))
+  }
+
+  row = file.listing.current() else panic("every file has lines")
+  here = facts.filter(fact => row.start < fact.line <= row.end)
+  if row.end == row.start + 1 { return ("line {row.end}", line_note_for(suite, here)) }
+  reached = distinct(here, fact => fact.suite == suite and fact.branch is none and fact.runs > 0)
+  ("lines {row.start + 1} to {row.end}", "reaches {reached} of these lines")
+}
+
+fn expect_suites_on_screen(screen: [Text], app: App, facts: [Fact], is_on: [Bool]) {
+  selected = app.contents.current()
+  path = (app.folder + [selected.name]).join("/")
+    + if selected.target is :folder { "/" } else { "" }
+  for suite in 0..suite_count {
+    (subject, note) = suite_note_for(suite, app, counted(facts, path), is_on)
+    is_stale = facts.any(
+      fact => fact.suite == suite and paths[fact.file] == path and fact.line > file_length
+    )
+    said = if is_stale { "stale: it names line 7, but the file has 6" } else { note }
+    expect screen[19].starts_with("─ Suites · {subject} ─")
+    expect screen[20 + suite]
+      == "{suite + 1} [{if is_on[suite] { "x" } else { " " }}] {suite} {said}"
+  }
+}
+
 fn expect_file_on_screen(screen: [Text], file: OpenFile, facts: [Fact], is_on: [Bool]) {
   for line in 1..=file_length {
     here = totals(facts.filter(fact => fact.line == line), is_on)
@@ -209,13 +274,14 @@ fn expect_file_on_screen(screen: [Text], file: OpenFile, facts: [Fact], is_on: [
 
   choices = file.choices else return
   for at, row in choices.rows.value {
-    own = facts.filter(fact => (2 <= fact.line <= 4) == (row.name == "middle"))
-    expect screen[3 + at] == table_row_for(row.name, totals(own, is_on))
+    expect screen[3 + at] == table_row_for(row.name, totals(in_function(facts, row.name), is_on))
   }
 }
 
 fn expect_screen_as_modeled(edit app: App, facts: [Fact], is_on: [Bool]) {
   screen = screen_of(edit app)
+  expect_suites_on_screen(screen, app, facts, is_on)
+
   folder = app.folder.map(name => name + "/").join("")
   path = if app.file is none { folder } else { folder + app.contents.current().name }
   expect screen[0] == "Project/{path}".trim_suffix("/").replace("/", " › ")
@@ -258,7 +324,7 @@ test "the screen shows the model's numbers, from the root down to the source" (
 
   // Whatever the steps were, go on down to a file, and switch a suite there.
   while app.file is none { app.act(:open) }
-  for step in [Step.toggle(Int(seed % suite_count)), :open] {
+  for step in [Step.toggle(Int(seed % suite_count)), :open, :down, :down] {
     take_step(edit app, edit is_on, step)
     expect_screen_as_modeled(edit app, facts, is_on)
   }

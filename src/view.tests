@@ -91,6 +91,14 @@ test "switching a suite off reveals its lines, and the selection follows its row
   expect rows_after("22") == rows_after("") and rows_after("9") == rows_after("")
 }
 
+test "a report for another length is marked stale, however long the file's name is" {
+  reports = [Measurement { stated_lengths: [1] }, Measurement { lines: Map.of_pairs([(1, 1)]) }]
+  file = source_file.merge(["long".repeat(30)], "one\ntwo\n", reports)
+  rows = rows_of(frame_of(Coverage.new(["unit", "browser"], [file]), "", (80, 24)))
+  expect rows[3].ends_with("… [stale] 0 1 100.0% ■■■■■■■■■■ –")
+  expect rows[21] == "1 [x] unit stale: it's for 1 line, but the file has 2"
+}
+
 test "Tab reaches a suite that has no number" {
   suites = List.filled_by(12, i => "suite{i + 1}")
   reports =
