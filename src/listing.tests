@@ -27,6 +27,14 @@ test "jumps go to the start of each run of gaps, and around the ends" {
   expect visited == [1, 5, 1, 5, 1]
 }
 
+test "a jump finds a gap on the first line" {
+  file = file_like("!11")
+  var listing = Listing.new(file, [true, true])
+  listing.move(:last)
+  listing.jump(file, each(Direction.all))
+  expect listing.cursor == 0
+}
+
 test "switching a suite off unfolds its lines, and the cursor stays on its line" {
   file = file_like("11111111211111111!")
   var listing = Listing.new(file, [true, true])
@@ -55,6 +63,7 @@ test "a file with no counts is never folded, and an empty one has no rows" {
   listing.toggle_folds(file)
   listing.move(:last)
   listing.jump(file, :forward)
+  expect listing.rows.size == length
   listing.open_fold()
   expect listing.rows.size == length
 }

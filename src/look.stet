@@ -32,6 +32,9 @@ pub spec fn percent_text(part: Int, whole: Int) -> [u8] {
 
 // Returns the first of `count` rows to draw in `height`, so that the cursor is near the middle.
 pub fn first_visible(cursor: Size, count: Size, height: Size) -> Size {
+  claim if cursor < count and height > 0 { result <= cursor < result + height }
+  claim if count <= height { result == 0 }
+
   max(min(cursor - height / 2, count - height), 0)
 }
 

@@ -172,6 +172,49 @@ test "a function opens at its first gap, and going back selects the function at 
   expect selection_after("\r\r\rhh").starts_with("cart.c")
 }
 
+test "the source follows the selected function, and starts at the top of a covered one" {
+  expect rows_after("\r\rzj")[6].starts_with("─ Source · line 7 of 14 · bulk ─")
+
+  // A fold may hold several functions, so the title names none.
+  expect rows_after("\r\rj")[6].starts_with("─ Source · line 7 of 14 ─")
+  expect selection_after("\r\rj\r").starts_with("⋮")
+}
+
+test "n goes from the functions into the source" {
+  expect selection_after("\r\rjn") == "11 ✗ 0 [··] │"
+}
+
+test "going back from the list of suites stays in the folder" {
+  expect rows_after("\r\tjh") == rows_after("\r")
+  expect rows_after("\t")[23].contains("Space switch")
+}
+
+test "the last row of a long table or a long file can be reached, and is on the screen" {
+  report = Measurement { lines: Map.of_pairs(List.filled_by(50, at => (at + 1, u64(0)))) }
+  files = List.filled_by(30, i => source_file.merge(["{i + 10}.c"], "x\n".repeat(50), [report]))
+  size = (80, each(8, 15, 24))
+  table = frame_of(Coverage.new(["unit"], files), "G", size)
+  expect ui.highlighted_text(table).trim().starts_with("39.c") and table.text().contains("30 of 30")
+  source = frame_of(Coverage.new(["unit"], files), "\rG", size)
+  expect ui.highlighted_text(source).trim().starts_with("50 ")
+}
+
+// Returns the style in which some text is drawn.
+fn style_after(keys: Str, text: Str) -> tui.Style? {
+  runs = frame_after(keys).runs().flat_map(row => row)
+  runs.first_where(run => run.text.contains(text))?.style
+}
+
+test "what's untested, revealed or partly taken has its own color, and nothing else does" {
+  expect style_after("j\r", "step20();") == look.untested
+  expect style_after("j\r", each("step19();", "step21();")) == look.plain
+  expect style_after("j\r", "1 untested") == look.untested
+  expect style_after("\r\r\r2", "return bulk(n);") == look.revealed
+  expect style_after("\r\r\r2", "1/2") == look.warning
+  expect style_after("\r\r\rz", "2/2") == look.muted
+  expect style_after("1", "1 of them now untested") == look.revealed
+}
+
 test "no keys and no size of screen cause a panic" (choices: List<u8>, columns: u8, rows: u8) {
   keys: List<Str> = [
     "\r", "\r", "\r", "j", "k", "h", "g", "G", "n", "p", "z", "<", ">", "1", "2", "3", "\t",
