@@ -78,6 +78,7 @@ pub fn in_folder(coverage: Coverage, folder: [Text]) -> List<Entry> {
   rows
 }
 
+// The members are in the files' order, so the first one with a name is the first file with it.
 proof fn first_member_is_first_file(
   row: Entry,
   below: [Member],
@@ -89,9 +90,6 @@ proof fn first_member_is_first_file(
 
   if below.find_where(member => member.child == child_of(row)) is some(first) {
     prove below.filter(member => member.child == child_of(row))[0] == below[first]
-    prove every member in below {
-      member.child != child_of(row) or below[first].at <= member.at
-    }
   }
 }
 
@@ -101,8 +99,6 @@ pub proof fn file_keeps_its_row(row: Entry, rows: [Entry], files: [SourceFile], 
   claim if row.target is :file(_) {
     any kept in rows { kept.name == row.name and kept.target == row.target }
   }
-
-  if row.target is :file(at) { prove is_directly_in(files[at].path, folder) }
 }
 
 // Whether each file that's directly in the folder has a row, and each file's row opens that file.

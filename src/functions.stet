@@ -87,6 +87,7 @@ pub fn outline(file: SourceFile, lines: [Text]) -> Outline {
         )
     }
 
+    // Adding a branch moves no line. Without this, the proof takes a long search.
     invariant parts.sum(part => part.counts.lines.size) == file.counts.lines.size
 
     parts[owners[branch.line - 1]].counts.branches[branch] = runs

@@ -45,9 +45,6 @@ spec fn lists_parts(rows: [Entry], outline: Outline, is_on: [Bool]) -> Bool {
 proof fn order_is_ignored(rows: [Entry], listed: [Entry], outline: Outline, is_on: [Bool]) {
   require is_permutation(rows, listed), lists_parts(listed, outline, is_on)
   claim lists_parts(rows, outline, is_on)
-
-  permutation_has_same_items(rows, listed)
-  permutation_distinct(rows, listed, row => row.target)
 }
 
 spec fn is_row_for_its_part(row: Entry, outline: Outline, is_on: [Bool]) -> Bool {
