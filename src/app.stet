@@ -27,7 +27,7 @@ pub type App {
   claim @folder_total == entries.folder_total(@coverage, @folder)
   claim if @file is some(file) { file.is_current(@coverage) }
   // An open file's heading comes from the selected row.
-  claim if @file is some(file) { @contents.current().target == :file(file.at) }
+  claim if @file is some(file) { @contents.rows[@contents.selected].target == :file(file.at) }
 
 pub fn App.new(take coverage: Coverage) -> App {
   claim identical(result.coverage, old coverage)

@@ -53,6 +53,7 @@ spec fn has_one_row_each(rows: [Entry], below: [Member]) -> Bool {
 // Returns everything at any depth below a folder, as one entry. The root is the empty path.
 pub fn folder_total(coverage: Coverage, folder: [Text]) -> Entry {
   claim adds_up(result, files_below(coverage, folder))
+  claim result.summary.shares.size == coverage.suites.size
 
   entry_for(folder.last() else "", :folder, files_below(coverage, folder), coverage.suites.size)
 }
@@ -62,6 +63,7 @@ pub fn in_folder(coverage: Coverage, folder: [Text]) -> List<Entry> {
   claim is_ranked(result)
   claim has_one_row_each(result, files_below(coverage, folder))
   claim every row in result { is_row_for_its_own(row, files_below(coverage, folder)) }
+  claim every row in result { row.summary.shares.size == coverage.suites.size }
 
   // No untested line is left out of the table, or is in it twice.
   claim result.sum(row => left_in(row.summary))
@@ -126,6 +128,7 @@ spec fn left_in(summary: Summary) -> Int { summary.tally.lines - summary.tally.c
 fn children(below: [Member], suite_count: Size) -> List<Entry> {
   claim has_one_row_each(result, below)
   claim every row in result { is_row_for_its_own(row, below) }
+  claim every row in result { row.summary.shares.size == suite_count }
   claim result.sum(row => left_in(row.summary)) == below.sum(member => left_in(member.summary))
 
   groups = below.group_by(member => member.child)

@@ -11,7 +11,8 @@ pub fn Ranking.new(take rows: List<Entry>, wanted: Entry? = none) -> Ranking {
   proved require entries.is_ranked(rows)
   claim identical(result.rows.value, old rows)
   claim if (old rows).any(row => row.name == wanted?.name and row.target == wanted?.target) {
-    result.current().name == wanted?.name and result.current().target == wanted?.target
+    row = result.rows[result.selected]
+    row.name == wanted?.name and row.target == wanted?.target
   } else {
     result.selected == 0
   }
