@@ -121,6 +121,7 @@ test "a file opens at its first gap, with its covered stretches folded" {
   ]
   expect selection_after("j\r") == "20 ✗ 0 [··] │"
     and selection_after("j\rg\rjn") == "20 ✗ 0 [··] │"
+  expect rows_after("j\rg")[20].starts_with("─ Suites · lines 1 to 17 ─")
   expect rows_after("j\rg")[21..23]
     == ["1 [x] unit reaches 0 of these lines", "2 [x] browser reaches 17 of these lines"]
   expect rows_after("j\rg\r")[3] == "1 1 [·2] │ step1();"
