@@ -66,10 +66,10 @@ fn Root.locate(self, name: Str) -> Text {
   absolute =
     @normalized(if stripped.starts_with("/") { stripped } else { "{@real_path}/{stripped}" })
   relative = @path.relative_path_of(absolute) catch _ { return absolute }
-  if @path.inside(relative) is none { return absolute }
+  inside = @path.inside(relative) else return absolute
 
   // If links can't be followed, reading the file will fail too, and that's where it's reported.
-  real = @follow_links(absolute) else return relative
+  real = io.real_path(inside) catch _ { return relative }
   below(@real_path, real) else relative
 }
 
