@@ -77,14 +77,15 @@ pub fn marks_for(entry: Entry) -> Text {
 
 fn cell(column: Column, tally: Tally) -> List<Run> {
   claim match column {
-    :untested =>
-      tally.lines == 0 or reads(result, column, decimal_with_commas(tally.lines - tally.covered))
-    :revealed =>
-      tally.revealed == 0 or reads(result, column, "+" + decimal_with_commas(tally.revealed))
+    :untested if tally.lines == 0 => reads(result, column, "–")
+    :untested => reads(result, column, decimal_with_commas(tally.lines - tally.covered))
+    :revealed if tally.revealed == 0 => reads(result, column, "")
+    :revealed => reads(result, column, "+" + decimal_with_commas(tally.revealed))
     :lines => reads(result, column, decimal_with_commas(tally.lines))
     :percent => reads(result, column, look.percent_text(tally.covered, tally.lines))
     :branches => reads(result, column, look.percent_text(tally.taken, tally.branches))
-    :bar => true
+    // Like the percentage, the bar is full only if every line is covered.
+    :bar => tally.covered >= tally.lines or (result is [_, rest] and not rest.text.is_empty())
   }
 
   (text, style): (Text, Style) = match column {
@@ -109,9 +110,6 @@ spec fn reads(runs: [Run], column: Column, text: [u8]) -> Bool {
 }
 
 fn bar(tally: Tally) -> List<Run> {
-  // Like the percentage, the bar is full only if every line is covered.
-  claim if tally.covered < tally.lines { result is [_, rest] and not rest.text.is_empty() }
-
   if tally.lines == 0 { return [Run { text: " ".repeat(bar_width + 1) }] }
   filled = tally.covered * bar_width / tally.lines
   [
