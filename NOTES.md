@@ -10,6 +10,9 @@
 - **When are two suites' branches the same branch?** Here, when their line, block and branch fields
   match, as in LCOV's own merge. Node's built-in reporter numbers its branches afresh in each run, so
   merging its reports can show an untaken branch that another suite took. Lines aren't affected.
+- **Does "never 100% while a line is untested" cover percentages of other things?** Here it doesn't.
+  The Branches column reads 100% once every branch is taken, and a suite that's switched off can still
+  be said to reach 100% of a file.
 
 ## Rules that must always hold
 1. A line counts once, however many suites reach it, and it's covered only if a suite that's on ran

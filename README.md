@@ -50,19 +50,41 @@ Five reports on 3.5 million lines take about 6 seconds and 1.5 GB to load, and h
 switch a suite.
 
 ## What's proved
-These are about the counting, from reports that have been read to the numbers that are drawn.
-- A file's line or branch counts once, and is covered exactly when a suite that's on ran it.
-- A report is marked stale for a file exactly when it states another length or names a line past the
-  end, and then adds nothing to that file's lines or branches. Every other report's counts are kept.
-- Each file's numbers are always those for the suites that are on. Switching one off uncovers as many
-  of a file's lines as it was said to run alone, and takes none out of the total.
-- A folder's lines and covered lines are the sums of its files'. A percentage is rounded down, so it's
-  100% only if nothing is left.
-- Ranking puts the most untested lines first, and loses no row.
-- Folding puts every line in one row, in order, and no untested line or untaken branch in a fold.
+The proofs start from reports that have been read and matched to files, and end at the rows and the
+text that are handed to the screen. They cover the calls that return, so they don't rule out a panic.
+- **Counting.** A file's line or branch counts once, and is covered exactly when a suite that's on ran
+  it. A line's runs are the sum over those suites.
+- **Stale reports.** A report is stale for a file exactly when it states another length or names a
+  line past the end, and then adds no line, branch or function to that file. Every other report's
+  counts are kept.
+- **Folders.** Each of a folder's numbers is the sum over the files below it: lines, covered and
+  revealed lines, branches, taken branches, each suite's reach, and stale and unreadable files. Its
+  table has exactly one row for each file or folder in it, and their untested lines add up to its own.
+- **Functions.** Each counted line and branch of a file is in exactly one row of its table of
+  functions, and each row's numbers are for its own lines. Which row gets a line is only tested.
+- **Ranking.** Every table has the most untested lines first, and breaks ties as NOTES.md says.
+- **Switching.** Switching a suite changes no other suite. Switching it off uncovers as many of a
+  file's lines as it was said to run alone, and takes none out of the total. After any action, the
+  folder's table and total, and the open file's functions and folds, are those for the suites that are
+  on.
+- **Percentages.** A percentage's text is rounded down, and never reads 100% while part of what it
+  measures is left. The heading and the Covered column measure lines, and the Branches column measures
+  branches. The bar is never full while a line is untested, and a table's cells spell the counts that
+  they're given.
+- **Folding.** Every line is in one row, in order, and no untested line or untaken branch is ever in a
+  fold. A stretch is folded exactly when it has five or more lines that aren't marked as opened and
+  aren't within two of such a line. Which lines are marked as opened is only tested.
 
 ## What's only tested
-Reading LCOV, matching paths to files, deciding which folder a file is in and which function a line
-is in, run totals, the keys, refreshing the screen after a switch, and drawing. One test compares
-every table with a plain model, on generated reports. The scripts in test/ drive the built program,
-once on a million lines. Indexes and arithmetic are checked at run time where they aren't proved.
+- Reading LCOV, and matching its paths to files.
+- Which function a line is in, including where a function with no stated end stops.
+- What each key does, and where the selection and the cursor go.
+- Drawing: which row's numbers go where, the rest of the heading, the stale marks, the source's margin,
+  the notes on the suites, and the colors.
+
+Two tests compare every table, and the text on the screen, with a plain model on generated reports. The
+scripts in test/ drive the built program, once on a million lines.
+
+## What's checked at run time
+Indexes and arithmetic, where they aren't proved. The limits in package.stet stop the program from
+writing a file or running a program.
