@@ -34,6 +34,18 @@ test "the .. after a link leads out of the link's target, as it did for the comp
   expect paths(read(["unit.info"], "project", [])) == ["src/a.c"]
 }
 
+test "the .. after a link that can't be followed doesn't lead back to the link's own folder" {
+  write_sources()
+  io.make_folders("elsewhere/build")
+  file_details.make_symlink(each("../../elsewhere/build", "../out/gone"), "project/src/build")
+  io.save("unit.info", record("src/a.c"))
+  io.save("browser.info", record("src/build/../a.c"))
+  loaded = read(["unit.info", "browser.info"], "project", [])
+  expect loaded.files[0].counts.lines == Map.of_pairs([(1, [1, 0]), (2, [0, 0])])
+  expect paths(loaded) == ["src/a.c", "src/build/../a.c"]
+  expect loaded.files[1].source == :unreadable("its path has a link that can't be followed")
+}
+
 test "the .. after a folder that's gone, such as a build folder, leads to the one above" {
   write_sources()
   io.save(
