@@ -1,5 +1,6 @@
 import file_details
 import system { FakeDisk }
+import ./source_file { Source }
 
 with Fs, Disk, FileInfo, FileControl = FakeDisk.new()
 
@@ -123,3 +124,72 @@ test "the wrong root, a damaged report and a repeated one are refused" {
 
 expect suite_names(["a/lcov.info", "b/lcov.info", "c/api.v2.info", ".lcov", "plain"])
   == ["a/lcov.info", "b/lcov.info", "api.v2", ".lcov", "plain"]
+
+const links: List<(Text, Text)> = [
+  ("project/in", "project/src/deep"),
+  ("project/out", "elsewhere/build"),
+  ("project/broken", "project/src/gone"),
+]
+
+const sources: List<Text> = ["project/a.c", "project/src/a.c", "project/src/deep/a.c"]
+
+// Every source is called a.c, and its text is its own path. The last two links can't be followed.
+fn write_maze() {
+  io.make_folders("project/src/deep")
+  io.make_folders("elsewhere/build")
+  for path in sources { Fs.files[path] = copy "{path}\n\n".bytes }
+  io.save("elsewhere/a.c", "elsewhere\n\n")
+  file_details.make_symlink("src/deep", "project/in")
+  file_details.make_symlink("../elsewhere/build", "project/out")
+  file_details.make_symlink("src/gone", "project/broken")
+}
+
+// Walks from the root as the system would, and returns the source that it finds, if it may be read.
+fn source_reached_by(folders: [Text]) -> Source? {
+  var here: List<Text> = ["project"]
+  for name in folders {
+    if name == ".." and not here.is_empty() and here.last() != ".." {
+      _ = here.pop()
+    } else if name is not "" | "." {
+      here.push(name)
+    }
+
+    if links.first_where(((link, _)) => link == here.join("/")) is some((_, target)) {
+      if name != "in" { return none }
+      here = target.split('/').map(part => Text(part))
+    }
+  }
+
+  path = (here + ["a.c"]).join("/")
+  if sources.has(path) { :text("{path}\n\n") } else { none }
+}
+
+// Returns every list of up to four steps from one folder to another.
+fn walks() -> List<List<Text>> {
+  steps: List<Text> = ["..", ".", "src", "gone", "in", "out", "broken", "project"]
+  var all: List<List<Text>> = [[]], longest = copy all
+  for _ in 0..4 {
+    longest = longest.flat_map(walk => steps.map(step => walk + [step]))
+    all.extend(longest)
+  }
+
+  all
+}
+
+// Returns the source that a report's lines are counted for, if there is one.
+fn source_counted_for(spelling: Str) -> Source? {
+  Fs.files["unit.info"] = (record(spelling) + "SF:a.c\nend_of_record\n").into_bytes()
+  read(["unit.info"], "project", []).files.first_where(file => file.counts.lines.size > 0)?.source
+}
+
+test "every path is counted for the file that it really leads to, or for none" {
+  run_as_written()
+  write_maze()
+  var wrong = List<Text>()
+  for walk in walks() {
+    spelling = (walk + ["a.c"]).join("/")
+    if source_counted_for(spelling) != source_reached_by(walk) { wrong.push(spelling) }
+  }
+
+  expect wrong == []
+}
