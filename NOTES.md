@@ -33,8 +33,9 @@
   a set of reports none of whose source files can be read.
 - A file that's missing, unreadable or outside the root is marked "no source", and isn't counted.
 - Paths that lead to the same file through `.`, `..` or a symbolic link are one file, and `..` after
-  a link goes up from the link's target. A link that's outside the root or passes outside it isn't
-  followed, unless `--root` or `--strip` names it, so its file is marked "no source".
+  a link goes up from the link's target. A link that's outside the root, passes outside it or leads
+  nowhere isn't followed, so a path through it is marked "no source", unless `--root` or `--strip`
+  names the link. Outside the root, `..` goes by spelling.
 - Entries for line 0 are skipped, since they aren't on any line of the file.
 - Ties in a ranking go to the most untaken branches, then the most stale or unreadable files, and
   then the name. When a suite is switched, the selection stays on the same name or line.

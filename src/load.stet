@@ -65,30 +65,40 @@ fn Root.locate(self, name: Str) -> Text {
   stripped = @prefixes.filter_map(prefix => below(prefix, name)).first() else name
   absolute =
     @normalized(if stripped.starts_with("/") { stripped } else { "{@real_path}/{stripped}" })
-  relative = @path.relative_path_of(absolute) catch _ { return absolute }
-  inside = @path.inside(relative) else return absolute
 
-  // If links can't be followed, reading the file will fail too, and that's where it's reported.
-  real = io.real_path(inside) catch _ { return relative }
-  below(@real_path, real) else relative
+  // If a link can't be followed, reading the file will fail too, and that's where it's reported.
+  real = @follow_links(absolute) else absolute
+  below(@real_path, real) else real
 }
 
-// Returns where an absolute path really leads, or none unless that's something below the root.
+// Returns where an absolute path really leads, or none if it has a link that can't be followed.
+// What's missing holds no link, and what's outside the root can't be looked at, so both are taken
+// as they're spelled.
 fn Root.follow_links(self, absolute: Str) -> Text? {
-  relative = @path.relative_path_of(absolute) catch _ { return none }
-  io.real_path(try @path.inside(relative)) catch _ { return none }
+  relative = @path.relative_path_of(absolute) catch e {
+    return if e is :has_dot_dot { none } else { absolute }
+  }
+
+  inside = @path.inside(relative) else return @real_path
+  io.real_path(inside) catch e {
+    is_missing =
+      e.reason is :missing and (io.stat_no_follow(inside) catch _ { return none }) is none
+    (folder, some(name)) = absolute.cut_last('/') else panic("the path is absolute")
+    return if is_missing { "{try @follow_links(folder)}/{name}" } else { none }
+  }
 }
 
 fn below(folder: Str, path: Str) -> Text? { try path.strip_prefix("{folder.trim_suffix("/")}/") }
 
-// Takes each ., .. and repeated slash out of an absolute path.
+// Takes each ., .. and repeated slash out of an absolute path. A .. stays if there's no telling
+// where it leads.
 fn Root.normalized(self, absolute: Str) -> Text {
   var path = ""
   for name in absolute.split('/') {
     match name {
       "" | "." => {}
       // After a link, .. is the folder above the link's target, and not the one that it's in.
-      ".." => path = (@follow_links(path) else path).cut_last('/').0
+      ".." if @follow_links(path) is some(real) => path = real.cut_last('/').0
       else => path.add("/{name}")
     }
   }
@@ -99,6 +109,10 @@ fn Root.normalized(self, absolute: Str) -> Text {
 fn Root.read_source(self, located: Str, reports: [Measurement]) -> SourceFile {
   var path = located.trim_prefix("/").split('/').map(name => Text(name))
   inside = @path.inside(located) else {
+    if path.has("..") {
+      return SourceFile { path, source: :unreadable("its path has a link that can't be followed") }
+    }
+
     path[0].insert(0, "/")
     return SourceFile { path, source: :unreadable("it's outside the root") }
   }
