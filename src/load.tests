@@ -90,6 +90,23 @@ test "the first prefix that fits is the one that's stripped" {
   expect paths(read(["unit.info"], "project", ["/other", "/ci", "/ci/src"])) == ["src/a.c"]
 }
 
+test "a prefix is stripped however it and the path are spelled" {
+  write_sources()
+  (prefix, spelling) = each(
+    ("/ci/work", "/ci/work//src/a.c"),
+    ("/ci/work", "/ci/./work/src/a.c"),
+    ("/ci//work/.", "/ci/work/src/a.c"),
+    ("/ci/work", "/ci/build/../work/src/a.c"),
+    ("/ci/work", "/ci/work/../work/src/a.c"),
+    ("./work", "work/src/a.c"),
+    ("../..", "../../src/a.c"),
+    ("/", "/src/a.c"),
+  )
+  io.save("unit.info", record("src/a.c"))
+  io.save("browser.info", record(spelling))
+  expect paths(read(["unit.info", "browser.info"], "project", [prefix])) == ["src/a.c"]
+}
+
 test "a report can't read a file outside the root through a link" {
   write_sources()
   io.save("secret", "one\ntwo\n")
