@@ -183,7 +183,7 @@ fn source_reached_by(folders: [Text]) -> Source? {
 
 // Returns every list of up to four steps from one folder to another.
 fn walks() -> List<List<Text>> {
-  steps: List<Text> = ["..", ".", "src", "gone", "in", "out", "broken", "project"]
+  steps: List<Text> = ["..", ".", "", "src", "gone", "in", "out", "broken", "project"]
   var all: List<List<Text>> = [[]], longest = copy all
   for _ in 0..4 {
     longest = longest.flat_map(walk => steps.map(step => walk + [step]))
@@ -196,15 +196,18 @@ fn walks() -> List<List<Text>> {
 // Returns the source that a report's lines are counted for, if there is one.
 fn source_counted_for(spelling: Str) -> Source? {
   Fs.files["unit.info"] = (record(spelling) + "SF:a.c\nend_of_record\n").into_bytes()
-  read(["unit.info"], "project", []).files.first_where(file => file.counts.lines.size > 0)?.source
+  loaded = read(["unit.info"], "project", ["/ci/project"])
+  loaded.files.first_where(file => file.counts.lines.size > 0)?.source
 }
 
 test "every path is counted for the file that it really leads to, or for none" {
+  set_time_limit(120s)
   run_as_written()
   write_maze()
+  root = each(".", io.real_path("project"), "/ci/project", "/ci//build/.././project")
   var wrong = List<Text>()
   for walk in walks() {
-    spelling = (walk + ["a.c"]).join("/")
+    spelling = "{root}/{(walk + ["a.c"]).join("/")}"
     if source_counted_for(spelling) != source_reached_by(walk) { wrong.push(spelling) }
   }
 
