@@ -62,13 +62,39 @@ fn stem(path: Str) -> Text {
 // Returns one spelling for a file that a report names, so that its lines are never counted under
 // two names. That's its path below the root, or an absolute path if it's somewhere else.
 fn Root.locate(self, name: Str) -> Text {
-  stripped = @prefixes.filter_map(prefix => below(prefix, name)).first() else name
+  stripped = @prefixes.filter_map(prefix => without_prefix(name, prefix)).first() else name
   absolute =
     @normalized(if stripped.starts_with("/") { stripped } else { "{@real_path}/{stripped}" })
 
   // If a link can't be followed, reading the file will fail too, and that's where it's reported.
   real = @follow_links(absolute) else absolute
   below(@real_path, real) else real
+}
+
+// Returns the rest of a path, from where it goes into the folder `prefix`. That folder may be on
+// another machine, so the way to it can only go by spelling.
+fn without_prefix(path: Str, prefix: Str) -> Text? {
+  if path.starts_with("/") != prefix.starts_with("/") { return none }
+  var wanted = List<Text>(), here = List<Text>()
+  for name in names_in(prefix) { step(edit wanted, name) }
+
+  names = names_in(path)
+  for at, name in names {
+    if here == wanted and name != ".." { return names[at..].join("/") }
+    step(edit here, name)
+  }
+
+  none
+}
+
+fn names_in(path: Str) -> List<Str> { path.split('/').filter(name => name is not "" | ".") }
+
+fn step(edit folders: List<Text>, name: Str) {
+  if name == ".." and folders.last() is some(last) and last != ".." {
+    _ = folders.pop()
+  } else {
+    folders.push(name)
+  }
 }
 
 // Returns where an absolute path really leads, or none if it has a link that can't be followed.
@@ -94,12 +120,12 @@ fn below(folder: Str, path: Str) -> Text? { try path.strip_prefix("{folder.trim_
 // where it leads.
 fn Root.normalized(self, absolute: Str) -> Text {
   var path = ""
-  for name in absolute.split('/') {
-    match name {
-      "" | "." => {}
-      // After a link, .. is the folder above the link's target, and not the one that it's in.
-      ".." if @follow_links(path) is some(real) => path = real.cut_last('/').0
-      else => path.add("/{name}")
+  for name in names_in(absolute) {
+    // After a link, .. is the folder above the link's target, and not the one that it's in.
+    if name == ".." and @follow_links(path) is some(real) {
+      path = real.cut_last('/').0
+    } else {
+      path.add("/{name}")
     }
   }
 
