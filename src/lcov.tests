@@ -1,3 +1,5 @@
+import system
+
 fn read(report: Str) -> Map<Text, Measurement> { parse(report, name => name.trim_prefix("./")) }
 
 fn read_record(body: Str) -> Measurement {
@@ -44,6 +46,13 @@ test "line 0 is skipped" {
 test "a report from Windows is read" {
   expect read("\u{feff}SF:a.c\r\nDA:1,1\r\nend_of_record\r\n")
     == read("SF:a.c\nDA:1,1\nend_of_record")
+}
+
+test "a file's name keeps its bytes, even if they aren't UTF-8" {
+  names: List<List<u8>> = [[0xe8, '.', 'c'], [0xe9, '.', 'c']]
+  report = names.flat_map(name => concat(["SF:", name, "\nDA:1,0\nend_of_record\n"]))
+  expect parse(report, name => name).keys().filter_map(name => system.encode_file_name(name))
+    == names
 }
 
 test "a damaged report is refused, with the line at fault" {
