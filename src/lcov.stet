@@ -1,4 +1,5 @@
 // Reads a coverage report in LCOV's tracefile format.
+import system
 import ./measurement { Branch, Function, LineNumber, Measurement }
 
 pub table Problem | message: LogLine {
@@ -50,7 +51,7 @@ fn Reader.read_line(edit self, line: [u8], locate: fn(Str) -> Text) {
   if tag is "SF" {
     if @record is not none { fail Problem.unfinished }
     if fields.is_empty() { fail Problem.bad_field }
-    path = locate(fields.utf8_lossy())
+    path = locate(system.decode_file_name(fields))
     @record = Record { path, measured: @files.swap_remove(path) else Measurement {} }
   } else if tag is "DA" | "BRDA" | "FN" | "FNL" | "FNA" | "#LINES" {
     edit record = @record else fail Problem.outside_record

@@ -1,5 +1,3 @@
-import system
-
 fn read(report: Str) -> Map<Text, Measurement> { parse(report, name => name.trim_prefix("./")) }
 
 fn read_record(body: Str) -> Measurement {
