@@ -213,3 +213,12 @@ test "every path is counted for the file that it really leads to, or for none" {
 
   expect wrong == []
 }
+
+test "a disk error while a link is followed doesn't count its file twice" {
+  write_maze()
+  io.save("unit.info", record("src/deep/a.c") + record("in/a.c"))
+  simulate(replay: "error(Disk.real_path, 4, failed(other))", () => {
+    loaded = read(["unit.info"], "project", []) catch io.Error(_) { return }
+    expect loaded.summaries.sum(summary => summary.tally.lines) == 2
+  })
+}
