@@ -222,3 +222,18 @@ test "a disk error while a link is followed doesn't count its file twice" {
     expect loaded.summaries.sum(summary => summary.tally.lines) == 2
   })
 }
+
+test "whatever the disk does, loading fails or lists the same files" {
+  write_maze()
+  spellings: List<Text> = ["src/deep/a.c", "in/a.c", "in/../a.c", "gone/../a.c", "broken/../a.c"]
+  io.save("unit.info", spellings.map(spelling => record(spelling)).join(""))
+  simulate(() => {
+    loaded = read(["unit.info"], "project", []) catch _ { return }
+    expect paths(loaded) == ["src/deep/a.c", "src/a.c", "a.c", "broken/../a.c"]
+
+    // A file whose own read failed is marked, and the others have all of their runs.
+    for at, file in loaded.files.value {
+      expect file.source is :unreadable(_) or file.counts.lines[1][0] == if at == 0 { 2 } else { 1 }
+    }
+  })
+}
