@@ -30,7 +30,7 @@
 - A suite is named after its report's file, or its whole path if two would share a name. Test names
   (`TN:`) inside a report are ignored, and its records for one file are added together.
 - A report that's damaged, cut short, empty or given twice stops the program with exit code 1. So does
-  a set of reports none of whose source files can be read.
+  a set of reports none of whose source files can be read, or a disk error while a path is resolved.
 - A file that's missing, unreadable or outside the root is marked "no source", and isn't counted.
 - Paths that lead to the same file through `.`, `..` or a symbolic link are one file, and `..` after
   a link goes up from the link's target. A link that's outside the root, passes outside it or leads

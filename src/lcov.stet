@@ -27,11 +27,13 @@ type Record {
 
 // Returns each source file's measurement. `locate` turns a name as the report spells it into the
 // path to file it under, and records that have the same path are added together.
-pub fn parse(report: [u8], locate: fn(Str) -> Text) -> Map<Text, Measurement> {
+pub fn parse<E>(report: [u8], locate: fn(Str) -> Text fails E) -> Map<Text, Measurement> {
   var reader = Reader {}, line_number = 0
   for line in (report.strip_prefix("\u{feff}") else report).trim_end().split('\n') {
     line_number += 1
-    reader.read_line(line.trim(), locate) catch problem { fail Invalid { line_number, problem } }
+    reader.read_line(line.trim(), locate) catch Problem(problem) {
+      fail Invalid { line_number, problem }
+    }
   }
 
   if reader.record is not none { fail Invalid { line_number, problem: :unfinished } }
@@ -39,7 +41,7 @@ pub fn parse(report: [u8], locate: fn(Str) -> Text) -> Map<Text, Measurement> {
   reader.files
 }
 
-fn Reader.read_line(edit self, line: [u8], locate: fn(Str) -> Text) {
+fn Reader.read_line<E>(edit self, line: [u8], locate: fn(Str) -> Text fails E) {
   if line.is_empty() or (line.starts_with("#") and not line.starts_with("#LINES:")) { return }
   if line == "end_of_record".bytes {
     finished = @record.take() else fail Problem.outside_record

@@ -99,18 +99,24 @@ fn step(edit folders: List<Text>, name: Str) {
 
 // Returns where an absolute path really leads, or none if it has a link that can't be followed.
 // What's missing holds no link, and what's outside the root can't be looked at, so both are taken
-// as they're spelled.
+// as they're spelled. It fails if the disk does, since a guess could count a file under two names.
 fn Root.follow_links(self, absolute: Str) -> Text? {
   relative = @path.relative_path_of(absolute) catch e {
-    return if e is :has_dot_dot { none } else { absolute }
+    return match e {
+      :absolute_outside | :invalid => absolute
+      :has_dot_dot => none
+      :unknown(reason) => fail io.error(@path, reason)
+    }
   }
 
-  inside = @path.inside(relative) else return @real_path
+  if relative.is_empty() { return @real_path }
+  inside = @path.inside(relative) else return none
   io.real_path(inside) catch e {
-    is_missing =
-      e.reason is :missing and (io.stat_no_follow(inside) catch _ { return none }) is none
+    if e.reason is :denied | :not_folder | :invalid { return none }
+    if e.reason is not :missing { fail e }
+    if io.stat_no_follow(inside) is not none { return none }  // It's a link to nothing.
     (folder, some(name)) = absolute.cut_last('/') else panic("the path is absolute")
-    return if is_missing { "{try @follow_links(folder)}/{name}" } else { none }
+    return "{try @follow_links(folder)}/{name}"
   }
 }
 

@@ -218,8 +218,7 @@ test "a disk error while a link is followed doesn't count its file twice" {
   write_maze()
   io.save("unit.info", record("src/deep/a.c") + record("in/a.c"))
   simulate(replay: "error(Disk.real_path, 4, failed(other))", () => {
-    loaded = read(["unit.info"], "project", []) catch io.Error(_) { return }
-    expect loaded.summaries.sum(summary => summary.tally.lines) == 2
+    expect read(["unit.info"], "project", []) fails io.Error { reason: :other, .. }
   })
 }
 
