@@ -103,3 +103,43 @@ test "the parts add up to the file, however the functions overlap" (spans: List<
 
 expect readable_name("_ZN4cart5totalEv", `int Cart::total() {`) == "int Cart::total()"
 expect readable_name("cart.c:helper", "static int helper()") == "cart.c:helper"
+
+// Node's own reporter counts every line of a file such as this, and doesn't say where a function
+// ends.
+const cart_js: List<Text> = [
+  `function total(items) {`,
+  "  let sum = 0;",
+  `  if (items.some(item => item.price < 0)) {`,
+  "    throw new Error('negative');",
+  "  }",
+  `  for (const item of items.filter(i => i.price > 100)) {`,
+  "    sum += item.price;",
+  "  }",
+  "  return sum;",
+  "}",
+  "",
+  `function query(id) {`,
+  "  const sql = `",
+  "SELECT *",
+  "`;",
+  "// console.log(sql);",
+  "  return sql;",
+  "}",
+  "",
+  `module.exports = { total, query };`,
+]
+
+test "a callback in a condition doesn't take the block after it" {
+  expect outline_of(cart_js, starting_at([1, 3, 6, 12])).owners[..11]
+    == [1, 1, 2, 1, 1, 3, 1, 1, 1, 1, 0]
+}
+
+test "a string or a comment that isn't indented doesn't end a function" {
+  expect outline_of(cart_js, starting_at([1, 3, 6, 12])).owners[10..]
+    == [0, 4, 4, 4, 4, 4, 4, 4, 0, 0]
+}
+
+test "a body that's indented with tabs stays in a function that's indented with spaces" {
+  cpp: List<Text> = ["    int total()", `    {`, "\treturn n;", "    }", "};"]
+  expect outline_of(cpp, starting_at([1])).owners == [1, 1, 1, 1, 0]
+}
