@@ -143,3 +143,56 @@ test "a body that's indented with tabs stays in a function that's indented with 
   cpp: List<Text> = ["    int total()", `    {`, "\treturn n;", "    }", "};"]
   expect outline_of(cpp, starting_at([1])).owners == [1, 1, 1, 1, 0]
 }
+
+// Source lines, in which ƒ marks where a function starts and ¶ where one ends. A line that begins
+// with < is at the margin, however deep its block is.
+table Piece         | head: Str                               | foot: Str? {
+  statement         | "g();"                                  | none
+  blank             | "<"                                     | none
+  comment           | "<// if (old) \{"                       | none
+  string            | "s = `\n<query \{\n<}\n<`;"             | none
+  short_callback    | "xs.map(ƒx => x¶);"                     | none
+  short_function    | "ƒfunction f() \{ g(); }¶"              | none
+  block             | "if (a) \{"                             | "}"
+  function          | "ƒfunction f() \{"                      | "}¶"
+  brace_below       | "ƒfunction f()\n\{"                     | "}¶"
+  long_signature    | "ƒfunction f(\{\n  a,\n}) \{"           | "}¶"
+  callback          | "xs.each(ƒx => \{"                      | "}¶);"
+  in_condition      | "if (xs.some(ƒx => x¶)) \{"             | "}"
+  in_else           | "if (a) \{\n} else if (f(ƒx => x¶)) \{" | "}"
+  in_loop           | "for x in xs.filter(ƒ|x| x¶) \{"        | "}"
+  in_long_condition | "if (\n  xs.some(ƒx => x¶)\n) \{"       | "}"
+  long_in_condition | "if (xs.some(ƒx => \{\n  g();\n}¶)) \{" | "}"
+}
+
+// Writes the pieces out, each inside the last one that's open. A none closes that one.
+fn program_of(steps: [Piece?]) -> List<Text> {
+  var lines = List<Text>(), feet = List<Text>()
+  for step in steps + List.filled(steps.size, none) {
+    text: Text = if step is some(piece) { piece.head } else { feet.pop() else continue }
+    for line in text.lines() {
+      lines.push(line.strip_prefix("<") else ("  ".repeat(feet.size) + line))
+    }
+
+    if step?.foot is some(foot) { feet.push(foot) }
+  }
+
+  lines
+}
+
+test "a guessed end is the real one, however functions and blocks are nested" (
+  steps: List<Piece?>,
+) {
+  marked = program_of(steps)
+  var functions = List<Function>(), open = List<Int>()
+  for at, line in marked {
+    if line.contains("ƒ") { open.push(at + 1) }
+    if line.contains("¶") and open.pop() is some(first_line) {
+      functions.push(Function { name: "f", first_line, last_line: at + 1 })
+    }
+  }
+
+  lines = marked.map(line => line.replace("ƒ", "").replace("¶", ""))
+  guessed = functions.map(function => Function { ..function, last_line: none })
+  expect outline_of(lines, guessed).owners == outline_of(lines, functions).owners
+}
