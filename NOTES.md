@@ -40,8 +40,9 @@
 - Ties in a ranking go to the most untaken branches, then the most stale or unreadable files, and
   then the name. When a suite is switched, the selection stays on the same name or line.
 - A line belongs to the innermost function around it, or else to "(outside any function)". Where a
-  report doesn't say where a function ends, that's guessed from the indentation. Functions that start
-  on one line are one row, and a mangled name is replaced by the function's first line.
+  report doesn't say where a function ends, that's guessed from braces and indentation, which can be
+  wrong but never changes a file's totals. Functions that start on one line are one row, and a mangled
+  name is replaced by the function's first line.
 - A file whose reports name no functions opens straight into its source.
 - A stretch is folded if at least five lines can be hidden, leaving two on each side of an untested
   line or untaken branch. A file with no counted lines is never folded.

@@ -1,4 +1,5 @@
 // Divides a file's lines among its functions. Lines here count from 0, apart from a report's.
+import ./function_end
 import ./measurement { Function }
 import ./source_file { Counts, Runs, SourceFile }
 
@@ -49,7 +50,7 @@ pub fn outline(file: SourceFile, lines: [Text]) -> Outline {
 
     start = function.first_line - 1
     end = function.last_line
-      else guess_end(lines, start, at => starts.has(at) or file.counts.lines.has(at + 1))
+      else function_end.guess(lines, start, starts, at => file.counts.lines.has(at + 1))
     for at in start..end { owners[at] = parts.size }
     parts.push(Part { name: readable_name(function.name, lines[start]) })
   }
@@ -102,34 +103,6 @@ fn one_for_each_start(functions: [Function]) -> List<Function> {
   var sorted = functions.sorted_by(function => (function.first_line, -(function.last_line else 0)))
   sorted.dedup_by(function => function.first_line)
   sorted
-}
-
-// Returns the line after a function's last, going by indentation, for a report that doesn't say.
-fn guess_end(lines: [Text], start: Size, is_code: fn(Size) -> Bool) -> Size {
-  depth = indentation(lines[start])
-  for at in start + 1..lines.size {
-    text = lines[at].trim()
-    if text.is_empty() or indentation(lines[at]) > depth { continue }
-    if text.starts_with("}") or text == "end" {
-      // A line such as `}: Options) {` is still part of the signature.
-      if text.ends_with("\{") and indentation(lines[at]) == depth { continue }
-      return if indentation(lines[at]) == depth { at + 1 } else { at }
-    }
-
-    if is_code(at) and not continues_function(text) { return at }
-  }
-
-  lines.size
-}
-
-fn indentation(line: Str) -> Int { line.size - line.trim_start().size }
-
-// Whether a line that isn't indented can be the rest of a signature, or a label in C.
-fn continues_function(text: Str) -> Bool {
-  is_label = text.ends_with(":")
-    and not text.has(' ')
-    and text is not "try:" | "else:" | "except:" | "finally:"
-  text.starts_with("\{") or text.starts_with(")") or is_label
 }
 
 // C++ and Rust reports have mangled names, which say less than the function's own first line does.
