@@ -108,6 +108,20 @@ test "Tab reaches a suite that has no number" {
   expect screen.contains("+ [ ] suite12") and screen.contains("1 untested (1 revealed)")
 }
 
+// Returns the names that a standard screen shows for up to five suites.
+fn names_on_screen(suites: [Text]) -> List<Text> {
+  file = source_file.merge(["a.c"], "one", suites.map(_ => Measurement {}))
+  rows = rows_of(frame_of(Coverage.new(suites, [file]), "", (80, 24)))
+  rows[23 - suites.size..23].map(row => Text(row[6..].trim_suffix(" reaches nothing here")))
+}
+
+test "long names that start alike show where they differ" {
+  suites: List<Text> = [
+    "coverage/reports/2027/unit/lcov.info", "coverage/reports/2027/e2e/lcov.info", "api",
+  ]
+  expect names_on_screen(suites) == ["unit…", "e2e…", "api"]
+}
+
 test "a file opens at its first gap, with its covered stretches folded" {
   expect rows_after("j\r")[..2] == ["Project › main.c", "97.5% of 40 lines covered, 1 untested"]
   expect rows_after("j\r")[3..10] == [
