@@ -122,6 +122,15 @@ test "long names that start alike show where they differ" {
   expect names_on_screen(suites) == ["unit…", "e2e…", "api"]
 }
 
+type Folder = packages | coverage | integration | unit
+
+test "suites with different paths never look the same" (folders: List<List<Folder>>) {
+  top = each("", "/home/builder/project/")
+  paths = folders.map(names => top + names.map(name => "{name}/").join("") + "lcov.info")
+  suites: List<Text> = Set.of(paths + ["api"]).keys().first_items(5)
+  expect Set.of(names_on_screen(suites)).size == suites.size
+}
+
 test "a file opens at its first gap, with its covered stretches folded" {
   expect rows_after("j\r")[..2] == ["Project › main.c", "97.5% of 40 lines covered, 1 untested"]
   expect rows_after("j\r")[3..10] == [
