@@ -27,8 +27,9 @@
 6. Whatever has the most untested lines is listed first.
 
 ## Other rules
-- A suite is named after its report's file, or its whole path if two would share a name. Test names
-  (`TN:`) inside a report are ignored, and its records for one file are added together.
+- A suite is named after its report's file, or its whole path if two would share a name. Long names
+  that would look alike on the screen are cut down to the words in which they differ.
+- Test names (`TN:`) inside a report are ignored, and its records for one file are added together.
 - A report that's damaged, cut short, empty or given twice stops the program with exit code 1. So does
   a set of reports none of whose source files can be read, or a disk error while a path is resolved.
 - A file that's missing, unreadable or outside the root is marked "no source", and isn't counted.
