@@ -85,7 +85,7 @@ fn cell(column: Column, tally: Tally) -> List<Run> {
     :percent => reads(result, column, look.percent_text(tally.covered, tally.lines))
     :branches => reads(result, column, look.percent_text(tally.taken, tally.branches))
     // Like the percentage, the bar is full only if every line is covered.
-    :bar => tally.covered >= tally.lines or (result is [_, rest] and not rest.text.is_empty())
+    :bar => tally.covered >= tally.lines or is_partly_filled(result)
   }
 
   (text, style): (Text, Style) = match column {
@@ -107,6 +107,13 @@ fn cell(column: Column, tally: Tally) -> List<Run> {
 
 spec fn reads(runs: [Run], column: Column, text: [u8]) -> Bool {
   runs is [only] and only.text == text.pad_start(column.width, ' ')
+}
+
+// Whether a bar has ten cells, and at least the last of them is empty.
+spec fn is_partly_filled(runs: [Run]) -> Bool {
+  runs is [full, rest] and any filled in 0..10 {
+    full.text == " " + "■".repeat(filled) and rest.text == "·".repeat(10 - filled)
+  }
 }
 
 fn bar(tally: Tally) -> List<Run> {
