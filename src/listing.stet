@@ -19,17 +19,19 @@ pub type Listing {
   claim @gaps.size == @lines.size and folding.shows_every_gap(@rows.value, @gaps.value)
   claim @rows.value == folding.fold(@gaps.value, @opened)
 
+// Whether the lines are all of the file's own.
+pub spec fn Listing.belongs_to(self, file: SourceFile) -> Bool {
+  :text(text) = file.source else return @lines.size == 0
+  @lines.size == text.lines().size and every at, line in @lines.value { line == text.lines()[at] }
+}
+
 // Whether the gaps are those that the file has while these suites are on.
 pub spec fn Listing.is_current(self, file: SourceFile, is_on: [Bool]) -> Bool {
   every at, is_marked in @gaps.value { is_marked == folding.is_gap(file.counts, is_on, at) }
 }
 
 pub fn Listing.new(file: SourceFile, is_on: [Bool]) -> Listing {
-  claim result.is_current(file, is_on)
-  claim if file.source is :text(text) {
-    result.lines.size == text.lines().size
-      and every at, line in result.lines.value { line == text.lines()[at] }
-  }
+  claim result.belongs_to(file) and result.is_current(file, is_on)
 
   lines: List<Text> = if file.source is :text(text) {
     text.lines().map(line => Text(line))

@@ -28,7 +28,9 @@ pub spec fn OpenFile.is_current(self, coverage: Coverage) -> Bool {
 }
 
 pub spec fn OpenFile.belongs_to(self, coverage: Coverage) -> Bool {
-  @at < coverage.files.size and @outline.divides(coverage.files[@at].counts)
+  @at < coverage.files.size
+    and @listing.belongs_to(coverage.files[@at])
+    and @outline.divides(coverage.files[@at].counts)
 }
 
 // Whether each part that has anything to count has one row, with its own name and numbers.
