@@ -24,6 +24,21 @@ test "functions are read in each version's form" {
     == [Function { name: "f", first_line: 2, last_line: 6 }, Function { name: "g", first_line: 8 }]
 }
 
+test "a report from Node 22 is read, and agrees with its own summaries" {
+  report = """
+    TN: SF:src/cart.js FN:1,total FN:3,anonymous_1 FN:7,anonymous_2 FN:19,query FNDA:1,total
+    FNDA:1,anonymous_1 FNDA:1,anonymous_2 FNDA:0,query FNF:4 FNH:3 BRDA:1,0,0,1 BRDA:1,1,0,1
+    BRDA:3,2,0,0 BRDA:7,3,0,0 BRDA:13,4,0,0 BRDA:3,5,0,1 BRDA:7,6,0,1 BRF:7 BRH:4 DA:1,1 DA:2,1
+    DA:3,1 DA:4,0 DA:5,0 DA:6,0 DA:7,1 DA:8,0 DA:9,0 DA:10,0 DA:11,1 DA:12,1 DA:13,1 DA:14,0
+    DA:15,0 DA:16,1 DA:17,1 DA:18,1 DA:19,0 DA:20,0 DA:21,0 DA:22,0 DA:23,0 DA:24,0 DA:25,0
+    DA:26,0 DA:27,0 DA:28,0 DA:29,0 DA:30,1 DA:31,1 LH:12 LF:31 end_of_record
+    """
+  measured = read(report.replace(" ", "\n"))["src/cart.js"]
+  expect measured.lines.size == 31 and measured.lines.count((_, runs) => runs > 0) == 12
+  expect measured.branches.size == 7 and measured.branches.count((_, runs) => runs > 0) == 4
+  expect measured.functions.map(function => function.first_line) == [1, 3, 7, 19]
+}
+
 test "a function can end on the line that it starts on" {
   expect read_record("FN:4,4,f").functions == [Function { name: "f", first_line: 4, last_line: 4 }]
 }

@@ -251,6 +251,32 @@ test "no keys and no size of screen cause a panic" (choices: List<u8>, columns: 
   }
 }
 
+type Line = Int where 1 <= it <= 6
+
+test "no names and no source text cause a panic" (
+  suites: [Text; 2],
+  path: [Text; 2],
+  source: [Text; 6],
+  functions: List<(Text, Line, Line?)>,
+  columns: u8,
+) {
+  report = Measurement {
+    lines: Map.of_pairs([(1, 0), (3, u64.max_value())]),
+    functions: functions.map(((name, first_line, last_line)) => Function {
+      name,
+      first_line,
+      last_line,
+    }),
+  }
+
+  file = source_file.merge(copy path[..], source.join("\n") + "\n", [report, report])
+  var app = App.new(Coverage.new(copy suites[..], [file])), session = ui.Session.new((columns, 24))
+  for keys in ["", "\r", "\r", "j1", "\rz>", "Gh"] {
+    session.send_keys(keys)
+    _ = session.render((edit provider) => with ui.View = edit provider { show(edit app) })
+  }
+}
+
 test "the help fits a standard screen, and closing it leaves everything as it was" {
   expect rows_after("?").any(row => row.contains("No source"))
   expect rows_after("j?2\r?") == rows_after("j") and rows_after("j?q") == rows_after("j")
