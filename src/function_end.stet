@@ -40,12 +40,13 @@ fn after_closing_brace(lines: [Text], start: Size, starts: Set<Int>) -> Size? {
   for at in start + 1..lines.size {
     text = lines[at].trim()
     if text.is_empty() or text.starts_with("//") or indentation(lines[at]) > depth { continue }
-    if open <= 0 and not text.starts_with("\{") and not text.starts_with(")") { return none }
+    is_level = indentation(lines[at]) == depth
+    if open <= 0 and not (is_level and is_in_signature(text)) { return none }
     if starts.has(at) and braces_opened(text) > 0 { return none }
 
     open += braces_opened(text)
     if open <= 0 and text.starts_with("}") {
-      return if indentation(lines[at]) == depth { at + 1 } else { none }
+      return if is_level { at + 1 } else { none }
     }
   }
 

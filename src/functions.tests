@@ -72,6 +72,28 @@ test "a guessed end doesn't depend on the lines around it being executable" {
   expect guessed_owners(python, counted: [2, 4, 5]) == [1, 1, 1, 1, 0, 0, 0]
 }
 
+test "indentation decides where there are no braces, or they don't pair up" {
+  ruby: List<Text> = ["def f", "  g", "end", "h"]
+  python: List<Text> = ["def f(", "  a", ") -> int:", "  g()", "", "if a:", "  h()"]
+  c: List<Text> = [
+    "void f(void)",
+    "#if A",
+    `{`,
+    "#else",
+    `{`,
+    "#endif",
+    "out:",
+    "  g();",
+    "}",
+    "int x = 1;",
+  ]
+  javascript: List<Text> = [`function f({`, `}) {`, "  s = `", `{`, "`;", "}"]
+  expect guessed_owners(ruby, counted: [2]) == [1, 1, 1, 0]
+  expect guessed_owners(python, counted: [3, 4, 6, 7]) == [1, 1, 1, 1, 0, 0, 0]
+  expect guessed_owners(c, counted: [3, 7, 8, 10]) == [1, 1, 1, 1, 1, 1, 1, 1, 1, 0]
+  expect guessed_owners(javascript, counted: [2]) == [1, 1, 1, 1, 1, 1]
+}
+
 type Line = Int where 1 <= it <= 9
 
 test "a line's function is the last to start of those around it" (ends: List<(Line, Line)>) {
@@ -134,6 +156,11 @@ test "a callback in a condition doesn't take the block after it" {
     == [1, 1, 2, 1, 1, 3, 1, 1, 1, 1, 0]
 }
 
+test "a callback doesn't go on past a line that's indented less" {
+  lines: List<Text> = ["if (", "  xs.some(x => x)", `) {`, "  if (a &&", `    b) {`, "  }", "}"]
+  expect outline_of(lines, starting_at([2])).owners == [0, 1, 0, 0, 0, 0, 0]
+}
+
 test "a string or a comment that isn't indented doesn't end a function" {
   expect outline_of(cart_js, starting_at([1, 3, 6, 12])).owners[10..]
     == [0, 4, 4, 4, 4, 4, 4, 4, 0, 0]
@@ -146,23 +173,27 @@ test "a body that's indented with tabs stays in a function that's indented with 
 
 // Source lines, in which ƒ marks where a function starts and ¶ where one ends. A line that begins
 // with < is at the margin, however deep its block is.
-table Piece         | head: Str                               | foot: Str? {
-  statement         | "g();"                                  | none
-  blank             | "<"                                     | none
-  comment           | "<// if (old) \{"                       | none
-  string            | "s = `\n<query \{\n<}\n<`;"             | none
-  short_callback    | "xs.map(ƒx => x¶);"                     | none
-  short_function    | "ƒfunction f() \{ g(); }¶"              | none
-  block             | "if (a) \{"                             | "}"
-  function          | "ƒfunction f() \{"                      | "}¶"
-  brace_below       | "ƒfunction f()\n\{"                     | "}¶"
-  long_signature    | "ƒfunction f(\{\n  a,\n}) \{"           | "}¶"
-  callback          | "xs.each(ƒx => \{"                      | "}¶);"
-  in_condition      | "if (xs.some(ƒx => x¶)) \{"             | "}"
-  in_else           | "if (a) \{\n} else if (f(ƒx => x¶)) \{" | "}"
-  in_loop           | "for x in xs.filter(ƒ|x| x¶) \{"        | "}"
-  in_long_condition | "if (\n  xs.some(ƒx => x¶)\n) \{"       | "}"
-  long_in_condition | "if (xs.some(ƒx => \{\n  g();\n}¶)) \{" | "}"
+table Piece          | head: Str                               | foot: Str? {
+  statement          | "g();"                                  | none
+  blank              | "<"                                     | none
+  comment            | "<// if (old) \{"                       | none
+  string             | "s = `\n<query \{\n<}\n<`;"             | none
+  short_callback     | "xs.map(ƒx => x¶);"                     | none
+  short_function     | "ƒfunction f() \{ g(); }¶"              | none
+  block              | "if (a) \{"                             | "}"
+  function           | "ƒfunction f() \{"                      | "}¶"
+  brace_below        | "ƒfunction f()\n\{"                     | "}¶"
+  long_signature     | "ƒfunction f(\{\n  a,\n}) \{"           | "}¶"
+  callback           | "xs.each(ƒx => \{"                      | "}¶);"
+  in_condition       | "if (xs.some(ƒx => x¶)) \{"             | "}"
+  in_else            | "if (a) \{\n} else if (f(ƒx => x¶)) \{" | "}"
+  in_loop            | "for x in xs.filter(ƒ|x| x¶) \{"        | "}"
+  in_long_condition  | "if (\n  xs.some(ƒx => x¶)\n) \{"       | "}"
+  long_in_condition  | "if (xs.some(ƒx => \{\n  if (x) \{\n  }\n}¶)) \{" | "}"
+  in_split_condition | "if (xs.some(ƒx => x¶) &&\n  a) \{"     | "}"
+  split_signature    | "ƒfunction f(\n  a\n) \{"               | "}¶"
+  keyword_method     | "ƒfor(key) \{"                          | "}¶"
+  keyword_variable   | "match = ƒfunction () \{"               | "}¶;"
 }
 
 // Writes the pieces out, each inside the last one that's open. A none closes that one.
