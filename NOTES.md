@@ -4,15 +4,25 @@
 - **How does a report say how long a file was?** SPEC.md names no format, so the program reads LCOV,
   which most coverage tools write. LCOV doesn't record a file's length. A plain report is therefore
   stale only if it names a line past the end, and a file that has *grown* goes unnoticed. A report
-  may add `#LINES:120` to a file's record, and is then stale at any other length.
+  may add `#LINES:120` to a file's record, and is then stale at any other length. The alternative
+  is to distrust any report that's older than its source, which a fresh checkout would set off.
+- **Should a file that no report names be shown?** Here it isn't, so a folder can read 100% while it
+  holds a file that no test even loads. The alternative is to search the root and list such files as
+  unmeasured, which needs a rule for what is source code.
 - **Do the lines that only a switched-off suite lists still count?** Here they do, as untested.
   Otherwise a file that only that suite loads would vanish instead of being revealed.
 - **When are two suites' branches the same branch?** Here, when their line, block and branch fields
-  match, as in LCOV's own merge. Node's built-in reporter numbers its branches afresh in each run, so
-  merging its reports can show an untaken branch that another suite took. Lines aren't affected.
+  match, as in LCOV's own merge. Node's built-in reporter numbers its branches afresh in each run,
+  and leaves out some that were taken, so an `if` whose two sides were run by two suites can still read
+  0/1. Lines aren't affected. The alternative is to ignore such reports' branches, by an option.
 - **Does "never 100% while a line is untested" cover percentages of other things?** Here it doesn't.
   The Branches column reads 100% once every branch is taken, and a suite that's switched off can still
   be said to reach 100% of a file.
+- **May the program look outside the root to follow a link into it?** Here it may not. If the project
+  is reached through a link, a report's absolute paths are "no source" until `--root` names that link.
+- **Do reports come from Windows, or from several folders?** Here only `/` separates folders, so
+  `src\a.c` is "no source". Every relative path starts at the one root, so two packages that each report
+  a `src/index.js` need absolute paths. The alternative is a root for each report.
 
 ## Rules that must always hold
 1. A line counts once, however many suites reach it, and it's covered only if a suite that's on ran
@@ -32,11 +42,14 @@
 - Test names (`TN:`) inside a report are ignored, and its records for one file are added together.
 - A report that's damaged, cut short, empty or given twice stops the program with exit code 1. So does
   a set of reports none of whose source files can be read, or a disk error while a path is resolved.
+  A cut that falls between two records isn't noticed, and a line with an unknown tag is ignored.
 - A file that's missing, unreadable or outside the root is marked "no source", and isn't counted.
 - Paths that lead to the same file through `.`, `..` or a symbolic link are one file, and `..` after
   a link goes up from the link's target. A link that's outside the root, passes outside it or leads
   nowhere isn't followed, so a path through it is marked "no source", unless `--root` or `--strip`
   names the link. Outside the root, `..` goes by spelling.
+- `--strip` takes off the first prefix that a path goes into, however either is spelled.
+- A source's lines end at LF or CR LF.
 - Entries for line 0 are skipped, since they aren't on any line of the file.
 - Ties in a ranking go to the most untaken branches, then the most stale or unreadable files, and
   then the name. When a suite is switched, the selection stays on the same name or line.
@@ -47,4 +60,6 @@
 - A file whose reports name no functions opens straight into its source.
 - A stretch is folded if at least five lines can be hidden, leaving two on each side of an untested
   line or untaken branch. A file with no counted lines is never folded.
+- `n` and `p` stop once in each stretch of gaps, which only a covered line ends, and go around at the
+  ends of the file.
 - Reports and sources are read once, at the start.

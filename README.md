@@ -29,7 +29,7 @@ The margin has the line's number, its runs, the suites that reach it, and its br
 |-|-|
 | ↑ ↓, Page Up, Page Down, Home, End | Move |
 | Enter, ← | Open a folder, file, function or fold, and go back |
-| n, p | Go to the next or previous untested line or untaken branch |
+| n, p | Go to the next or previous stretch of untested lines or untaken branches |
 | z | Open every fold, or close them again |
 | <, > | Scroll the source sideways |
 | 1 to 9 | Switch a suite off or on. Tab and Space reach any suite |
@@ -38,7 +38,9 @@ The margin has the line's number, its runs, the suites that reach it, and its br
 ## Reports
 Give it one LCOV file for each suite. `--root FOLDER` says where the sources are, if not in the
 current folder. `--strip PREFIX` takes a folder off the front of the reports' paths, for reports made
-on another machine. The program writes no files, and reads no source outside the root.
+on another machine. The program writes no files, and reads no source outside the root. If you reached
+the project through a symbolic link, and its files are marked "no source", add `--root "$PWD"`. A file
+that no report names isn't shown or counted.
 
 A report that names a line past the end of a file is marked **stale** and left out of that file's
 totals. LCOV doesn't record a file's length, so to catch a file that has grown too, add each length
@@ -71,7 +73,7 @@ text that are handed to the screen. They cover the calls that return, so they do
   measures is left. The heading and the Covered column measure lines, and the Branches column measures
   branches. The bar is never full while a line is untested, and a table's cells spell the counts that
   they're given.
-- **Folding.** Every line is in one row, in order, and no untested line or untaken branch is ever in a
+- **Folding.** Every line of an open file is in one row, in order, and no untested line or untaken branch is ever in a
   fold. A stretch is folded exactly when it has five or more lines that aren't marked as opened and
   aren't within two of such a line. Which lines are marked as opened is only tested.
 
@@ -82,8 +84,10 @@ text that are handed to the screen. They cover the calls that return, so they do
 - Drawing: which row's numbers go where, the rest of the heading, the stale marks, the source's margin,
   the notes on the suites, and the colors.
 
-Two tests compare every table, and the text on the screen, with a plain model on generated reports. The
-scripts in test/ drive the built program, once on a million lines.
+Two tests compare every table, and the text on the screen, with a plain model on generated reports.
+Others compare paths with a plain walk through links, make the disk fail while loading, and compare
+guessed ends with the real ones in generated programs. The scripts in test/ drive the built program,
+once on a million lines.
 
 ## What's checked at run time
 Indexes and arithmetic, where they aren't proved. The limits in package.stet stop the program from
