@@ -71,3 +71,66 @@ test "it needs a report" {
   Env.arguments = []
   expect main() == 2
 }
+
+fn write_file(path: Str, text: Str) {
+  here: Path = "."
+  if path.cut_last('/') is (folder, some(_)) { io.make_folders(here.resolve_inside(folder)) }
+  io.save(here.resolve_inside(path), text)
+}
+
+fn write_sources(paths: [Text]) {
+  for path in paths { write_file(path, "one\ntwo\nthree\nfour\n") }
+}
+
+fn record(name: Str, runs: [Int]) -> Text {
+  lines = List.filled_by(runs.size, at => "DA:{at + 1},{runs[at]}\n")
+  "SF:{name}\n{lines.join("")}end_of_record\n"
+}
+
+// Loads the reports, and returns the screen's rows, with single spaces between their words.
+fn rows_for(reports: [Path], strip: [Text] = [], keys: Str = "") -> List<Text> {
+  var app = App.new(load.read(reports, ".", strip)), session = ui.Session.new((80, 24))
+  session.send_keys(keys)
+  frame = session.render((edit provider) => with ui.View = edit provider { view.show(edit app) })
+  frame.text().lines().map(row => row.words().list().join(" "))
+}
+
+const indexes: List<Text> = ["src/index.js", "packages/a/src/index.js", "packages/b/src/index.js"]
+
+test "each package's report is credited to that package's file" {
+  write_sources(indexes)
+  write_file("coverage/lcov.info", record("src/index.js", [0, 0, 0, 0]))
+  write_file("packages/a/coverage/lcov.info", record("src/index.js", [1, 1, 0, 0]))
+  write_file("packages/b/coverage/lcov.info", record("src/index.js", [0, 0, 1, 1]))
+  rows = rows_for([
+    "coverage/lcov.info", "packages/a/coverage/lcov.info", "packages/b/coverage/lcov.info",
+  ])
+  expect rows[1] == "33.3% of 12 lines covered, 8 untested"
+  expect rows[3..6] == ["packages/ 4 8 50.0% ■■■■■····· –", "src/ 4 4 0.0% ·········· –", ""]
+}
+
+test "a report in a package starts at the root if more of its paths lead to files from there" {
+  write_sources(indexes)
+  write_file(
+    "packages/a/coverage/all.info",
+    record("src/index.js", [1, 0, 0, 0]) + record("packages/b/src/index.js", [1, 1, 1, 1]),
+  )
+  expect rows_for(["packages/a/coverage/all.info"])[1] == "62.5% of 8 lines covered, 3 untested"
+  expect rows_for(["packages/a/coverage/all.info"], keys: "j\r")[3..5]
+    == ["b/ 0 4 100.0% ■■■■■■■■■■ –", ""]
+}
+
+test "a file that's gone from a package isn't taken for the root's file of that name" {
+  write_sources(["packages/a/src/x.js", "packages/a/src/y.js", "src/old.js"])
+  write_file(
+    "packages/a/unit.info",
+    ["src/x.js", "src/y.js", "src/old.js"].map(name => record(name, [1, 1, 0, 0])).join(""),
+  )
+  write_file("e2e.info", record("packages/a/src/x.js", [0, 1, 1, 0]))
+  reports: List<Path> = ["packages/a/unit.info", "e2e.info"]
+  top = rows_for(reports)
+  expect top[1] == "62.5% of 8 lines covered, 3 untested [1 no source]"
+  expect top[3].starts_with("packages/") and top[4] == ""
+  inside = rows_for(reports, keys: "\r\r\r")
+  expect inside[0] == "Project › packages › a › src" and inside[5] == "old.js [no source] – 0 – –"
+}
