@@ -236,3 +236,100 @@ test "whatever the disk does, loading fails or lists the same files" {
     }
   })
 }
+
+// The folders of a project with packages. The last is outside the root, though its name starts
+// alike.
+table Place | path: Str     | upwards: List<Text> {
+  top       | "project"     | ["project"]
+  package   | "project/a"   | ["project/a", "project"]
+  inner     | "project/a/a" | ["project/a/a", "project/a", "project"]
+  outside   | "project2"    | []
+}
+
+table Way | path: Str {
+  x       | "x.c"
+  y       | "y.c"
+  down    | "a/x.c"
+  up      | "../x.c"
+  across  | "../project2/x.c"
+}
+
+table Spelling | is_relative: Bool {
+  plain        | true
+  dotted       | true
+  absolute     | false
+  stripped     | false
+}
+
+fn Spelling.of(self, way: Way) -> Text {
+  match self {
+    :plain => way.path
+    :dotted => "./gone/..//{way.path}"
+    :absolute => "{io.real_path("project")}/{way.path}"
+    :stripped => "/ci/{way.path}"
+  }
+}
+
+data DrawnReport { place: Place, names: List<(Way, Spelling)> }
+
+// Returns the source inside the root that a way leads to, if there is one.
+fn Way.source_from(self, folder: Str, present: [Text]) -> Text? {
+  path = if @path.strip_prefix("../") is some(rest) {
+    (above, some(_)) = folder.cut_last('/') else return none
+    "{above}/{rest}"
+  } else {
+    "{folder}/{@path}"
+  }
+
+  if present.has(path) { path } else { none }
+}
+
+// Returns the source for each record that has one, by README.md's rule.
+fn DrawnReport.sources(self, present: [Text]) -> List<Text> {
+  ways = Way.all.filter(way => @names.any(name => name.0 == way and name.1.is_relative))
+  var start = "project", most = 0
+  for folder in @place.upwards {
+    found = ways.count(way => way.source_from(folder, present) is not none)
+    if found > most { (start, most) = (folder, found) }
+  }
+
+  @names.filter_map(
+    ((way, spelling)) => way.source_from(
+      if spelling.is_relative { start } else { "project" },
+      present,
+    )
+  )
+}
+
+test "each report is credited to the files that the rule gives for it alone" (
+  has_source: [(Bool, Bool); 4],
+  reports: [DrawnReport; 3],
+) {
+  run_as_written()
+  var present: List<Text> = ["project/main.c"]
+  for at, place in Place.all {
+    io.make_folders(system.any_path(place.path))
+    if has_source[at].0 { present.push("{place.path}/x.c") }
+    if has_source[at].1 { present.push("{place.path}/y.c") }
+  }
+
+  for path in present { Fs.files[path] = copy "one\ntwo\n".bytes }
+  var files = List<Path>()
+  for suite, report in reports {
+    files.push(system.any_path("{report.place.path}/{suite}.info"))
+    records = report.names.map(((way, spelling)) => record(spelling.of(way)))
+    io.save(files[suite], records.join("") + "SF:/ci/main.c\nend_of_record\n")
+  }
+
+  loaded = read(files, "project", ["/ci"])
+  expect Set.of(paths(loaded)).size == loaded.files.size
+  for suite, report in reports {
+    // Each record runs line 1 once.
+    credited = loaded.files.flat_map(file => {
+      runs = file.counts.lines.get(1).map(by_suite => Int(by_suite[suite])) else 0
+      List.filled(runs, "project/{file.path.join("/")}")
+    })
+
+    expect credited.sorted() == report.sources(present).sorted()
+  }
+}
