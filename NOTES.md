@@ -20,9 +20,8 @@
   be said to reach 100% of a file.
 - **May the program look outside the root to follow a link into it?** Here it may not. If the project
   is reached through a link, a report's absolute paths are "no source" until `--root` names that link.
-- **Do reports come from Windows, or from several folders?** Here only `/` separates folders, so
-  `src\a.c` is "no source". Every relative path starts at the one root, so two packages that each report
-  a `src/index.js` need absolute paths. The alternative is a root for each report.
+- **Do reports come from Windows?** Here only `/` separates folders, so
+  `src\a.c` is "no source".
 
 ## Rules that must always hold
 1. A line counts once, however many suites reach it, and it's covered only if a suite that's on ran
@@ -35,6 +34,10 @@
    untested, and no line leaves the totals.
 5. Folding never hides an untested line or an untaken branch.
 6. Whatever has the most untested lines is listed first.
+7. However reports spell a file's path, and whichever folders they start from, it's one file, and each
+   of its lines counts once.
+8. A report's starting folder never depends on the other reports, their order, or which suites are on.
+9. No source outside the root is read.
 
 ## Other rules
 - A suite is named after its report's file, or its whole path if two would share a name. Long names
@@ -48,7 +51,10 @@
   a link goes up from the link's target. A link that's outside the root, passes outside it or leads
   nowhere isn't followed, so a path through it is marked "no source", unless `--root` or `--strip`
   names the link. Outside the root, `..` goes by spelling.
-- `--strip` takes off the first prefix that a path goes into, however either is spelled.
+- `--strip` takes off the first prefix that a path goes into, however either is spelled. So with
+  `--strip .`, a path such as `src/a.c` starts at the root, wherever its report is.
+- When a report's starting folder is chosen, paths that lead to one file count as one path. A report
+  that's named through a link is in its target's folder, and one from an unnamed pipe starts at the root.
 - A source's lines end at LF or CR LF.
 - Entries for line 0 are skipped, since they aren't on any line of the file.
 - Ties in a ranking go to the most untaken branches, then the most stale or unreadable files, and

@@ -42,6 +42,20 @@ on another machine. The program writes no files, and reads no source outside the
 the project through a symbolic link, and its files are marked "no source", add `--root "$PWD"`. A file
 that no report names isn't shown or counted.
 
+LCOV doesn't say where a report's relative paths start, so the program chooses one folder for each
+report. Of the folder that holds the report and those above it, up to the root, it's the one from which
+most of the report's different relative paths lead to a file inside the root. A tie goes to the folder
+nearest the report. If none leads to a file, or the report is outside the root, it's the root.
+Absolute paths, and those that `--strip` shortens, play no part, and the latter start at the root.
+
+That chooses wrongly if the tests ran in a folder that isn't the report's or above it, as when
+packages' reports are gathered in one folder. It also does if another of the folders has more of the
+paths, or a nearer one has as many. The lines then go to any file of the same name, with no warning.
+To mend the first, put the report back in the folder that its tests ran in. To mend either, make its
+paths absolute, by running this in that folder:
+
+    sed "s|^SF:\([^/]\)|SF:$PWD/\1|" lcov.info > unit.info
+
 A report that names a line past the end of a file is marked **stale** and left out of that file's
 totals. LCOV doesn't record a file's length, so to catch a file that has grown too, add each length
 to the report straight after the tests run, in the folder that they ran in:

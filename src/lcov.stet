@@ -29,7 +29,7 @@ type Record {
 // path to file it under, and records that have the same path are added together.
 pub fn parse<E>(report: [u8], locate: fn(Str) -> Text fails E) -> Map<Text, Measurement> {
   var reader = Reader {}, line_number = 0
-  for line in (report.strip_prefix("\u{feff}") else report).trim_end().split('\n') {
+  for line in contents(report).split('\n') {
     line_number += 1
     reader.read_line(line.trim(), locate) catch Problem(problem) {
       fail Invalid { line_number, problem }
@@ -40,6 +40,18 @@ pub fn parse<E>(report: [u8], locate: fn(Str) -> Text fails E) -> Map<Text, Meas
   if reader.files.is_empty() { fail Invalid { line_number: 1, problem: :empty } }
   reader.files
 }
+
+// Returns the names that `parse` would pass to `locate`. It leaves any damage for `parse` to find.
+pub fn source_names(report: [u8]) -> Set<Text> {
+  var names = Set<Text>()
+  for line in contents(report).split('\n') {
+    if line.trim().strip_prefix("SF:") is some(name) { names.add(system.decode_file_name(name)) }
+  }
+
+  names
+}
+
+fn contents(report: [u8]) -> [u8] { (report.strip_prefix("\u{feff}") else report).trim_end() }
 
 fn Reader.read_line<E>(edit self, line: [u8], locate: fn(Str) -> Text fails E) {
   if line.is_empty() or (line.starts_with("#") and not line.starts_with("#LINES:")) { return }

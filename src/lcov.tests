@@ -103,3 +103,8 @@ test "any fields are read or refused, with no panic" (fields: List<u8>) {
   tag = each("SF", "DA", "BRDA", "FN", "FNL", "FNA", "#LINES")
   _ = parse(concat(["SF:a\n{tag}:1,", fields, "\nend_of_record"]), name => name) catch _ { return }
 }
+
+test "the names of the sources are those that parsing finds" {
+  report = "\u{feff}SF:a.c\r\nend_of_record\r\n#SF:b.c\n  SF:c d.c \nFN:1,SF:e\nend_of_record"
+  expect source_names(report).keys() == ["a.c", "c d.c"] and read(report).keys() == ["a.c", "c d.c"]
+}

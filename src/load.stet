@@ -19,13 +19,7 @@ pub fn read(reports: [Path], folder: Path, prefixes: [Text]) -> Coverage {
       fail Failure { message: "{report.display()} is given twice" }
     }
 
-    measurements = lcov.parse(
-      io.reader(report).read_all(),
-      name => root.locate(name),
-    ) catch lcov.Invalid(e) {
-      fail Failure { message: "{report.display()}:{e.line_number}: {e.problem.message}" }
-    }
-
+    measurements = root.read_report(report)
     for path, measured in take measurements {
       by_path.get_or_insert_by(path, () => List.filled(reports.size, Measurement {}))[suite] =
         measured
@@ -59,12 +53,76 @@ fn stem(path: Str) -> Text {
   if before_dot.is_empty() { name } else { before_dot }
 }
 
+fn Root.read_report(self, report: Path) -> Map<Text, Measurement> {
+  bytes = io.reader(report).read_all()
+  start = @starting_folder(report, lcov.source_names(bytes))
+  lcov.parse(bytes, name => @locate(name, start)) catch lcov.Invalid(e) {
+    fail Failure { message: "{report.display()}:{e.line_number}: {e.problem.message}" }
+  }
+}
+
+// Returns the folder at which all of a report's relative paths start. LCOV doesn't say, so it's the
+// nearest of those from which they lead to the most files, or the root if they lead to none.
+fn Root.starting_folder(self, report: Path, names: Set<Text>) -> Text {
+  relative = names.filter(name => not name.starts_with("/") and @stripped(name) is none)
+  var best = copy @real_path, most = 0
+  for folder in @folders_above(report) {
+    found = Set.of(relative.map(name => @locate(name, folder))).count(path => @has_file(path))
+    if found > most { (best, most) = (folder, found) }
+  }
+
+  best
+}
+
+// Returns the real path of the folder that holds a report, and of each above it, up to the root.
+// There are none for a report that's outside the root, or for a pipe that has no name.
+fn Root.folders_above(self, report: Path) -> List<Text> {
+  var path = io.real_path(report) catch e {
+    if is_about_the_path(e) { return [] }
+    fail e
+  }
+
+  var folders = List<Text>()
+  while below(@real_path, path) is not none {
+    path = Text(path.cut_last('/').0)
+    folders.push(path)
+  }
+
+  folders
+}
+
+fn Root.has_file(self, located: Str) -> Bool {
+  inside = @path.inside(located) else return false
+  found = io.stat(inside) catch e {
+    if is_about_the_path(e) { return false }
+    fail e
+  }
+
+  found?.kind == :file
+}
+
+// Any other error is the disk's, and to guess past it could credit a report to the wrong files.
+fn is_about_the_path(error: io.Error) -> Bool {
+  error.reason is :missing | :denied | :not_folder | :invalid
+}
+
+fn Root.stripped(self, name: Str) -> Text? {
+  try @prefixes.filter_map(prefix => without_prefix(name, prefix)).first()
+}
+
 // Returns one spelling for a file that a report names, so that its lines are never counted under
-// two names. That's its path below the root, or an absolute path if it's somewhere else.
-fn Root.locate(self, name: Str) -> Text {
-  stripped = @prefixes.filter_map(prefix => without_prefix(name, prefix)).first() else name
-  absolute =
-    @normalized(if stripped.starts_with("/") { stripped } else { "{@real_path}/{stripped}" })
+// two names. That's its path below the root, or an absolute path if it's somewhere else. `start`
+// is the report's starting folder.
+fn Root.locate(self, name: Str, start: Str) -> Text {
+  absolute = @normalized(
+    if @stripped(name) is some(rest) {
+      "{@real_path}/{rest}"
+    } else if name.starts_with("/") {
+      name
+    } else {
+      "{start}/{name}"
+    }
+  )
 
   // If a link can't be followed, reading the file will fail too, and that's where it's reported.
   real = @follow_links(absolute) else absolute
@@ -112,8 +170,8 @@ fn Root.follow_links(self, absolute: Str) -> Text? {
   if relative.is_empty() { return @real_path }
   inside = @path.inside(relative) else return none
   io.real_path(inside) catch e {
-    if e.reason is :denied | :not_folder | :invalid { return none }
-    if e.reason is not :missing { fail e }
+    if not is_about_the_path(e) { fail e }
+    if e.reason is not :missing { return none }
     if io.stat_no_follow(inside) is not none { return none }  // It's a link to nothing.
     (folder, some(name)) = absolute.cut_last('/') else panic("the path is absolute")
     return "{try @follow_links(folder)}/{name}"

@@ -217,7 +217,7 @@ test "every path is counted for the file that it really leads to, or for none" {
 test "a disk error while a link is followed doesn't count its file twice" {
   write_maze()
   io.save("unit.info", record("src/deep/a.c") + record("in/a.c"))
-  simulate(replay: "error(Disk.real_path, 4, failed(other))", () => {
+  simulate(replay: "error(Disk.real_path, 5, failed(other))", () => {
     expect read(["unit.info"], "project", []) fails io.Error { reason: :other, .. }
   })
 }
@@ -332,4 +332,51 @@ test "each report is credited to the files that the rule gives for it alone" (
 
     expect credited.sorted() == report.sources(present).sorted()
   }
+}
+
+// The package has a src/a.c, as the root does.
+fn write_package() {
+  write_sources()
+  io.make_folders("project/lib/src")
+  io.save("project/lib/src/a.c", "one\ntwo\n")
+}
+
+test "a report's folder is where it really is, however the command line names it" {
+  write_package()
+  io.save("project/lib/unit.info", record("src/a.c"))
+  file_details.make_symlink("lib/unit.info", "project/link.info")
+  file_details.make_symlink("project", "work")
+  reports: List<Path> = ["project/src/../lib/unit.info", "project/link.info", "work/lib/unit.info"]
+  roots: List<Path> = ["project", "work"]
+  expect paths(read([each(reports)], each(roots), [])) == ["lib/src/a.c"]
+}
+
+test "a folder, or a link that leaves the root, isn't a file that a path leads to" {
+  write_package()
+  io.save("secret", "one\ntwo\n")
+  io.save("project/b.c", "one\ntwo\n")
+  if each(true, false) {
+    io.make_folders("project/lib/b.c")
+  } else {
+    file_details.make_symlink("../../secret", "project/lib/b.c")
+  }
+
+  io.save("project/lib/unit.info", record("b.c"))
+  expect paths(read(["project/lib/unit.info"], "project", [])) == ["b.c"]
+}
+
+test "a relative path that's stripped starts at the root, wherever its report is" {
+  write_package()
+  (prefix, spelling) = each(("work", "work/src/a.c"), (".", "src/a.c"))
+  io.save("project/lib/unit.info", record(spelling))
+  expect paths(read(["project/lib/unit.info"], "project", [prefix])) == ["src/a.c"]
+}
+
+test "whatever the disk does, loading fails or a report starts at the same folder" {
+  write_package()
+  io.save("project/lib/unit.info", record("src/a.c"))
+  simulate(() => {
+    loaded = read(["project/lib/unit.info"], "project", []) catch _ { return }
+    expect paths(loaded) == ["lib/src/a.c"]
+  })
 }
