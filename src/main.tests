@@ -134,3 +134,24 @@ test "a file that's gone from a package isn't taken for the root's file of that 
   inside = rows_for(reports, keys: "\r\r\r")
   expect inside[0] == "Project › packages › a › src" and inside[5] == "old.js [no source] – 0 – –"
 }
+
+test "a report from Windows is merged with the others" {
+  write_sources(["src/a.c"])
+  (name, strip) = each(
+    (`src\a.c`, List<Text>()),
+    (`C:\ci\job\src\a.c`, [`C:\ci\job`]),
+    (`C:\ci\job\src\a.c`, ["C:/ci/job"]),
+  )
+  write_file("linux.info", record("src/a.c", [1, 1, 0, 0]))
+  write_file("win.info", record(name, [0, 1, 1, 0]))
+  expect rows_for(["linux.info", "win.info"], strip)[1] == "75.0% of 4 lines covered, 1 untested"
+  expect rows_for(["linux.info", "win.info"], strip, "\r\r")[4] == "2 2 [12] │ two"
+}
+
+test "a path on a drive has no source unless it's stripped" {
+  write_sources(["src/a.c"])
+  write_file("linux.info", record("src/a.c", [1, 1, 0, 0]))
+  write_file("win.info", record(`C:\ci\job\src\a.c`, [0, 1, 1, 0]))
+  expect rows_for(["linux.info", "win.info"])[1]
+    == "50.0% of 4 lines covered, 2 untested [1 no source]"
+}
