@@ -101,6 +101,8 @@ test "a prefix is stripped however it and the path are spelled" {
     ("./work", "work/src/a.c"),
     ("../..", "../../src/a.c"),
     ("/", "/src/a.c"),
+    ("C:", `C:\src\a.c`),
+    (`\\server\share`, `\\server\share\src\a.c`),
   )
   io.save("unit.info", record("src/a.c"))
   io.save("browser.info", record(spelling))
@@ -196,7 +198,7 @@ fn walks() -> List<List<Text>> {
 // Returns the source that a report's lines are counted for, if there is one.
 fn source_counted_for(spelling: Str) -> Source? {
   Fs.files["unit.info"] = (record(spelling) + "SF:a.c\nend_of_record\n").into_bytes()
-  loaded = read(["unit.info"], "project", ["/ci/project"])
+  loaded = read(["unit.info"], "project", ["/ci/project", `C:\ci/project\`])
   loaded.files.first_where(file => file.counts.lines.size > 0)?.source
 }
 
@@ -204,10 +206,17 @@ test "every path is counted for the file that it really leads to, or for none" {
   set_time_limit(120s)
   run_as_written()
   write_maze()
-  root = each(".", io.real_path("project"), "/ci/project", "/ci//build/.././project")
+  (root, separator) = each(
+    (".", "/"),
+    (io.real_path("project"), "/"),
+    ("/ci/project", "/"),
+    ("/ci//build/.././project", "/"),
+    (".", `\`),
+    (`C:/ci\build\..\project`, `\`),
+  )
   var wrong = List<Text>()
   for walk in walks() {
-    spelling = "{root}/{(walk + ["a.c"]).join("/")}"
+    spelling = root + separator + (walk + ["a.c"]).join(separator)
     if source_counted_for(spelling) != source_reached_by(walk) { wrong.push(spelling) }
   }
 
@@ -259,6 +268,8 @@ table Spelling | is_relative: Bool {
   dotted       | true
   absolute     | false
   stripped     | false
+  backslashed  | true
+  on_drive     | false
 }
 
 fn Spelling.of(self, way: Way) -> Text {
@@ -267,6 +278,8 @@ fn Spelling.of(self, way: Way) -> Text {
     :dotted => "./gone/..//{way.path}"
     :absolute => "{io.real_path("project")}/{way.path}"
     :stripped => "/ci/{way.path}"
+    :backslashed => "./{way.path}".replace("/", `\`)
+    :on_drive => "C:/ci/{way.path}".replace("/", `\`)
   }
 }
 
@@ -321,7 +334,7 @@ test "each report is credited to the files that the rule gives for it alone" (
     io.save(files[suite], records.join("") + "SF:/ci/main.c\nend_of_record\n")
   }
 
-  loaded = read(files, "project", ["/ci"])
+  loaded = read(files, "project", ["/ci", `C:\ci`])
   expect Set.of(paths(loaded)).size == loaded.files.size
   for suite, report in reports {
     // Each record runs line 1 once.
@@ -379,4 +392,16 @@ test "whatever the disk does, loading fails or a report starts at the same folde
     loaded = read(["project/lib/unit.info"], "project", []) catch _ { return }
     expect paths(loaded) == ["lib/src/a.c"]
   })
+}
+
+test "a path on a drive is absolute, and only its own drive's prefix is stripped from it" {
+  write_sources()
+  io.make_folders("project/C:/src")
+  io.save("project/C:/src/a.c", "one\ntwo\n")
+  spellings: List<Text> = ["src/a.c", `C:\src\a.c`, "C:/src/a.c", `C:\..\src\.\x\..\a.c`]
+  io.save("unit.info", spellings.map(spelling => record(spelling)).join(""))
+  loaded = read(["unit.info"], "project", [each(".", "/", "/C:", "./C:", `D:\`, `c:\`, `C:\SRC`)])
+  expect paths(loaded) == ["src/a.c", "C:/src/a.c"]
+  expect loaded.files[0].counts.lines[1] == [1]
+  expect loaded.files[1].source == :unreadable("it's outside the root")
 }
