@@ -20,8 +20,6 @@
   be said to reach 100% of a file.
 - **May the program look outside the root to follow a link into it?** Here it may not. If the project
   is reached through a link, a report's absolute paths are "no source" until `--root` names that link.
-- **Do reports come from Windows?** Here only `/` separates folders, so
-  `src\a.c` is "no source".
 
 ## Rules that must always hold
 1. A line counts once, however many suites reach it, and it's covered only if a suite that's on ran
@@ -55,6 +53,7 @@
   `--strip .`, a path such as `src/a.c` starts at the root, wherever its report is.
 - When a report's starting folder is chosen, paths that lead to one file count as one path. A report
   that's named through a link is in its target's folder, and one from an unnamed pipe starts at the root.
+- A drive is one letter and a colon, as a path's whole first name. So `a:b.c` is a relative path.
 - A source's lines end at LF or CR LF.
 - Entries for line 0 are skipped, since they aren't on any line of the file.
 - Ties in a ranking go to the most untaken branches, then the most stale or unreadable files, and

@@ -42,6 +42,10 @@ on another machine. The program writes no files, and reads no source outside the
 the project through a symbolic link, and its files are marked "no source", add `--root "$PWD"`. A file
 that no report names isn't shown or counted.
 
+In a report's paths and in `--strip`, `\` separates folders as `/` does, so a file with a backslash in
+its own name can't be matched. A path that begins with a drive is absolute, and is "no source" unless
+`--strip` shortens it, as in `--strip 'C:\ci\job'`. Upper and lower case differ, even in a drive.
+
 LCOV doesn't say where a report's relative paths start, so the program chooses one folder for each
 report. Of the folder that holds the report and those above it, up to the root, it's the one from which
 most of the report's different relative paths lead to a file inside the root. A tie goes to the folder

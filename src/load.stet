@@ -8,10 +8,19 @@ import ./source_file { SourceFile }
 pub data Failure { message: Text }
 
 // Where the sources are. `prefixes` are folders to take off the front of the reports' paths.
-type Root { path: Path, real_path: Text, prefixes: List<Text> }
+type Root { path: Path, real_path: Text, prefixes: List<WrittenPath> }
+
+// A path as a report or --strip gives it. It may have been written on another machine.
+data WrittenPath { origin: Origin, names: List<Text> }
+type Origin = relative | slash | drive(Text)
 
 pub fn read(reports: [Path], folder: Path, prefixes: [Text]) -> Coverage {
-  root = Root { path: folder, real_path: io.real_path(folder), prefixes }
+  root = Root {
+    path: folder,
+    real_path: io.real_path(folder),
+    prefixes: prefixes.map(prefix => WrittenPath.of(prefix)),
+  }
+
   var by_path = Map<Text, List<Measurement>>()
   for suite, report in reports {
     // A suite that was loaded twice would always cover for itself when it was switched off.
@@ -56,7 +65,7 @@ fn stem(path: Str) -> Text {
 fn Root.read_report(self, report: Path) -> Map<Text, Measurement> {
   bytes = io.reader(report).read_all()
   start = @starting_folder(report, lcov.source_names(bytes))
-  lcov.parse(bytes, name => @locate(name, start)) catch lcov.Invalid(e) {
+  lcov.parse(bytes, name => @locate(WrittenPath.of(name), start)) catch lcov.Invalid(e) {
     fail Failure { message: "{report.display()}:{e.line_number}: {e.problem.message}" }
   }
 }
@@ -64,10 +73,11 @@ fn Root.read_report(self, report: Path) -> Map<Text, Measurement> {
 // Returns the folder at which all of a report's relative paths start. LCOV doesn't say, so it's the
 // nearest of those from which they lead to the most files, or the root if they lead to none.
 fn Root.starting_folder(self, report: Path, names: Set<Text>) -> Text {
-  relative = names.filter(name => not name.starts_with("/") and @stripped(name) is none)
+  paths = names.map(name => WrittenPath.of(name))
+  relative = paths.filter(path => path.origin is :relative and @stripped(path) is none)
   var best = copy @real_path, most = 0
   for folder in @folders_above(report) {
-    found = Set.of(relative.map(name => @locate(name, folder))).count(path => @has_file(path))
+    found = Set.of(relative.map(path => @locate(path, folder))).count(path => @has_file(path))
     if found > most { (best, most) = (folder, found) }
   }
 
@@ -106,23 +116,25 @@ fn is_about_the_path(error: io.Error) -> Bool {
   error.reason is :missing | :denied | :not_folder | :invalid
 }
 
-fn Root.stripped(self, name: Str) -> Text? {
-  try @prefixes.filter_map(prefix => without_prefix(name, prefix)).first()
+fn Root.stripped(self, path: WrittenPath) -> Text? {
+  try @prefixes.filter_map(prefix => without_prefix(path, prefix)).first()
 }
 
 // Returns one spelling for a file that a report names, so that its lines are never counted under
-// two names. That's its path below the root, or an absolute path if it's somewhere else. `start`
-// is the report's starting folder.
-fn Root.locate(self, name: Str, start: Str) -> Text {
-  absolute = @normalized(
-    if @stripped(name) is some(rest) {
-      "{@real_path}/{rest}"
-    } else if name.starts_with("/") {
-      name
-    } else {
-      "{start}/{name}"
-    }
-  )
+// two names. That's its path below the root, or one that begins with / if it's somewhere else.
+// `start` is the report's starting folder.
+fn Root.locate(self, path: WrittenPath, start: Str) -> Text {
+  if @stripped(path) is some(rest) { return @locate_on_disk("{@real_path}/{rest}") }
+  match path.origin {
+    :relative => @locate_on_disk("{start}/{path.names.join("/")}")
+    :slash => @locate_on_disk("/{path.names.join("/")}")
+    :drive(drive) =>
+      "/{drive}" + walked(path.names).filter(name => name != "..").map(name => "/{name}").join("")
+  }
+}
+
+fn Root.locate_on_disk(self, path: Str) -> Text {
+  absolute = @normalized(path)
 
   // If a link can't be followed, reading the file will fail too, and that's where it's reported.
   real = @follow_links(absolute) else absolute
@@ -131,21 +143,38 @@ fn Root.locate(self, name: Str, start: Str) -> Text {
 
 // Returns the rest of a path, from where it goes into the folder `prefix`. That folder may be on
 // another machine, so the way to it can only go by spelling.
-fn without_prefix(path: Str, prefix: Str) -> Text? {
-  if path.starts_with("/") != prefix.starts_with("/") { return none }
-  var wanted = List<Text>(), here = List<Text>()
-  for name in names_in(prefix) { step(edit wanted, name) }
-
-  names = names_in(path)
-  for at, name in names {
-    if here == wanted and name != ".." { return names[at..].join("/") }
+fn without_prefix(path: WrittenPath, prefix: WrittenPath) -> Text? {
+  if path.origin != prefix.origin { return none }
+  wanted = walked(prefix.names)
+  var here = List<Text>()
+  for at, name in path.names {
+    if here == wanted and name != ".." { return path.names[at..].join("/") }
     step(edit here, name)
   }
 
   none
 }
 
+fn WrittenPath.of(text: Str) -> WrittenPath {
+  path = text.replace(`\`, "/")
+  names = names_in(path).map(name => Text(name))
+  if is_drive(path.cut('/').0) {
+    return WrittenPath { origin: :drive(names[0]), names: names[1..] }
+  }
+
+  WrittenPath { origin: if path.starts_with("/") { :slash } else { :relative }, names }
+}
+
+fn is_drive(name: Str) -> Bool { name.bytes is [letter, ':'] and letter.is_letter() }
+
 fn names_in(path: Str) -> List<Str> { path.split('/').filter(name => name is not "" | ".") }
+
+// Returns where the names lead, going by their spelling alone.
+fn walked(names: [Text]) -> List<Text> {
+  var folders = List<Text>()
+  for name in names { step(edit folders, name) }
+  folders
+}
 
 fn step(edit folders: List<Text>, name: Str) {
   if name == ".." and folders.last() is some(last) and last != ".." {
@@ -203,7 +232,7 @@ fn Root.read_source(self, located: Str, reports: [Measurement]) -> SourceFile {
       return SourceFile { path, source: :unreadable("its path has a link that can't be followed") }
     }
 
-    path[0].insert(0, "/")
+    if not is_drive(path[0]) { path[0].insert(0, "/") }
     return SourceFile { path, source: :unreadable("it's outside the root") }
   }
 
