@@ -122,6 +122,13 @@ test "long names that start alike show where they differ" {
   expect names_on_screen(suites) == ["unit…", "e2e…", "api"]
 }
 
+test "long names that differ within a word show where" {
+  suites: List<Text> = ["CheckoutIntegrationTestsChrome", "CheckoutIntegrationTestsFirefox"]
+  expect names_on_screen(suites) == ["…Chrome", "…Firefox"]
+  expect names_on_screen(suites + ["PaymentIntegrationTestsChrome"])
+    == ["Checkout…Chrome", "Checkout…Firefox", "PaymentIntegrationT…"]
+}
+
 type Folder = packages | coverage | integration | unit
 
 test "suites with different paths never look the same" (folders: List<List<Folder>>) {
