@@ -138,6 +138,45 @@ test "suites with different paths never look the same" (folders: List<List<Folde
   expect Set.of(names_on_screen(suites)).size == suites.size
 }
 
+table Filler | letters: Str {
+  capitals   | "CheckoutIntegrationTests"
+  lower_case | "checkoutintegrationtests"
+  wide       | "結合試験結合試験結合試験"
+  dash       | "-"
+  underscore | "_"
+  slash      | "/"
+}
+
+table Variant | letters: Str {
+  chrome      | "Chrome"
+  firefox     | "Firefox"
+  edge        | "edge"
+  node        | "22"
+  accented    | "été"
+}
+
+test "two names show the part in which they differ, whatever is around it" (
+  before: List<Filler>,
+  after: List<Filler>,
+  variants: (Variant, Variant),
+) {
+  if variants.0 == variants.1 { return }
+  (start, end) =
+    (before.map(part => part.letters).join(""), after.map(part => part.letters).join(""))
+  shown = names_on_screen([start + variants.0.letters + end, start + variants.1.letters + end])
+  expect shown[0].contains(variants.0.letters) and shown[1].contains(variants.1.letters)
+}
+
+test "suites never look the same, even if they differ within words or between them" (
+  endings: List<(Filler, Variant, Filler, Variant?)>,
+) {
+  start = each(Filler.all).letters
+  names =
+    endings.map(((a, b, c, d)) => "{start}{a.letters}{b.letters}{c.letters}{d?.letters else ""}")
+  suites: List<Text> = Set.of(names + ["api"]).keys().first_items(5)
+  expect Set.of(names_on_screen(suites)).size == suites.size
+}
+
 test "a file opens at its first gap, with its covered stretches folded" {
   expect rows_after("j\r")[..2] == ["Project › main.c", "97.5% of 40 lines covered, 1 untested"]
   expect rows_after("j\r")[3..10] == [
