@@ -39,7 +39,8 @@
 
 ## Other rules
 - A suite is named after its report's file, or its whole path if two would share a name. Long names
-  that would look alike on the screen are cut down to the words in which they differ.
+  that would look alike on the screen are cut down to the words in which they differ, or if that
+  wouldn't show it, to the parts of those words. A part begins at a capital or a separator.
 - Test names (`TN:`) inside a report are ignored, and its records for one file are added together.
 - A report that's damaged, cut short, empty or given twice stops the program with exit code 1. So does
   a set of reports none of whose source files can be read, or a disk error while a path is resolved.

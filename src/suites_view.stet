@@ -3,13 +3,13 @@ import extra/tui { Frame, Run }
 import ./coverage { Coverage }
 import ./entries { Entry }
 import ./look
+import ./short_name
 import ./source_file { SourceFile }
 
 // The first suites can be switched with the keys 1 to 9.
 pub const numbered_suites = 9
 
 const max_rows = 5
-const word_breaks = ascii_set("/-_. ")
 
 // `about_each` has a note for each suite.
 pub data Notes { subject: Text, about_each: List<Run> }
@@ -34,34 +34,11 @@ pub fn draw(edit frame: Frame, coverage: Coverage, notes: Notes, cursor: Size?) 
   for suite in first..min(first + rows, count) {
     row = suite - first + 1
     is_on = coverage.is_on[suite]
-    name = shortened(coverage.suites[suite], coverage.suites, name_width)
+    name = short_name.fit(coverage.suites[suite], coverage.suites, name_width)
     style = if cursor == suite { look.selection } else if is_on { look.plain } else { look.muted }
     frame.put(1, row, "{key_of(suite)} [{if is_on { "x" } else { " " }}] {name}", style)
     frame.put(name_width + 9, row, notes.about_each[suite].text, notes.about_each[suite].style)
   }
-}
-
-// Fits a name into `width`. If its start would look like another's, this shows just the words at
-// which it first differs from each of the other long names.
-fn shortened(name: Str, names: [Text], width: Size) -> Text {
-  start = tui.truncate(name, width)
-  rivals = names.filter(other => other != name and tui.display_width(other) > width)
-  if not rivals.any(other => tui.truncate(other, width) == start) { return start }
-
-  words = words_of(name)
-  places = Set.of(rivals.filter_map(other => first_difference(words, words_of(other))))
-  if places.is_empty() { return start }
-  places.keys().sorted().map(at => tui.truncate("{words[at]}…", width / places.size)).join("")
-}
-
-fn words_of(name: Str) -> List<Str> { name.split_in(word_breaks).list() }
-
-fn first_difference(words: [Str], others: [Str]) -> Size? {
-  for at, word in words {
-    if others.get(at) != word { return at }
-  }
-
-  none
 }
 
 pub fn notes_on_entry(coverage: Coverage, entry: Entry) -> Notes {

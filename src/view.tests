@@ -129,6 +129,11 @@ test "long names that differ within a word show where" {
     == ["Checkout…Chrome", "Checkout…Firefox", "PaymentIntegrationT…"]
 }
 
+test "a difference in a later word doesn't stand in for one that's cut off" {
+  endings: List<Text> = ["/22_", "/22/Firefox", "Slow_Firefox", "Slow-"]
+  expect Set.of(names_on_screen(endings.map(end => "CheckoutIntegrationTests{end}"))).size == 4
+}
+
 type Folder = packages | coverage | integration | unit
 
 test "suites with different paths never look the same" (folders: List<List<Folder>>) {
@@ -164,7 +169,11 @@ test "two names show the part in which they differ, whatever is around it" (
   (start, end) =
     (before.map(part => part.letters).join(""), after.map(part => part.letters).join(""))
   shown = names_on_screen([start + variants.0.letters + end, start + variants.1.letters + end])
-  expect shown[0].contains(variants.0.letters) and shown[1].contains(variants.1.letters)
+  for at, variant in [variants.0, variants.1] {
+    // A name that shows its difference before it's cut off needn't show any more.
+    expect shown[at].contains(variant.letters)
+      or shown[at].starts_with("{start}{variant.letters.char_list()[0]}")
+  }
 }
 
 test "suites never look the same, even if they differ within words or between them" (
