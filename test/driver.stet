@@ -33,6 +33,11 @@ pub fn Driver.press(edit self, keys: Str, expected: Str) {
   }
 }
 
+// Returns the screen's rows, with single spaces between their words.
+pub fn Driver.rows(self) -> List<Text> {
+  @screen.frame(0).text().lines().map(row => row.words().list().join(" "))
+}
+
 pub fn Driver.quit(take self) {
   terminal = Exec.stream(@child, :input) else panic("it has no terminal")
   terminal.add("q".bytes)
