@@ -1,5 +1,5 @@
 // Divides a file's lines among its functions. Lines here count from 0, apart from a report's.
-import ./function_end
+import ./function_end { Guesser }
 import ./measurement { Function }
 import ./source_file { Counts, Runs, SourceFile }
 
@@ -40,19 +40,14 @@ pub fn outline(file: SourceFile, lines: [Text]) -> Outline {
   claim result.parts.sum(part => part.counts.lines.size) == file.counts.lines.size
 
   functions = one_for_each_start(file.functions)
-  starts = Set.of(functions.map(function => function.first_line - 1))
+  owners = innermost(spans_of(functions, lines, file.counts), lines.size)
   var parts: List<Part> = [Part { name: "(outside any function)" }]
-  var owners = List.filled(lines.size, Size(0))
   for function in functions {
     invariant every part in parts {
       part.counts.lines.size == 0 and part.counts.branches.size == 0
     }
 
-    start = function.first_line - 1
-    end = function.last_line
-      else function_end.guess(lines, start, starts, at => file.counts.lines.has(at + 1))
-    for at in start..end { owners[at] = parts.size }
-    parts.push(Part { name: readable_name(function.name, lines[start]) })
+    parts.push(Part { name: readable_name(function.name, lines[function.first_line - 1]) })
   }
 
   for line, runs in file.counts.lines {
@@ -95,6 +90,38 @@ pub fn outline(file: SourceFile, lines: [Text]) -> Outline {
   }
 
   Outline { parts, owners }
+}
+
+// A function's lines, from `start` up to but not including `end`.
+data Span { start: Size, end: Size }
+
+fn spans_of(functions: [Function], lines: [Text], counts: Counts) -> List<Span> {
+  var guesser = Guesser.new(lines, Set.of(functions.map(function => function.first_line - 1)))
+  var spans = List<Span>()
+  for function in reverse functions {
+    start = function.first_line - 1
+    end = function.last_line else guesser.guess(start, at => counts.lines.has(at + 1))
+    spans.push(Span { start, end })
+  }
+
+  spans.reversed()
+}
+
+// Returns, for each line, the last span to start of those around it, counting from 1, or else 0.
+// The spans are in order, and no two start together.
+fn innermost(spans: [Span], length: Size) -> List<Size> {
+  var owners = List<Size>(), open = List<Size>(), started = 0
+  for at in 0..length {
+    if spans.get(started)?.start == at {
+      started += 1
+      open.push(started)
+    }
+
+    while open.last() is some(last) and spans[last - 1].end <= at { _ = open.pop() }
+    owners.push(open.last() else 0)
+  }
+
+  owners
 }
 
 // Each suite lists the same functions, and a generic one is listed for each of its instances. Of

@@ -227,3 +227,31 @@ test "a guessed end is the real one, however functions and blocks are nested" (
   guessed = functions.map(function => Function { ..function, last_line: none })
   expect outline_of(lines, guessed).owners == outline_of(lines, functions).owners
 }
+
+table Fragment | source: Str {
+  empty        | ""
+  call         | "g();"
+  label        | "f:"
+  comment      | "// \{"
+  head         | "void f() \{"
+  condition    | "if (f(x => \{"
+  open         | "\{"
+  pair         | "\{ f },"
+  close        | "}"
+  reopen       | "}) \{"
+  parenthesis  | ")"
+  end          | "end"
+}
+
+data DrawnLine { is_indented: Bool, fragment: Fragment, is_start: Bool, is_counted: Bool }
+
+test "the answers that a guesser keeps never change a guess" (drawn: List<DrawnLine>) {
+  lines = drawn.map(line => " ".repeat(Int(line.is_indented)) + line.fragment.source)
+  starts = List.filled_by(drawn.size, at => Int(at)).filter(at => drawn[at].is_start)
+  var guesser = Guesser.new(lines, Set.of(starts))
+  for start in reverse starts {
+    var fresh = Guesser.new(lines, Set.of(starts))
+    expect guesser.guess(start, at => drawn[at].is_counted)
+      == fresh.guess(start, at => drawn[at].is_counted)
+  }
+}
