@@ -33,6 +33,14 @@ pub fn Motion.apply(self, from: Size, count: Size) -> Size {
   require from < count
   claim result < count
 
+  // It goes the whole distance, or if fewer rows than that are left, to the end.
+  claim match self {
+    :down(rows) => if from + rows < count { result - from == rows } else { result == count - 1 }
+    :up(rows) => if rows <= from { from - result == rows } else { result == 0 }
+    :first => result == 0
+    :last => result == count - 1
+  }
+
   match self {
     :down(rows) => min(from + rows, count - 1)
     :up(rows) => max(from - rows, 0)

@@ -278,6 +278,17 @@ test "the last row of a long table or a long file can be reached, and is on the 
   expect ui.highlighted_text(source).trim().starts_with("50 ")
 }
 
+test "Page Down and Page Up move by a page, and stop at the last row and the first" {
+  report = Measurement { lines: Map.of_pairs(List.filled_by(50, at => (at + 1, u64(0)))) }
+  project = Coverage.new(["unit"], [source_file.merge(["a.c"], "x\n".repeat(50), [report])])
+  (down, up) = ("\x1b[6~", "\x1b[5~")
+  var keys = ""
+  for (key, line) in [("\r", 1), (down, 19), (down, 37), (down, 50), (up, 32), (up, 14), (up, 1)] {
+    keys.add(key)
+    expect ui.highlighted_text(frame_of(project, keys, (80, 24))).trim().starts_with("{line} ")
+  }
+}
+
 // Returns the style in which some text is drawn.
 fn style_after(keys: Str, text: Str) -> tui.Style? {
   runs = frame_after(keys).runs().flat_map(row => row)
