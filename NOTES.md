@@ -1,35 +1,18 @@
 # Notes
 
 ## Open questions
-- **How does a report say how long a file was?** SPEC.md names no format, so the program reads LCOV,
-  which most coverage tools write. LCOV doesn't record a file's length. A plain report is therefore
-  stale only if it names a line past the end, and a file that has *grown* goes unnoticed. A report
-  may add `#LINES:120` to a file's record, and is then stale at any other length. The alternative
-  is to distrust any report that's older than its source, which a fresh checkout would set off.
-- **Should a file that no report names be shown?** Here it isn't, so a folder can read 100% while it
-  holds a file that no test even loads. The alternative is to search the root and list such files as
-  unmeasured, which needs a rule for what is source code.
-- **Do the lines that only a switched-off suite lists still count?** Here they do, as untested.
-  Otherwise a file that only that suite loads would vanish instead of being revealed.
-- **When are two suites' branches the same branch?** Here, when their line, block and branch fields
-  match, as in LCOV's own merge. Node's built-in reporter numbers its branches afresh in each run,
-  and leaves out some that were taken, so an `if` whose two sides were run by two suites can still read
-  0/1. Lines aren't affected. The alternative is to ignore such reports' branches, by an option.
-- **Does "never 100% while a line is untested" cover percentages of other things?** Here it doesn't.
-  The Branches column reads 100% once every branch is taken, and a suite that's switched off can still
-  be said to reach 100% of a file.
-- **May the program look outside the root to follow a link into it?** Here it may not. If the project
-  is reached through a link, a report's absolute paths are "no source" until `--root` names that link.
+None.
 
 ## Rules that must always hold
 1. A line counts once, however many suites reach it, and it's covered only if a suite that's on ran
    it. The same goes for a branch.
 2. A folder's percentage is its covered lines over all of its lines, never an average of its files'.
-   I never see 100% while a line is untested.
+   I never see 100% in the heading or the Covered column while a line is untested. Branches and a
+   suite's reach may read 100%.
 3. A report that disagrees with a file's length is marked stale and adds nothing to that file's
    totals. It still counts for other files, and other reports still count for this one.
 4. When I switch a suite off, every number follows. Exactly the lines that only it was running become
-   untested, and no line leaves the totals.
+   untested, and no line leaves the totals, even one that only that suite lists.
 5. Folding never hides an untested line or an untaken branch.
 6. Whatever has the most untested lines is listed first.
 7. However reports spell a file's path, and whichever folders they start from, it's one file, and each
@@ -38,6 +21,10 @@
 9. No source outside the root is read.
 
 ## Other rules
+- A plain report is stale only if it names a line past the end. `#LINES:` must match exactly. Dates
+  play no part.
+- A file that no report names isn't shown or counted.
+- Two suites' branches are the same branch when their line, block and branch match.
 - A suite is named after its report's file, or its whole path if two would share a name. Long names
   that would look alike on the screen are cut down to the words in which they differ, or if that
   wouldn't show it, to the parts of those words. A part begins at a capital or a separator.

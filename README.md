@@ -38,9 +38,9 @@ The margin has the line's number, its runs, the suites that reach it, and its br
 ## Reports
 Give it one LCOV file for each suite. `--root FOLDER` says where the sources are, if not in the
 current folder. `--strip PREFIX` takes a folder off the front of the reports' paths, for reports made
-on another machine. The program writes no files, and reads no source outside the root. If you reached
-the project through a symbolic link, and its files are marked "no source", add `--root "$PWD"`. A file
-that no report names isn't shown or counted.
+on another machine. The program writes no files, and reads no source outside the root. A link
+outside the root isn't followed unless `--root` or `--strip` names it, so if you reached the project
+through one, and its files are marked "no source", add `--root "$PWD"`.
 
 In a report's paths and in `--strip`, `\` separates folders as `/` does, so a file with a backslash in
 its own name can't be matched. A path that begins with a drive is absolute, and is "no source" unless
@@ -61,13 +61,24 @@ paths absolute, by running this in that folder:
     sed "s|^SF:\([^/]\)|SF:$PWD/\1|" lcov.info > unit.info
 
 A report that names a line past the end of a file is marked **stale** and left out of that file's
-totals. LCOV doesn't record a file's length, so to catch a file that has grown too, add each length
-to the report straight after the tests run, in the folder that they ran in:
+totals. LCOV doesn't record a file's length, and dates play no part, so other edits go unnoticed. To
+make a report stale at any other length, add the lengths to it straight after the tests run, in the
+folder that they ran in:
 
     awk '{ print } /^SF:/ { f = substr($0, 4); n = 0; while ((getline l < f) > 0) n++; close(f); print "#LINES:" n }' lcov.info > unit.info
 
 Five reports on 3.5 million lines take about 6 seconds and 1.5 GB to load, and half a second to
 switch a suite.
+
+## Limits
+- A file that no report names isn't shown or counted, so its folder can read 100%.
+- Lines that only a switched-off suite lists stay in the totals, as untested.
+- Branches match by line, block and branch. Node numbers its branches afresh in each run, so **merged
+  reports from Node can show 0/1 for a branch that a suite took.** Lines aren't affected.
+- The heading and the Covered column never read 100% while a line is untested, but the Branches column
+  and a suite's reach may.
+- A suite's name gets a quarter of the screen's width. Long names that differ in more places than fit
+  there, or only in how often something repeats, can still look alike.
 
 ## What's proved
 The proofs start from reports that have been read and matched to files, and end at the rows and the
@@ -91,21 +102,23 @@ text that are handed to the screen. They cover the calls that return, so they do
   measures is left. The heading and the Covered column measure lines, and the Branches column measures
   branches. The bar is never full while a line is untested, and a table's cells spell the counts that
   they're given.
+- **Moving.** A move up or down by some number of rows ends that many away, or at the first or last row
+  if fewer are left. The size of a page, and putting the cursor on that row, are only tested.
 - **Folding.** Every line of an open file is in one row, in order, and no untested line or untaken branch is ever in a
   fold. A stretch is folded exactly when it has five or more lines that aren't marked as opened and
   aren't within two of such a line. Which lines are marked as opened is only tested.
 
 ## What's only tested
-- Reading LCOV, and matching its paths to files.
+- Reading LCOV, choosing a report's starting folder, and matching its paths to files.
 - Which function a line is in, including where a function with no stated end stops.
 - What each key does, and where the selection and the cursor go.
 - Drawing: which row's numbers go where, the rest of the heading, the stale marks, the source's margin,
-  the notes on the suites, and the colors.
+  the suites' names and notes, and the colors.
 
 Two tests compare every table, and the text on the screen, with a plain model on generated reports.
-Others compare paths with a plain walk through links, make the disk fail while loading, and compare
-guessed ends with the real ones in generated programs. The scripts in test/ drive the built program,
-once on a million lines.
+Others compare paths with a plain walk through links, compare starting folders with a plain model, make
+the disk fail while loading, and compare guessed ends with the real ones in generated programs. The
+scripts in test/ drive the built program, on a million lines and on files of 50,000 functions too.
 
 ## What's checked at run time
 Indexes and arithmetic, where they aren't proved. The limits in package.stet stop the program from
