@@ -64,7 +64,7 @@ fn stem(path: Str) -> Text {
 
 fn Root.read_report(self, report: Path) -> Map<Text, Measurement> {
   bytes = io.reader(report).read_all()
-  start = @starting_folder(report, lcov.source_names(bytes))
+  start = @starting_folder(report, bytes)
   lcov.parse(bytes, name => @locate(WrittenPath.of(name), start)) catch lcov.Invalid(e) {
     fail Failure { message: "{report.display()}:{e.line_number}: {e.problem.message}" }
   }
@@ -72,12 +72,16 @@ fn Root.read_report(self, report: Path) -> Map<Text, Measurement> {
 
 // Returns the folder at which all of a report's relative paths start. LCOV doesn't say, so it's the
 // nearest of those from which they lead to the most files, or the root if they lead to none.
-fn Root.starting_folder(self, report: Path, names: Set<Text>) -> Text {
-  paths = names.map(name => WrittenPath.of(name))
+fn Root.starting_folder(self, report: Path, bytes: [u8]) -> Text {
+  folders = @folders_above(report)
+  if folders.size <= 1 { return @real_path }
+
+  paths = lcov.source_names(bytes).map(name => WrittenPath.of(name))
   relative = paths.filter(path => path.origin is :relative and @stripped(path) is none)
   var best = copy @real_path, most = 0
-  for folder in @folders_above(report) {
-    found = Set.of(relative.map(path => @locate(path, folder))).count(path => @has_file(path))
+  for folder in folders {
+    if folder == @real_path and most == 0 { break }  // It's the root, whatever is found there.
+    found = Set.of(relative.filter_map(path => @file_at("{folder}/{path.names.join("/")}"))).size
     if found > most { (best, most) = (folder, found) }
   }
 
@@ -101,8 +105,16 @@ fn Root.folders_above(self, report: Path) -> List<Text> {
   folders
 }
 
-fn Root.has_file(self, located: Str) -> Bool {
-  inside = @path.inside(located) else return false
+// Returns the file inside the root that an absolute path leads to, if there is one.
+fn Root.file_at(self, path: Str) -> Text? {
+  // Most paths that are tried are missing, and those are slow to locate, so look first.
+  absolute = @normalized(path)
+  is_there = @has_file(below(@real_path, absolute) else @locate_on_disk(absolute))
+  if is_there { @locate_on_disk(absolute) } else { none }
+}
+
+fn Root.has_file(self, path: Str) -> Bool {
+  inside = @path.inside(path) else return false
   found = io.stat(inside) catch e {
     if is_about_the_path(e) { return false }
     fail e
