@@ -19,11 +19,31 @@ None.
    of its lines counts once.
 8. A report's starting folder never depends on the other reports, their order, or which suites are on.
 9. No source outside the root is read.
+10. Patterns only choose files. A file that a report names, and that stays, has exactly the numbers and
+    marks that it has without them.
+11. A file that's left out adds to no total, mark or suite's reach. Every other file counts once in each
+    folder above it, however many patterns match it.
+12. A "no report" file's lines are never covered or revealed, whichever suites are on.
 
 ## Other rules
 - A plain report is stale only if it names a line past the end. `#LINES:` must match exactly. Dates
   play no part.
-- A file that no report names isn't shown or counted.
+- A pattern is matched against a file's path as it's shown. `*` stays within a name, and `**` is any
+  number of names. A single name matches at any depth, and a folder matches all that's below it.
+- `--exclude` leaves out what it matches. With an `--include`, so is each file inside the root that
+  matches none. The root's top line counts the files that reports name and patterns leave out.
+- With an `--include`, the root is searched for files that no report names. Each is marked "no report",
+  and its lines that hold more than spaces and tabs are untested. The search passes over links, names
+  that begin with a dot, special files, and files with a zero byte or no line to count.
+- An empty pattern, or one with `..` as a name, exits with 2. An `--include` that matches nothing that's
+  shown, patterns that leave no readable file, and a folder that can't be searched exit with 1.
+- In a pattern, `.` is the root, and a pattern that begins with `./` never matches a file outside it.
+  Any later `.` name or repeated slash is ignored. A pattern of only slashes counts as empty.
+- A path's leading `/` isn't a name, so `usr`, `/usr` and `**/usr` match `/usr/x.h`, but `*/usr` doesn't.
+- For patterns, a path through a link that can't be followed is inside the root if it's shown there.
+- Patterns play no part in choosing a report's starting folder, or in whether reports are refused.
+- If the search can't tell whether a name is a file or a folder, it stops, as it does at a folder that
+  it can't list. A report that an `--include` matches is found and counted like any other text.
 - Two suites' branches are the same branch when their line, block and branch match.
 - A suite is named after its report's file, or its whole path if two would share a name. Long names
   that would look alike on the screen are cut down to the words in which they differ, or if that
@@ -45,7 +65,8 @@ None.
 - A source's lines end at LF or CR LF.
 - Entries for line 0 are skipped, since they aren't on any line of the file.
 - Ties in a ranking go to the most untaken branches, then the most stale or unreadable files, and
-  then the name. When a suite is switched, the selection stays on the same name or line.
+  then the name. "No report" breaks no tie. When a suite is switched, the selection stays on the same
+  name or line.
 - A line belongs to the innermost function around it, or else to "(outside any function)". Where a
   report doesn't say where a function ends, that's guessed from braces and indentation, which can be
   wrong but never changes a file's totals. Functions that start on one line are one row, and a mangled
