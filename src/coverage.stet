@@ -8,19 +8,24 @@ pub type Coverage {
   pub readonly is_on: List<Bool>,
   pub readonly files: Frozen<List<SourceFile>>,
   pub readonly summaries: Frozen<List<Summary>>,
+  pub readonly left_out: Size,  // How many of the reports' files the patterns left out.
 }
   claim @is_on.size == @suites.size and @summaries.size == @files.size
   // Each file's numbers are always those for the suites that are on now.
   claim every i, file in @files.value { @summaries[i] == tally.summarize(file.counts, @is_on) }
 
 // Every suite starts switched on.
-pub fn Coverage.new(take suites: List<Text>, take files: List<SourceFile>) -> Coverage {
+pub fn Coverage.new(
+  take suites: List<Text>,
+  take files: List<SourceFile>,
+  left_out: Size = 0,
+) -> Coverage {
   claim identical(result.files.value, old files) and result.suites == old suites
-  claim not result.is_on.has(false)
+  claim not result.is_on.has(false) and result.left_out == left_out
 
   is_on = List.filled(suites.size, true)
   summaries = summarize_each(files, is_on)
-  Coverage { suites, is_on, files: Frozen.of(files), summaries }
+  Coverage { suites, is_on, files: Frozen.of(files), summaries, left_out }
 }
 
 pub fn Coverage.toggle(edit self, suite: Size) {

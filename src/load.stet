@@ -3,6 +3,7 @@ import io
 import ./coverage { Coverage }
 import ./lcov
 import ./measurement { Measurement }
+import ./scope { Scope }
 import ./source_file { SourceFile }
 
 pub data Failure { message: Text }
@@ -14,7 +15,7 @@ type Root { path: Path, real_path: Text, prefixes: List<WrittenPath> }
 data WrittenPath { origin: Origin, names: List<Text> }
 type Origin = relative | slash | drive(Text)
 
-pub fn read(reports: [Path], folder: Path, prefixes: [Text]) -> Coverage {
+pub fn read(reports: [Path], folder: Path, prefixes: [Text], scope: Scope = Scope {}) -> Coverage {
   root = Root {
     path: folder,
     real_path: io.real_path(folder),
@@ -43,7 +44,21 @@ pub fn read(reports: [Path], folder: Path, prefixes: [Text]) -> Coverage {
     }
   }
 
-  Coverage.new(suite_names(reports.map(report => report.display())), files)
+  // The patterns come last, so they can't change how a report is read or whether it's refused.
+  left_out = scope.leave_out(edit files)
+  check_patterns(scope, files)
+  Coverage.new(suite_names(reports.map(report => report.display())), files, left_out)
+}
+
+fn check_patterns(scope: Scope, shown: [SourceFile]) {
+  unmatched = scope.unmatched_includes(shown).map(pattern => "--include {pattern}")
+  if not unmatched.is_empty() {
+    fail Failure { message: "no file that would be shown matches {unmatched.join(" or ")}" }
+  }
+
+  if shown.all(file => file.source is :unreadable(_)) {
+    fail Failure { message: "the patterns leave no readable file" }
+  }
 }
 
 // Names each suite after its report's file, or after the whole path if that would be ambiguous.
@@ -245,7 +260,7 @@ fn Root.read_source(self, located: Str, reports: [Measurement]) -> SourceFile {
     }
 
     if not is_drive(path[0]) { path[0].insert(0, "/") }
-    return SourceFile { path, source: :unreadable("it's outside the root") }
+    return SourceFile { path, source: :unreadable("it's outside the root"), is_outside_root: true }
   }
 
   bytes = io.read(inside) catch e {

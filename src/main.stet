@@ -1,4 +1,4 @@
-// untested [--root FOLDER] [--strip PREFIX] REPORT...
+// untested [--root FOLDER] [--strip PREFIX] [--include PATTERN] [--exclude PATTERN] REPORT...
 //
 // Loads the reports, and shows the browser on the terminal until the user quits.
 import cli
@@ -9,19 +9,28 @@ import terminal
 import extra/term_ui as ui
 import ./app { App }
 import ./load
+import ./pattern { Pattern }
+import ./scope { Scope }
 import ./view
 
 // Merges LCOV coverage reports, one for each test suite, and browses the code that no test ran.
 data Options {
   reports: Reports,
-  root: cli.File?,    // the folder that holds the sources, if it isn't this one
-  strip: List<Text>,  // take this folder off the front of the reports' paths
+  root: cli.File?,         // the folder that holds the sources, if it isn't this one
+  strip: List<Text>,       // take this folder off the front of the reports' paths
+  include: List<Pattern>,  // of the root's files, show only those that match
+  // leave out the files that match, such as vendor, ./test or 'src/**/*.test.js'
+  exclude: List<Pattern>,
 }
 
 type Reports = List<cli.File> where it.size > 0
 
 Options is cli.Cli {
-  reports as "REPORT", root as "--root FOLDER", strip as "--strip PREFIX"
+  reports as "REPORT",
+  root as "--root FOLDER",
+  strip as "--strip PREFIX",
+  include as "--include PATTERN",
+  exclude as "--exclude PATTERN"
 }
 
 // How long the program has to finish after a signal such as SIGTERM.
@@ -45,7 +54,9 @@ fn run_on_screen(edit app: App) -> ui.Ending {
 fn main() -> u8 {
   options = cli.read<Options>("untested") catch e { return cli.report(e) }
   root: Path = if options.root is some(folder) { folder.path() } else { "." }
-  loaded = load.read(options.reports.map(report => report.path()), root, options.strip) catch e {
+  reports = options.reports.map(report => report.path())
+  scope = Scope { includes: options.include, excludes: options.exclude }
+  loaded = load.read(reports, root, options.strip, scope) catch e {
     return match e {
       load.Failure(failure) => io.report(1, "untested: {system.unquoted_line(failure.message)}")
       io.Error(error) => io.report(1, "untested: {system.unquoted_line(error.unquoted())}")

@@ -2,6 +2,7 @@
 import sockets { FakeSignals }
 import system { FakeDisk, FakeEnv, FakeLog, FakeStdin, FakeStdout }
 import unix { FakeTerminal }
+import extra/tui
 
 fn disk_with_report() -> FakeDisk {
   var disk = FakeDisk.new()
@@ -154,4 +155,95 @@ test "a path on a drive has no source unless it's stripped" {
   write_file("win.info", record(`C:\ci\job\src\a.c`, [0, 1, 1, 0]))
   expect rows_for(["linux.info", "win.info"])[1]
     == "50.0% of 4 lines covered, 2 untested [1 no source]"
+}
+
+fn shop_report(prefix: Str = "") -> Text {
+  record("{prefix}src/a.js", [1, 1, 1, 0])
+    + record("{prefix}test/a.test.js", [1, 1, 1, 1])
+    + record("{prefix}vendor/v.js", [1, 0, 0, 0])
+}
+
+// A project with tests, vendored code and src/new.js, which its report doesn't name.
+fn write_shop(report: Str) {
+  write_sources(["src/a.js", "test/a.test.js", "vendor/v.js"])
+  write_file("src/new.js", "one\ntwo\n   \nfour\nfive\n")
+  write_file("unit.info", report)
+}
+
+fn set_options(options: Str) {
+  Env.arguments = options.words().map(word => Text(word)) + ["unit.info"]
+}
+
+// Runs main on unit.info, and returns the screen's rows after some keys.
+fn rows_with(options: Str, keys: Str = "") -> List<Text> {
+  set_options(options)
+  Stdout.out.clear()
+  if not keys.is_empty() { Stdin.after(1s, keys) }
+  Stdin.after(2s, "q")
+  expect main() == 0
+
+  // The screen is read as it was just before the program left it.
+  var screen = tui.Pane.new(80, 24, 0)
+  _ = screen.push(Stdout.out.cut_bytes("\x1b[?1049l").0)
+  screen.frame(0).text().lines().map(row => row.words().list().join(" "))
+}
+
+// Expects main to exit with 1 before it opens the screen, and returns its message.
+fn refusal_of(options: Str) -> Text {
+  set_options(options)
+  Stdout.out.clear()
+  Log.lines.clear()
+  expect main() == 1 and Stdout.out.is_empty()
+  Log.lines.join("\n").trim_prefix("untested: ")
+}
+
+test "with no pattern, or an --exclude that matches nothing, the reports decide what's shown" {
+  run_as_written()
+  write_shop(shop_report())
+  expect rows_with("")[..2] == ["Project", "66.6% of 12 lines covered, 4 untested"]
+  expect rows_with("--exclude vend") == rows_with("")
+}
+
+test "files that are left out are counted only in the root's top line" {
+  run_as_written()
+  write_shop(shop_report() + record("/usr/include/x.h", [1]))
+  options = "--exclude vendor/ --exclude *.test.js --exclude /usr"
+  rows = rows_with(options)
+  expect rows[..2] == ["Project (3 files left out)", "75.0% of 4 lines covered, 1 untested"]
+  expect rows[3..5] == ["src/ 1 4 75.0% ■■■■■■■··· –", ""]
+  expect rows_with(options, "\r")[0] == "Project › src"
+  expect rows_with("--exclude vendor")[0] == "Project (1 file left out)"
+}
+
+test "only --exclude leaves out a file that's outside the root" {
+  run_as_written()
+  write_shop(shop_report() + record(each("/usr/include/x.h", `C:\ci\x.h`, "../x.h"), [1]))
+  expect rows_with(each("--include src/a.js", "--include src/a.js --include x.h"))[..2]
+    == ["Project (2 files left out)", "75.0% of 4 lines covered, 1 untested [1 no source]"]
+}
+
+test "each --include that matches nothing that's shown is named" {
+  write_shop(shop_report())
+  message = "no file that would be shown matches --include scr"
+  expect refusal_of("--include src --include scr") == message
+  expect refusal_of("--include scr --include src --include vendor/ --exclude v.js")
+    == "{message} or --include vendor/"
+}
+
+test "patterns that leave no readable file are refused" {
+  write_shop(shop_report() + each("", record("gone.c", [1])))
+  expect refusal_of("--exclude *.js") == "the patterns leave no readable file"
+}
+
+test "an empty pattern, or one that goes up, is a usage error" {
+  option = each("--include", "--exclude")
+  Env.arguments = [option, each("", "../x"), "unit.info"]
+  expect main() == 2 and Log.lines[0].contains(option)
+}
+
+test "reports with no readable source are refused, whatever the patterns" {
+  write_shop(shop_report("/ci/job/"))
+  expect refusal_of(each("--include src", "--exclude /ci", "--include src --exclude /ci"))
+    == refusal_of("")
+  expect refusal_of("").ends_with("Try --root or --strip")
 }

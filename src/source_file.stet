@@ -13,6 +13,7 @@ pub type Source = text(Text) | unreadable(reason: Text)
 pub data SourceFile {
   path: List<Text>,  // The folders below the root, and then the file's name.
   source: Source,
+  is_outside_root: Bool = false,
   length: Size = 0,  // In lines.
   counts: Counts = Counts {},
   functions: List<Function> = [],     // As the reports list them, so there may be repeats.

@@ -62,12 +62,12 @@ fn show_help(edit app: App) {
 }
 
 fn show_folder(app: App) {
-  show_heading(app.folder, app.folder_total)
+  show_heading(top_line(app, app.folder), app.folder_total)
   ui.canvas((edit frame) => table_view.draw(edit frame, app.contents, app.coverage))
 }
 
 fn show_file(app: App, file: OpenFile, screen_rows: Size) {
-  show_heading(app.coverage.files[file.at].path, app.contents.current())
+  show_heading(top_line(app, app.coverage.files[file.at].path), app.contents.current())
   if file.choices is some(choices) {
     height = 1 + min(choices.rows.size, max(screen_rows / 4, 1))
     ui.canvas(
@@ -79,8 +79,16 @@ fn show_file(app: App, file: OpenFile, screen_rows: Size) {
   ui.canvas((edit frame) => source_view.draw(edit frame, app.coverage, file))
 }
 
-fn show_heading(path: [Text], total: Entry) {
-  ui.canvas(height: :fixed(2), (edit frame) => draw_heading(edit frame, path, total))
+fn top_line(app: App, path: [Text]) -> Text {
+  if path.is_empty() and app.coverage.left_out > 0 {
+    return "Project ({app.coverage.left_out.with_noun("file", "files")} left out)"
+  }
+
+  (["Project"] + path).join(" › ")
+}
+
+fn show_heading(title: Str, total: Entry) {
+  ui.canvas(height: :fixed(2), (edit frame) => draw_heading(edit frame, title, total))
 }
 
 fn suite_notes(app: App) -> suites_view.Notes {
@@ -134,9 +142,9 @@ fn action_for(key: Key, page: Size) -> Action? {
   }
 }
 
-fn draw_heading(edit frame: Frame, path: [Text], total: Entry) {
+fn draw_heading(edit frame: Frame, title: Str, total: Entry) {
   // If the path is too long, it's the start that goes.
-  trail = " " + (["Project"] + path).join(" › ")
+  trail = " {title}"
   frame.put(min(frame.columns - tui.display_width(trail), 0), 0, trail, look.strong)
 
   tally = total.summary.tally
