@@ -12,10 +12,18 @@ pub data Entry {
   summary: Summary,
   stale_files: Size = 0,  // Files in it that have a stale report.
   unreadable_files: Size = 0,
+  unreported_files: Size = 0,
 }
 
 // A file that's somewhere below a folder. `child` is the name in that folder that leads to it.
-data Member { at: Size, child: Child, summary: Summary, is_stale: Bool, is_unreadable: Bool }
+data Member {
+  at: Size,
+  child: Child,
+  summary: Summary,
+  is_stale: Bool,
+  is_unreadable: Bool,
+  is_unreported: Bool,
+}
 
 data Child { name: Text, is_folder: Bool }
 
@@ -29,6 +37,7 @@ spec fn adds_up(entry: Entry, members: [Member]) -> Bool {
     and total.taken == members.sum(member => member.summary.tally.taken)
     and entry.stale_files == members.count(member => member.is_stale)
     and entry.unreadable_files == members.count(member => member.is_unreadable)
+    and entry.unreported_files == members.count(member => member.is_unreported)
     and every suite, share in entry.summary.shares {
       share.reached == members.sum(member => member.summary.shares.get(suite)?.reached else 0)
         and share.alone == members.sum(member => member.summary.shares.get(suite)?.alone else 0)
@@ -157,6 +166,7 @@ fn files_below(coverage: Coverage, folder: [Text]) -> List<Member> {
       summary: coverage.summaries[at],
       is_stale: not file.stale.is_empty(),
       is_unreadable: file.source is :unreadable(_),
+      is_unreported: file.is_unreported,
     })
   }
 
@@ -181,6 +191,7 @@ spec fn describes_its_file(member: Member, coverage: Coverage, folder: [Text]) -
     and member.child.is_folder == (file.path.size != folder.size + 1)
     and member.is_stale == (file.stale.size > 0)
     and member.is_unreadable == (file.source is not :text(_))
+    and member.is_unreported == file.is_unreported
 }
 
 fn is_below(path: [Text], folder: [Text]) -> Bool {
@@ -212,11 +223,12 @@ fn entry_for(name: Str, target: Target, members: [Member], suite_count: Size) ->
     summary: Summary { tally, shares },
     stale_files: members.count(member => member.is_stale),
     unreadable_files: members.count(member => member.is_unreadable),
+    unreported_files: members.count(member => member.is_unreported),
   }
 }
 
-// The most untested lines come first. Ties go to the most untaken branches, then to the most files
-// that couldn't be measured, since those may hide untested code, and then to the name.
+// The most untested lines come first. Ties go to the most untaken branches, then to the most stale
+// or unreadable files, since those may hide untested code, and then to the name.
 spec fn may_precede(upper: Entry, lower: Entry) -> Bool {
   (a, b) = (upper.summary.tally, lower.summary.tally)
   if a.lines - a.covered != b.lines - b.covered { return a.lines - a.covered > b.lines - b.covered }

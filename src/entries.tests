@@ -58,6 +58,11 @@ test "ties go to untaken branches, then to files that couldn't be measured, and 
   expect ranked(in_order.reversed()) == in_order
 }
 
+test "having no report breaks no tie" {
+  files = [file("c.c", 1, 0, 0), source_file.unreported(["b.c"], "x\n", 2), file("a.c", 1, 0, 0)]
+  expect untested_in(Coverage.new(["unit", "browser"], files), []) == ["a.c 1", "b.c 1", "c.c 1"]
+}
+
 test "switching a suite off ranks everything again, and switching it on undoes that" {
   var coverage = project()
   coverage.toggle(1)

@@ -14,6 +14,7 @@ pub data SourceFile {
   path: List<Text>,  // The folders below the root, and then the file's name.
   source: Source,
   is_outside_root: Bool = false,
+  is_unreported: Bool = false,
   length: Size = 0,  // In lines.
   counts: Counts = Counts {},
   functions: List<Function> = [],     // As the reports list them, so there may be repeats.
@@ -87,6 +88,21 @@ pub fn merge(take path: List<Text>, take text: Text, reports: [Measurement]) -> 
   functions = usable.flat_map(report => report.functions)
   SourceFile { path, source: :text(text), length, counts, functions, stale }
 }
+
+// Returns a file that no report names. Nothing says which of its lines are code, so each that isn't
+// blank counts.
+pub fn unreported(take path: List<Text>, take text: Text, suite_count: Size) -> SourceFile {
+  lines = text.lines()
+  length = lines.size
+  var counts = Counts {}
+  for at, line in lines {
+    if not is_blank(line) { counts.lines[at + 1] = List.filled(suite_count, u64(0)) }
+  }
+
+  SourceFile { path, source: :text(text), is_unreported: true, length, counts }
+}
+
+fn is_blank(line: Str) -> Bool { line.bytes.all(byte => byte is ' ' | '\t') }
 
 // Turns a map for each suite into one map that has every suite's count.
 fn side_by_side<K: Key + Copy + Owned>(by_suite: [Map<K, u64>]) -> Map<K, Runs> {

@@ -40,3 +40,9 @@ test "a last line counts with or without its line break" {
   text = each("a\nb", "a\nb\n", "a\r\nb\r\n", "a\n\n")
   expect merge(["a.c"], text, [ran([(2, 1)]), ran([(3, 1)])]).stale.keys() == [1]
 }
+
+test "with no report, each line that holds more than spaces and tabs is one that no suite ran" {
+  file = unreported(["a.c"], "\u{feff}\n// comment\r\n \t\r\n\n\x0c\n\tlast", 2)
+  expect file.counts == Counts { lines: Map.of_pairs([(2, [0, 0]), (5, [0, 0]), (6, [0, 0])]) }
+  expect file.length == 6 and file.is_unreported and file.functions.is_empty()
+}

@@ -65,8 +65,13 @@ fn name_cell(entry: Entry, width: Size) -> List<Run> {
 }
 
 pub fn marks_for(entry: Entry) -> Text {
+  counts = [
+    (entry.stale_files, "stale"),
+    (entry.unreadable_files, "no source"),
+    (entry.unreported_files, "no report"),
+  ]
   var marks = List<Text>()
-  for (count, word) in [(entry.stale_files, "stale"), (entry.unreadable_files, "no source")] {
+  for (count, word) in counts {
     if count > 0 {
       marks.push(if entry.target is :folder { "{count} {word}" } else { word })
     }

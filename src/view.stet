@@ -29,6 +29,8 @@ const help = """
   Alone          Run by this suite and by no other that's on.
   Stale          A report disagrees with the file's length, and is left out.
   No source      The file can't be read, so it's left out.
+  No report      --include found a file that no report names. Every line
+                 that isn't blank counts as untested, even a comment.
   """
 
 // This runs again after every key, so change the state only inside a handler.

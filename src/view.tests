@@ -222,6 +222,16 @@ test "a stale file shows its source with no counts, and a missing one says why" 
     == "This file isn't counted, as it can't be read: no such file or folder."
 }
 
+test "files that no report names are marked, and counted after the other marks" {
+  found = ["new.c", "newer.c"].map(name => source_file.unreported(["src", name], "one\n", 2))
+  project = Coverage.new(["unit", "browser"], sample.project().files.value + found)
+  marks = "[1 stale, 1 no source, 2 no report]"
+  top = rows_of(frame_of(project, "", (100, 24)))
+  expect top[1] == "88.2% of 51 lines covered, 6 untested {marks}"
+  expect top[3] == "src/ {marks} 5 11 54.5% ■■■■■····· 100.0%"
+  expect rows_of(frame_of(project, "\r", (80, 24)))[4] == "new.c [no report] 1 1 0.0% ·········· –"
+}
+
 test "long lines scroll sideways under the margin" {
   file = source_file.merge(["a.c"], "0123456789abcdefTAIL", [
     Measurement { lines: Map.of_pairs([(1, 1)]) },
@@ -345,6 +355,8 @@ test "no names and no source text cause a panic" (
 
 test "the help fits a standard screen, and closing it leaves everything as it was" {
   expect rows_after("?").any(row => row.contains("No source"))
+  expect rows_after("?").any(row => row.contains("No report --include found a file"))
+  expect rows_after("?").any(row => row.contains("counts as untested, even a comment."))
   expect rows_after("j?2\r?") == rows_after("j") and rows_after("j?q") == rows_after("j")
 }
 
