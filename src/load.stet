@@ -1,4 +1,5 @@
-// Reads the reports and the source files that they name. This is the only module that uses files.
+// Reads the reports and the source files that they name, and searches for those that they don't.
+// This is the only module that uses files.
 import io
 import ./coverage { Coverage }
 import ./lcov
@@ -36,6 +37,7 @@ pub fn read(reports: [Path], folder: Path, prefixes: [Text], scope: Scope = Scop
     }
   }
 
+  named = Set.of(by_path.keys())
   var files = List<SourceFile>()
   for path, by_suite in take by_path { files.push(root.read_source(path, by_suite)) }
   if files.all(file => file.source is :unreadable(_)) and files[0].source is :unreadable(reason) {
@@ -46,6 +48,7 @@ pub fn read(reports: [Path], folder: Path, prefixes: [Text], scope: Scope = Scop
 
   // The patterns come last, so they can't change how a report is read or whether it's refused.
   left_out = scope.leave_out(edit files)
+  files.append(root.find_unreported(scope, named, reports.size))
   check_patterns(scope, files)
   Coverage.new(suite_names(reports.map(report => report.display())), files, left_out)
 }
@@ -268,4 +271,68 @@ fn Root.read_source(self, located: Str, reports: [Measurement]) -> SourceFile {
   }
 
   source_file.merge(path, bytes.utf8_lossy(), reports)
+}
+
+// Returns the files that the patterns keep, and whose paths aren't among those that reports name.
+fn Root.find_unreported(
+  self,
+  scope: Scope,
+  named: Set<Text>,
+  suite_count: Size,
+) -> List<SourceFile> {
+  var found = List<SourceFile>(), waiting: List<List<Text>> = [[]]
+  while waiting.pop() is some(path) {
+    if not scope.is_searched(path) { continue }
+    match @look_at(path) {
+      :folder(names) => for name in names {
+        if not name.starts_with(".") { waiting.push(path + [name]) }
+      }
+      :file(on_disk) => if scope.keeps(path, false) and not named.has(path.join("/")) {
+        if read_unreported(path, on_disk, suite_count) is some(file) { found.push(file) }
+      }
+      :other => {}
+    }
+  }
+
+  found
+}
+
+type DiskEntry = folder(names: List<Text>) | file(Path) | other
+
+// This follows no link below the root. Unlike `io.list`, it doesn't look up the names in a folder,
+// so one that's excluded can't make it fail.
+fn Root.look_at(self, path: [Text]) -> DiskEntry {
+  {
+    if path.is_empty() { return :folder(io.list_names(@path)) }
+    inside = @path.inside(path.join("/")) else panic("each name is from a listing")
+    match io.stat_no_follow(inside)?.kind {
+      some(:folder) => DiskEntry.folder(io.list_names(inside))
+      some(:file) => :file(inside)
+      else => :other
+    }
+  } catch e {
+    name = if path.is_empty() { @path.display() } else { path.join("/") }
+    fail Failure { message: "can't search {name}: {e.reason}" }
+  }
+}
+
+// Returns none if the file has a zero byte, or no line to count.
+fn read_unreported(path: [Text], on_disk: Path, suite_count: Size) -> SourceFile? {
+  text = read_unless_binary(on_disk) catch e {
+    return SourceFile { path, source: :unreadable("{e.reason}") }
+  }
+
+  file = source_file.unreported(path, try text, suite_count)
+  if file.counts.lines.is_empty() { none } else { file }
+}
+
+// This stops at a zero byte, since a video or a disk image may be too large to hold.
+fn read_unless_binary(file: Path) -> Text? {
+  var reader = io.reader(file), bytes = List<u8>()
+  while reader.next() is some(chunk) {
+    if chunk.has(0) { return none }
+    bytes.extend(chunk)
+  }
+
+  bytes.utf8_lossy()
 }

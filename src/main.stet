@@ -16,9 +16,10 @@ import ./view
 // Merges LCOV coverage reports, one for each test suite, and browses the code that no test ran.
 data Options {
   reports: Reports,
-  root: cli.File?,         // the folder that holds the sources, if it isn't this one
-  strip: List<Text>,       // take this folder off the front of the reports' paths
-  include: List<Pattern>,  // of the root's files, show only those that match
+  root: cli.File?,    // the folder that holds the sources, if it isn't this one
+  strip: List<Text>,  // take this folder off the front of the reports' paths
+  // of the root's files, show just those that match, even if no report names them
+  include: List<Pattern>,
   // leave out the files that match, such as vendor, ./test or 'src/**/*.test.js'
   exclude: List<Pattern>,
 }

@@ -1,4 +1,5 @@
 // These tests run the real main on a fake terminal. Time is simulated, so waiting takes no time.
+import file_details
 import sockets { FakeSignals }
 import system { FakeDisk, FakeEnv, FakeLog, FakeStdin, FakeStdout }
 import unix { FakeTerminal }
@@ -170,13 +171,13 @@ fn write_shop(report: Str) {
   write_file("unit.info", report)
 }
 
-fn set_options(options: Str) {
-  Env.arguments = options.words().map(word => Text(word)) + ["unit.info"]
+fn set_options(options: Str, report: Str = "unit.info") {
+  Env.arguments = options.words().map(word => Text(word)) + [Text(report)]
 }
 
-// Runs main on unit.info, and returns the screen's rows after some keys.
-fn rows_with(options: Str, keys: Str = "") -> List<Text> {
-  set_options(options)
+// Runs main, and returns the screen's rows after some keys.
+fn rows_with(options: Str, keys: Str = "", report: Str = "unit.info") -> List<Text> {
+  set_options(options, report)
   Stdout.out.clear()
   if not keys.is_empty() { Stdin.after(1s, keys) }
   Stdin.after(2s, "q")
@@ -246,4 +247,116 @@ test "reports with no readable source are refused, whatever the patterns" {
   expect refusal_of(each("--include src", "--exclude /ci", "--include src --exclude /ci"))
     == refusal_of("")
   expect refusal_of("").ends_with("Try --root or --strip")
+}
+
+const src_heading: List<Text> = [
+  "Project (2 files left out)",
+  "37.5% of 8 lines covered, 5 untested [1 no report]",
+]
+
+test "--include finds a file that no report names, and its lines stay untested" {
+  run_as_written()
+  write_shop(shop_report())
+  top = rows_with("--include src")
+  expect top[..2] == src_heading
+  expect top[22] == "1 [x] unit reaches 3 lines (37.5%), 3 of them alone"
+  expect rows_with("--include src", "\r")[3..6]
+    == ["new.js [no report] 4 4 0.0% ·········· –", "a.js 1 4 75.0% ■■■■■■■··· –", ""]
+  source = rows_with("--include src", "\r\r")
+  expect source[..2]
+    == ["Project › src › new.js", "0.0% of 4 lines covered, 4 untested [no report]"]
+  expect source[3..8]
+    == ["1 ✗ 0 [·] │ one", "2 ✗ 0 [·] │ two", "3 │", "4 ✗ 0 [·] │ four", "5 ✗ 0 [·] │ five"]
+  expect rows_with("--include src", "1")[1]
+    == "0.0% of 8 lines covered, 8 untested (3 revealed) [1 no report]"
+}
+
+test "a file counts once however many patterns match it, in any order" {
+  run_as_written()
+  write_shop(shop_report())
+  write_sources(["src/test/t.js"])
+  (excluded, heading) = each(
+    ("./test", "25.0% of 16 lines covered, 12 untested [2 no report]"),
+    ("test", "33.3% of 12 lines covered, 8 untested [1 no report]"),
+  )
+  var options: List<Text> = ["--include *.js"]
+  options.insert(each(0, 1), "--include src/**/a.js")
+  options.insert(each(0, 1, 2), "--exclude {excluded}")
+  expect rows_with(options.join(" "))[..2] == ["Project (1 file left out)", heading]
+}
+
+test "the search passes over what a report names, and what's empty, binary or hidden" {
+  run_as_written()
+  write_shop(
+    shop_report()
+      + "SF:src/old.js\nDA:5,1\nend_of_record\n"
+      + record("src/types.js", [])
+      + record("src/gone.js", [1])
+  )
+  write_sources(["src/old.js", "src/types.js", "src/.cache/c.js", "src/.hidden.js"])
+  write_file("src/empty.js", "")
+  write_file("src/blank.js", " \t\r\n\n")
+  write_file("src/logo.png", "PNG\x00\n")
+  write_file("src/late.bin", "text\n".repeat(20_000) + "\x00")
+  expect rows_with("--include src")[1]
+    == "37.5% of 8 lines covered, 5 untested [1 stale, 1 no source, 1 no report]"
+  expect rows_with("--include src", "\r")[3..9].map(row => Text(row.cut(' ').0))
+    == ["new.js", "a.js", "gone.js", "old.js", "types.js", ""]
+  expect refusal_of("--include src --include *.png").ends_with("matches --include *.png")
+}
+
+test "the search follows no link, and a pattern goes by where a report's path leads" {
+  run_as_written()
+  write_shop(shop_report().replace("vendor/v.js", `src\lib\v.js`))
+  Fs.files["/elsewhere/x.js"] = copy "one\n".bytes
+  file_details.make_symlink("new.js", "src/alias.js")
+  file_details.make_symlink(".", "src/loop")
+  file_details.make_symlink("../vendor", "src/lib")
+  file_details.make_symlink("/elsewhere", "src/out")
+  expect rows_with("--include src")[..2] == src_heading
+}
+
+test "a file that's left out still helps to choose its report's starting folder" {
+  run_as_written()
+  write_sources(indexes)
+  report = "packages/a/coverage/all.info"
+  write_file(
+    report,
+    record("src/index.js", [1, 0, 0, 0]) + record("packages/b/src/index.js", [1, 1, 1, 1]),
+  )
+  rows = rows_with("--include *.js --exclude packages/b", report: report)
+  expect rows[1] == "12.5% of 8 lines covered, 7 untested [1 no report]"
+  expect rows[3..6]
+    == ["packages/ [1 no report] 4 4 0.0% ·········· –", "src/ 3 4 25.0% ■■········ –", ""]
+}
+
+test "a folder that can't be listed stops the program only if the search has to enter it" {
+  run_as_written()
+  write_shop(shop_report())
+  write_sources(["node_modules/m.js"])
+  if each(true, false) {
+    file_details.chmod("node_modules", 0)
+  } else {
+    Fs.denied = ["node_modules"]
+  }
+
+  expect refusal_of("--include *.js") == "can't search node_modules: access is denied"
+  expect rows_with("--include *.js --exclude node_modules")[1]
+    == "50.0% of 16 lines covered, 8 untested [1 no report]"
+  expect rows_with("--include ./src")[..2] == src_heading
+}
+
+test "a file that's found and can't be read is marked only as having no source" {
+  run_as_written()
+  write_shop(shop_report())
+  file_details.chmod("src/new.js", 0)
+  expect rows_with("--include src")[1] == "75.0% of 4 lines covered, 1 untested [1 no source]"
+  expect refusal_of("--include new.js") == "the patterns leave no readable file"
+}
+
+test "a file that no report names is enough to show" {
+  run_as_written()
+  write_shop(shop_report())
+  expect rows_with("--include new.js")[..2]
+    == ["Project (3 files left out)", "0.0% of 4 lines covered, 4 untested [1 no report]"]
 }

@@ -10,6 +10,12 @@ pub fn Scope.keeps(self, path: [Text], is_outside_root: Bool) -> Bool {
   is_outside_root or @includes.is_empty() or @includes.any(pattern => pattern.matches(path, false))
 }
 
+// Whether the search has to look at a path inside the root. With no --include, it looks at none.
+pub fn Scope.is_searched(self, path: [Text]) -> Bool {
+  @includes.any(pattern => pattern.could_match_within(path))
+    and not @excludes.any(pattern => pattern.matches(path, false))
+}
+
 // Removes the files that are left out, and returns how many there were.
 pub fn Scope.leave_out(self, edit files: List<SourceFile>) -> Size {
   count = files.size
