@@ -1,5 +1,6 @@
 import file_details
 import system { FakeDisk }
+import ./pattern { Pattern }
 import ./source_file { Source }
 
 with Fs, Disk, FileInfo, FileControl = FakeDisk.new()
@@ -404,4 +405,36 @@ test "a path on a drive is absolute, and only its own drive's prefix is stripped
   expect paths(loaded) == ["src/a.c", "C:/src/a.c"]
   expect loaded.files[0].counts.lines[1] == [1]
   expect loaded.files[1].source == :unreadable("it's outside the root")
+}
+
+fn everything() -> Scope {
+  Scope { includes: [Pattern.read("*") else panic("it's valid")] }
+}
+
+test "the search starts at the root however that's named, takes any name, and skips a pipe" {
+  write_sources()
+  io.save("unit.info", record("src/a.c"))
+  file_details.make_symlink("project", ".work")
+  file_details.make_pipe("project/src/pipe.c", 0x1a4)
+  name = each(Text(`back\slash.c`), "C:", system.decode_file_name([0xff, '.', 'c']))
+  io.save("project/{name}", [0xe9, '\n'])
+  roots: List<Path> = ["project", "project/", ".work"]
+  loaded = read(["unit.info"], each(roots), [], everything())
+  expect paths(loaded) == ["src/a.c", name] and loaded.summaries[1].tally.lines == 1
+}
+
+test "the search says where it was stopped" {
+  write_sources()
+  io.save("unit.info", record("src/a.c"))
+  io.make_folders("project/src/deep")
+  io.save("project/src/deep/b.c", "one\n")
+  (folder, mode, named): (Path, Int, Text) = each(
+    ("project", 0x40, "project"),
+    ("project/src/deep", 0x40, "src/deep"),
+    ("project/src/deep", 0x100, "src/deep/b.c"),  // It can be listed, but not entered.
+  )
+  file_details.chmod(folder, mode)
+  expect read(["unit.info"], "project", [], everything()) fails Failure {
+    message: "can't search {named}: access is denied",
+  }
 }
