@@ -1,6 +1,5 @@
 // Lets a script type into the built program, PROGRAM, on a terminal of its own.
-import exec
-import settings
+import exec { any_argument }
 import tasks
 import extra/tui
 
@@ -8,8 +7,8 @@ import extra/tui
 pub type Driver { child: exec.Child, screen: tui.Pane }
 
 // Starts the program on the reports unit.info and browser.info.
-pub fn start() -> Driver {
-  program = settings.program("PROGRAM") else panic("PROGRAM isn't set")
+pub fn start(includes: [Text] = [], excludes: [Text] = []) -> Driver {
+  program = Env.get("PROGRAM") else panic("PROGRAM isn't set")
   options = exec.Start {
     input: :terminal,
     output: :terminal,
@@ -18,8 +17,8 @@ pub fn start() -> Driver {
     input_permit: exec.any_input(),
   }
 
-  :started(child) =
-    exec.start("{program} unit.info browser.info", options) else panic("it didn't start")
+  command: Command = "{program} --include={any_argument(includes)} --exclude={any_argument(excludes)} unit.info browser.info"
+  :started(child) = exec.start(command, options) else panic("it didn't start")
   Driver { child, screen: tui.Pane.new(80, 24, 0) }
 }
 
