@@ -59,6 +59,15 @@ pub fn Pattern.could_match_within(self, path: [Text]) -> Bool {
   @can_start(path, false) and fits_at(@head.first_items(path.size), path, 0)
 }
 
+// Matching a folder matches everything below it, and no folder above a match is ruled out.
+pub proof fn agrees_with_folders(pattern: Pattern, folder: List<Text>, path: List<Text>) {
+  require folder.is_prefix_of(path), every name in path { not name.starts_with("/") }
+  claim if pattern.matches(folder, false) { pattern.matches(path, false) }
+  claim if pattern.matches(path, false) { pattern.could_match_within(folder) }
+
+  fit_below_too(pattern.later, folder, path, pattern.head.size)
+}
+
 fn Pattern.can_start(self, path: [Text], is_outside_root: Bool) -> Bool {
   has_slash = path.first() is some(name) and name.starts_with("/")
   match @start {
@@ -68,11 +77,44 @@ fn Pattern.can_start(self, path: [Text], is_outside_root: Bool) -> Bool {
   }
 }
 
+// Whether there's any way to place the pieces one after another, at `from` or later.
+spec fn can_be_placed(pieces: [Piece], path: [Text], from: Int) -> Bool {
+  pieces.size == 0 or any at in from..=path.size {
+    is_at(pieces[0], path, at) and can_be_placed(pieces[1..], path, at + pieces[0].size)
+  }
+}
+
+spec fn is_at(piece: [Text], path: [Text], at: Int) -> Bool {
+  0 <= at <= path.size - piece.size
+    and every i, wildcard in piece { matches_name(wildcard, path[at + i]) }
+}
+
+proof fn fit_below_too(pieces: [Piece], folder: [Text], path: [Text], from: Int) {
+  require folder.is_prefix_of(path)
+  claim if can_be_placed(pieces, folder, from) { can_be_placed(pieces, path, from) }
+
+  if pieces.size > 0 {
+    prove every at in from..=folder.size {
+      if is_at(pieces[0], folder, at) and can_be_placed(pieces[1..], folder, at + pieces[0].size) {
+        is_at(pieces[0], path, at) and can_be_placed(pieces[1..], path, at + pieces[0].size)
+      }
+    } by {
+      fit_below_too(pieces[1..], folder, path, at + pieces[0].size)
+    }
+  }
+}
+
 // Each piece takes the first place that it fits, which leaves the most names for the others.
 fn fit_in_order(pieces: [Piece], path: [Text], from: Size) -> Bool {
+  claim result == can_be_placed(pieces, path, from)
+
   var at = from
-  for piece in pieces {
+  for placed, piece in pieces {
+    invariant can_be_placed(pieces[placed..], path, at) == can_be_placed(pieces, path, from)
+
     while not fits_at(piece, path, at) {
+      invariant can_be_placed(pieces[placed..], path, at) == can_be_placed(pieces, path, from)
+
       if at >= path.size { return false }
       at += 1
     }
@@ -84,10 +126,16 @@ fn fit_in_order(pieces: [Piece], path: [Text], from: Size) -> Bool {
 }
 
 fn fits_at(piece: [Text], path: [Text], at: Size) -> Bool {
+  claim result == is_at(piece, path, at)
+
   if at + piece.size > path.size { return false }
   for i, wildcard in piece {
-    if not glob.matches_wildcard(wildcard, path[at + i].trim_prefix("/")) { return false }
+    if not matches_name(wildcard, path[at + i]) { return false }
   }
 
   true
+}
+
+fn matches_name(wildcard: Str, name: Str) -> Bool {
+  glob.matches_wildcard(wildcard, name.trim_prefix("/"))
 }

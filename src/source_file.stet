@@ -92,6 +92,19 @@ pub fn merge(take path: List<Text>, take text: Text, reports: [Measurement]) -> 
 // Returns a file that no report names. Nothing says which of its lines are code, so each that isn't
 // blank counts.
 pub fn unreported(take path: List<Text>, take text: Text, suite_count: Size) -> SourceFile {
+  claim every line: LineNumber {
+    result.counts.lines.has(line)
+      == (text.lines().get(line - 1) is some(held)
+        and any byte in held.bytes { byte != ' ' and byte != '\t' })
+  }
+
+  claim every _, runs in result.counts.lines {
+    runs.size == suite_count and every count in runs { count == 0 }
+  }
+
+  claim result.counts.branches.size == 0 and result.functions.size == 0 and result.stale.size == 0
+  claim result.is_unreported and result.path == old path and result.source == :text(old text)
+
   lines = text.lines()
   length = lines.size
   var counts = Counts {}
