@@ -147,6 +147,7 @@ fn children(below: [Member], suite_count: Size) -> List<Entry> {
     entry_for(child.name, target, members, suite_count)
   })
 
+  // The rows add up to the folder because each adds up its own group.
   prove every i, group in groups.entry_list() {
     left_in(rows[i].summary) == group.value.sum(member => left_in(member.summary))
   }

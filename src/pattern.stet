@@ -113,8 +113,6 @@ fn fit_in_order(pieces: [Piece], path: [Text], from: Size) -> Bool {
     invariant can_be_placed(pieces[placed..], path, at) == can_be_placed(pieces, path, from)
 
     while not fits_at(piece, path, at) {
-      invariant can_be_placed(pieces[placed..], path, at) == can_be_placed(pieces, path, from)
-
       if at >= path.size { return false }
       at += 1
     }

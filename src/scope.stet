@@ -26,12 +26,6 @@ pub proof fn search_reaches_what_is_kept(scope: Scope, folder: List<Text>, path:
   } by {
     pattern.agrees_with_folders(exclude, folder, path)
   }
-
-  prove every include in scope.includes {
-    if include.matches(path, false) { include.could_match_within(folder) }
-  } by {
-    pattern.agrees_with_folders(include, folder, path)
-  }
 }
 
 spec fn Scope.is_left_out(self, file: SourceFile) -> Bool {
