@@ -28,15 +28,6 @@ None.
 ## Other rules
 - A plain report is stale only if it names a line past the end. `#LINES:` must match exactly. Dates
   play no part.
-- A pattern is matched against a file's path as it's shown. `*` stays within a name, and `**` is any
-  number of names. A single name matches at any depth, and a folder matches all that's below it.
-- `--exclude` leaves out what it matches. With an `--include`, so is each file inside the root that
-  matches none. The root's top line counts the files that reports name and patterns leave out.
-- With an `--include`, the root is searched for files that no report names. Each is marked "no report",
-  and its lines that hold more than spaces and tabs are untested. The search passes over links, names
-  that begin with a dot, special files, and files with a zero byte or no line to count.
-- An empty pattern, or one with `..` as a name, exits with 2. An `--include` that matches nothing that's
-  shown, patterns that leave no readable file, and a folder that can't be searched exit with 1.
 - In a pattern, `.` is the root, and a pattern that begins with `./` never matches a file outside it.
   Any later `.` name or repeated slash is ignored. A pattern of only slashes counts as empty.
 - A path's leading `/` isn't a name, so `usr`, `/usr` and `**/usr` match `/usr/x.h`, but `*/usr` doesn't.

@@ -70,8 +70,41 @@ folder that they ran in:
 Five reports on 3.5 million lines take about 6 seconds and 1.5 GB to load, and half a second to
 switch a suite.
 
+## Choosing the files
+`--include PATTERN` and `--exclude PATTERN` say which files are the project. Each may be repeated, in
+any order.
+
+    tmp/main --include ./src --exclude vendor --exclude '*.test.js' unit.info
+
+A file that matches an `--exclude` is left out. If there's an `--include`, so is each file inside the
+root that matches none. Only `--exclude` leaves out a file outside the root, since its mark may be the
+only sign of a forgotten `--strip`. At the root, the top line counts the reports' files that are left out.
+
+A pattern is matched against a file's path as the browser shows it, such as `src/a.c` or
+`/usr/include/x.h`, however a report spelled it.
+- `*` matches any characters within one name, or none. `**`, as a whole name, matches any number of
+  names, or none. `\` is `/`. Every other character matches itself, and case differs.
+- A final `/` is ignored. A pattern with no other `/` matches a name at any depth. Any other matches from
+  the path's start, so `./test` is only the root's `test`.
+- Matching a folder matches everything below it.
+
+With an `--include`, the root is also searched for files that aren't left out and that no report names.
+Each is marked **no report**, and each of its lines that holds more than spaces and tabs counts as
+untested. **That overstates what's untested,** since it counts comments and other lines that can't run.
+A file that any report names never gets the mark, even if that report is stale, lists no lines or is
+switched off.
+
+The search passes over symbolic links, names that begin with a dot, anything but regular files and
+folders, and files with a zero byte or no line to count. It doesn't enter an excluded folder, or one in
+which no `--include` could match. A file that it can't read is marked "no source".
+
+An empty pattern, or one with `..` as a name, exits with 2. The program exits with 1 if an `--include`
+matches no file that would be shown, if the patterns leave no readable file, or if the search can't list
+a folder. To get past such a folder, exclude it.
+
 ## Limits
-- A file that no report names isn't shown or counted, so its folder can read 100%.
+- Without `--include`, a file that no report names isn't shown or counted, so its folder can read 100%.
+- At 80 columns, a folder's row may cut its marks short. Open it to see them in the heading.
 - Lines that only a switched-off suite lists stay in the totals, as untested.
 - Branches match by line, block and branch. Node numbers its branches afresh in each run, so **merged
   reports from Node can show 0/1 for a branch that a suite took.** Lines aren't affected.
@@ -88,8 +121,15 @@ text that are handed to the screen. They cover the calls that return, so they do
 - **Stale reports.** A report is stale for a file exactly when it states another length or names a
   line past the end, and then adds no line, branch or function to that file. Every other report's
   counts are kept.
+- **Leaving out.** Given which patterns match each of the reports' files, exactly those that the rule
+  above leaves out are removed and counted, and the rest are unchanged. The patterns never keep the
+  search from a file that they include and don't exclude, or from a folder above it. What a pattern
+  matches is only tested.
+- **No report.** Such a file counts exactly its lines that hold more than spaces and tabs, and has no
+  functions or branches. None is covered, revealed or reached, whichever suites are on. Finding these
+  files is only tested.
 - **Folders.** Each of a folder's numbers is the sum over the files below it: lines, covered and
-  revealed lines, branches, taken branches, each suite's reach, and stale and unreadable files. Its
+  revealed lines, branches, taken branches, each suite's reach, and the files with each mark. Its
   table has exactly one row for each file or folder in it, and their untested lines add up to its own.
 - **Functions.** Each counted line and branch of a file is in exactly one row of its table of
   functions, and each row's numbers are for its own lines. Which row gets a line is only tested.
@@ -110,15 +150,17 @@ text that are handed to the screen. They cover the calls that return, so they do
 
 ## What's only tested
 - Reading LCOV, choosing a report's starting folder, and matching its paths to files.
+- What a pattern matches, the search of the root, and which patterns are refused.
 - Which function a line is in, including where a function with no stated end stops.
 - What each key does, and where the selection and the cursor go.
-- Drawing: which row's numbers go where, the rest of the heading, the stale marks, the source's margin,
+- Drawing: which row's numbers go where, the rest of the heading, the marks, the source's margin,
   the suites' names and notes, and the colors.
 
 Two tests compare every table, and the text on the screen, with a plain model on generated reports.
-Others compare paths with a plain walk through links, compare starting folders with a plain model, make
-the disk fail while loading, and compare guessed ends with the real ones in generated programs. The
-scripts in test/ drive the built program, on a million lines and on files of 50,000 functions too.
+Others compare paths with a plain walk through links, compare starting folders, patterns and the files
+that they choose with plain models, make the disk fail while loading and searching, and compare guessed
+ends with the real ones in generated programs. The scripts in test/ drive the built program, on a million
+lines, on files of 50,000 functions and on 3,000 files that no report names too.
 
 ## What's checked at run time
 Indexes and arithmetic, where they aren't proved. The limits in package.stet stop the program from

@@ -14,6 +14,8 @@ import ./scope { Scope }
 import ./view
 
 // Merges LCOV coverage reports, one for each test suite, and browses the code that no test ran.
+// In a PATTERN, * matches within a name, and ** any number of names. A single name matches at any
+// depth, and a folder matches everything below it.
 data Options {
   reports: Reports,
   root: cli.File?,    // the folder that holds the sources, if it isn't this one
