@@ -1,7 +1,9 @@
 # Notes
 
 ## Open questions
-None.
+- Should the heading and the Covered column round up to 100.0% while a line is untested? The ticket on
+  rounding asks for the nearest tenth there, which for 2,999 of 3,000 lines is 100.0%. Rule 2 forbids
+  that, and the ticket doesn't name it, so they read 99.9%. A suite's reach of the same lines reads 100.0%.
 
 ## Rules that must always hold
 1. A line counts once, however many suites reach it, and it's covered only if a suite that's on ran
@@ -24,8 +26,12 @@ None.
 11. A file that's left out adds to no total, mark or suite's reach. Every other file counts once in each
     folder above it, however many patterns match it.
 12. A "no report" file's lines are never covered or revealed, whichever suites are on.
+13. A percentage is always less than a tenth of a point from the true value.
+14. Rounding only affects a percentage's text, and never a count, mark, ranking, bar or fold.
 
 ## Other rules
+- A percentage is rounded once, from the two whole counts, to the nearest tenth, and a half goes up.
+  Where that would break rule 2, it reads 99.9%.
 - A plain report is stale only if it names a line past the end. `#LINES:` must match exactly. Dates
   play no part.
 - In a pattern, `.` is the root, and a pattern that begins with `./` never matches a file outside it.
