@@ -30,8 +30,6 @@
 14. Rounding only affects a percentage's text, and never a count, mark, ranking, bar or fold.
 
 ## Other rules
-- A percentage is rounded once, from the two whole counts, to the nearest tenth, and a half goes up.
-  Where that would break rule 2, it reads 99.9%.
 - A plain report is stale only if it names a line past the end. `#LINES:` must match exactly. Dates
   play no part.
 - In a pattern, `.` is the root, and a pattern that begins with `./` never matches a file outside it.

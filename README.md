@@ -8,7 +8,7 @@ functions to the lines that no test ran. Switch a suite off to see the code that
 
 ```
  Project › src › checkout › payment.c
- 56.2% of 16 lines covered, 7 untested
+ 56.3% of 16 lines covered, 7 untested
 ─ Source · line 5 of 26 · pay ─────────────────────────────────────────
   3     14 [12·]       │ int pay(struct account *account, int cents)
   4                    │ {
@@ -34,6 +34,10 @@ The margin has the line's number, its runs, the suites that reach it, and its br
 | <, > | Scroll the source sideways |
 | 1 to 9 | Switch a suite off or on. Tab and Space reach any suite |
 | ?, q | Help, quit |
+
+Percentages are rounded to the nearest tenth of a point, once, from the two whole counts, and a half goes
+up. So 2 of 3 reads 66.7%, and 1 of 16 reads 6.3%. The exception is that the heading and the Covered column
+stop at 99.9% while a line is untested. The bar fills a cell for each whole tenth of the lines that's covered.
 
 ## Reports
 Give it one LCOV file for each suite. `--root FOLDER` says where the sources are, if not in the
@@ -109,7 +113,7 @@ a folder. To get past such a folder, exclude it.
 - Branches match by line, block and branch. Node numbers its branches afresh in each run, so **merged
   reports from Node can show 0/1 for a branch that a suite took.** Lines aren't affected.
 - The heading and the Covered column never read 100% while a line is untested, but the Branches column
-  and a suite's reach may.
+  and a suite's reach may, since they round up to it from 99.95%. Anything under 0.05% reads 0.0%.
 - A suite's name gets a quarter of the screen's width. Long names that differ in more places than fit
   there, or only in how often something repeats, can still look alike.
 
@@ -138,10 +142,11 @@ text that are handed to the screen. They cover the calls that return, so they do
   file's lines as it was said to run alone, and takes none out of the total. After any action, the
   folder's table and total, and the open file's functions and folds, are those for the suites that are
   on.
-- **Percentages.** A percentage's text is rounded down, and never reads 100% while part of what it
-  measures is left. The heading and the Covered column measure lines, and the Branches column measures
+- **Percentages.** A percentage's text is the nearest tenth, with a half going up, except that the heading
+  and the Covered column read 99.9% in place of 100% while a line is untested. Either way, it's less than
+  a tenth of a point from the true value. Those two measure lines, and the Branches column measures
   branches. The bar is never full while a line is untested, and a table's cells spell the counts that
-  they're given.
+  they're given. That a suite's reach shows the right percentage is only tested.
 - **Moving.** A move up or down by some number of rows ends that many away, or at the first or last row
   if fewer are left. The size of a page, and putting the cursor on that row, are only tested.
 - **Folding.** Every line of an open file is in one row, in order, and no untested line or untaken branch is ever in a

@@ -140,7 +140,20 @@ fn screen_of(edit app: App) -> List<Text> {
 fn squeezed(row: Str) -> Text { row.words().list().join(" ") }
 
 fn percentage(part: Int, whole: Int) -> Text {
-  if whole == 0 { "–" } else { "{100 * part / whole}.{1000 * part / whole % 10}%" }
+  if whole == 0 { return "–" }
+
+  // Go up while the next tenth is at least as near.
+  var tenths = 0
+  while ((tenths + 1) * whole - 1000 * part).abs() <= (tenths * whole - 1000 * part).abs() {
+    tenths += 1
+  }
+
+  "{tenths / 10}.{tenths % 10}%"
+}
+
+fn covered_percentage(total: Totals) -> Text {
+  nearest = percentage(total.covered, total.lines)
+  if nearest == "100.0%" and total.covered < total.lines { "99.9%" } else { nearest }
 }
 
 data Totals { lines: Int, covered: Int, revealed: Int, branches: Int, taken: Int }
@@ -165,7 +178,7 @@ fn stale_mark(facts: [Fact], prefix: Str, is_folder: Bool) -> Text {
 
 fn heading_for(total: Totals) -> Text {
   if total.lines == 0 { return "No lines counted" }
-  part = "{percentage(total.covered, total.lines)} of {total.lines.with_noun("line")}"
+  part = "{covered_percentage(total)} of {total.lines.with_noun("line")}"
   revealed = if total.revealed > 0 { " ({total.revealed} revealed)" } else { "" }
   "{part} covered, {total.lines - total.covered} untested{revealed}"
 }
@@ -175,7 +188,7 @@ fn table_row_for(name: Str, total: Totals) -> Text {
   if total.lines == 0 { return "{name} – 0 – {branches}" }
   revealed = if total.revealed > 0 { " +{total.revealed}" } else { "" }
   bar = "■".repeat(10 * total.covered / total.lines).pad_end(10).replace(" ", "·")
-  part = percentage(total.covered, total.lines)
+  part = covered_percentage(total)
   "{name} {total.lines - total.covered}{revealed} {total.lines} {part} {bar} {branches}"
 }
 

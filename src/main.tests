@@ -201,7 +201,7 @@ fn refusal_of(options: Str) -> Text {
 test "with no pattern, or an --exclude that matches nothing, the reports decide what's shown" {
   run_as_written()
   write_shop(shop_report())
-  expect rows_with("")[..2] == ["Project", "66.6% of 12 lines covered, 4 untested"]
+  expect rows_with("")[..2] == ["Project", "66.7% of 12 lines covered, 4 untested"]
   expect rows_with("--exclude vend") == rows_with("")
 }
 

@@ -87,7 +87,7 @@ fn cell(column: Column, tally: Tally) -> List<Run> {
     :revealed if tally.revealed == 0 => reads(result, column, "")
     :revealed => reads(result, column, "+" + decimal_with_commas(tally.revealed))
     :lines => reads(result, column, decimal_with_commas(tally.lines))
-    :percent => reads(result, column, look.percent_text(tally.covered, tally.lines))
+    :percent => reads(result, column, look.covered_percent_text(tally.covered, tally.lines))
     :branches => reads(result, column, look.percent_text(tally.taken, tally.branches))
     // Like the percentage, the bar is full only if every line is covered.
     :bar => tally.covered >= tally.lines or is_partly_filled(result)
@@ -103,7 +103,7 @@ fn cell(column: Column, tally: Tally) -> List<Run> {
     :revealed if tally.revealed == 0 => ("", look.plain)
     :revealed => ("+{tally.revealed.with_commas()}", look.revealed)
     :lines => (tally.lines.with_commas(), look.plain)
-    :percent => (look.percent(tally.covered, tally.lines), look.plain)
+    :percent => (look.covered_percent(tally.covered, tally.lines), look.plain)
     :branches => (look.percent(tally.taken, tally.branches), look.plain)
   }
 

@@ -154,12 +154,23 @@ pub fn Tally.untested(self) -> Int { @lines - @covered }
 
 pub fn Tally.untaken(self) -> Int { @branches - @taken }
 
-// Returns `part` in tenths of a percent of `whole`, or none if that's 0. It's rounded down, so that
-// 100% means that nothing is left.
+// Returns `part` in tenths of a percent of `whole`, or none if that's 0. It's rounded to the
+// nearest, and a half goes up.
 pub fn permille(part: Size, whole: Size) -> Int? {
   claim (result is none) == (whole == 0)
-  claim if result is some(tenths) { tenths * whole <= part * 1000 < (tenths + 1) * whole }
-  claim if part < whole { (result else 0) < 1000 }
+  claim if result is some(tenths) { -whole < 2 * (tenths * whole - part * 1000) <= whole }
 
-  if whole == 0 { none } else { part * 1000 / whole }
+  if whole == 0 { none } else { (part * 2000 + whole) / (2 * whole) }
+}
+
+// The same for covered lines, but it stops at 99.9% while a line is untested.
+pub fn covered_permille(covered: Size, lines: Size) -> Int? {
+  claim (result is none) == (lines == 0)
+  claim if covered < lines { (result else 0) < 1000 }
+
+  // Even then, it's less than a tenth of a point from the true value.
+  claim if result is some(tenths) { -lines < tenths * lines - covered * 1000 < lines }
+
+  nearest = try permille(covered, lines)
+  if covered < lines { min(nearest, 999) } else { nearest }
 }

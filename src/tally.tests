@@ -26,10 +26,10 @@ test "with every suite off, every line is still counted" {
   expect count(sample, [false, false]) == Tally { lines: 5, revealed: 4, branches: 2 }
 }
 
-test "a percentage is never rounded up to 100" {
-  expect permille(99_999, 100_000) == 999
-  expect permille(3, 3) == 1000
-  expect permille(0, 0) is none
+test "a percentage of covered lines is never rounded up to 100" {
+  expect covered_permille(99_999, 100_000) == 999
+  expect covered_permille(3, 3) == 1000
+  expect covered_permille(0, 0) is none
 }
 
 test "run counts add up over the suites that are on, however large they are" {

@@ -167,12 +167,14 @@ fn draw_heading(edit frame: Frame, title: Str, total: Entry) {
 fn covered_phrase(tally: Tally) -> Text {
   claim if tally.lines > 0 {
     (
-      look.percent_text(tally.covered, tally.lines) + " of " + decimal_with_commas(tally.lines)
+      look.covered_percent_text(tally.covered, tally.lines)
+        + " of "
+        + decimal_with_commas(tally.lines)
     ).is_prefix_of(result.bytes)
   }
 
   claim if tally.covered < tally.lines { not result.starts_with("100") }
 
   if tally.lines == 0 { return "No lines counted" }
-  "{look.percent(tally.covered, tally.lines)} of {tally.lines.with_noun("line", "lines")} covered"
+  "{look.covered_percent(tally.covered, tally.lines)} of {tally.lines.with_noun("line", "lines")} covered"
 }

@@ -32,7 +32,7 @@ test "the root's folders and files are ranked by untested lines" {
     "Project",
     "91.8% of 49 lines covered, 4 untested [1 stale, 1 no source]",
     "Name Untested Lines Covered Branches",
-    "src/ [1 stale, 1 no source] 3 9 66.6% ■■■■■■···· 100.0%",
+    "src/ [1 stale, 1 no source] 3 9 66.7% ■■■■■■···· 100.0%",
     "main.c 1 40 97.5% ■■■■■■■■■· –",
   ]
 }
@@ -48,13 +48,13 @@ test "one untested line in thousands keeps the folder, the file and the function
   rows = rows_of(frame_of(Coverage.new(["unit"], [file]), keys, (80, 24)))
   expect rows[1] == "99.9% of 3,000 lines covered, 1 untested"
   expect rows[3] == "{name} 1 3,000 99.9% ■■■■■■■■■· –"
-  expect rows[22] == "1 [x] unit reaches 2,999 lines (99.9%), 2,999 of them alone"
+  expect rows[22] == "1 [x] unit reaches 2,999 lines (100.0%), 2,999 of them alone"
 }
 
 test "a folder opens, and marks the files that couldn't be measured" {
   expect rows_after("\r")[0] == "Project › src"
   expect rows_after("\r")[3..6]
-    == ["cart.c 3 9 66.6% ■■■■■■···· 100.0%", "gone.c [no source] – 0 – –", "old.c [stale] – 0 – –"]
+    == ["cart.c 3 9 66.7% ■■■■■■···· 100.0%", "gone.c [no source] – 0 – –", "old.c [stale] – 0 – –"]
 }
 
 test "the selection stops at either end, and going back returns to the folder that was left" {
@@ -70,7 +70,7 @@ test "the suites say what they reach of the selected row" {
   expect rows_after("")[20].starts_with("─ Suites · src ─")
   expect rows_after("")[21..23] == [
     "1 [x] unit reaches 3 lines (33.3%), 1 of them alone",
-    "2 [x] browser reaches 5 lines (55.5%), 3 of them alone",
+    "2 [x] browser reaches 5 lines (55.6%), 3 of them alone",
   ]
   expect rows_after("\rG")[21..23] == [
     "1 [x] unit stale: it names line 9, but the file has 2",
@@ -86,7 +86,7 @@ test "switching a suite off reveals its lines, and the selection follows its row
     "main.c 40 +39 0.0% ·········· –",
     "src/ [1 stale, 1 no source] 6 +3 33.3% ■■■······· 50.0%",
   ]
-  expect rows[22] == "2 [ ] browser reaches 5 lines (55.5%), 3 of them now untested"
+  expect rows[22] == "2 [ ] browser reaches 5 lines (55.6%), 3 of them now untested"
   expect selection_after("2").starts_with("src/")
   expect rows_after("22") == rows_after("") and rows_after("9") == rows_after("")
 }

@@ -14,7 +14,7 @@ fn main() {
   io.save("browser.info", "SF:{io.real_path(".")}/src/cart.py\nDA:1,4\nDA:2,4\nend_of_record\n")
 
   var program = driver.start()
-  program.press("", "66.6% of 3 lines covered, 1 untested [1 stale]")
+  program.press("", "66.7% of 3 lines covered, 1 untested [1 stale]")
   program.press("\rj", "stale: it's for 1 line, but the file has 2")
   program.press("k\r\r", "1      5 [12] │ def pay():")
   program.press("2", "2    ✗ 0 [·2] │   by_browser()")
