@@ -360,3 +360,107 @@ test "a file that no report names is enough to show" {
   expect rows_with("--include new.js")[..2]
     == ["Project (3 files left out)", "0.0% of 4 lines covered, 4 untested [1 no report]"]
 }
+
+// Writes sources, each given as its name, the lines that ran and all its lines, and their report.
+fn write_partly_run(files: [(Text, Size, Size)]) {
+  var report = ""
+  for (name, ran, length) in files {
+    write_file(name, "x\n".repeat(length))
+    report.add(record(name, List.filled_by(length, at => Int(at < ran))))
+  }
+
+  write_file("unit.info", report)
+}
+
+test "the heading, the row and the suite's reach are rounded up, but the bar isn't" {
+  run_as_written()
+  write_partly_run([("a.c", 2, 3)])
+  rows = rows_with("")
+  expect rows[1] == "66.7% of 3 lines covered, 1 untested"
+  expect rows[3] == "a.c 1 3 66.7% ■■■■■■···· –"
+  expect rows[22] == "1 [x] unit reaches 2 lines (66.7%), 2 of them alone"
+}
+
+test "a percentage that's exactly halfway goes up" {
+  write_partly_run([("a.c", 7, 16), ("b.c", 1, 16), ("c.c", 5, 16)])
+  rows = rows_for(["unit.info"])
+  expect rows[1] == "27.1% of 48 lines covered, 35 untested"
+  expect rows[3..6] == [
+    "b.c 15 16 6.3% ·········· –",
+    "c.c 11 16 31.3% ■■■······· –",
+    "a.c 9 16 43.8% ■■■■······ –",
+  ]
+}
+
+test "a percentage is rounded once, from the whole counts" {
+  write_partly_run([("a.c", 1, 3), ("b.c", 201, 400), ("c.c", 6, 11), ("d.c", 199, 2000)])
+  expect rows_for(["unit.info"])[3..7] == [
+    "d.c 1,801 2,000 10.0% ·········· –",
+    "b.c 199 400 50.3% ■■■■■····· –",
+    "c.c 5 11 54.5% ■■■■■····· –",
+    "a.c 2 3 33.3% ■■■······· –",
+  ]
+}
+
+// The first `taken` of `count` branches, all on line 1, were taken.
+fn branch_record(name: Str, taken: Size, count: Size) -> Text {
+  branches = List.filled_by(count, at => "BRDA:1,0,{at},{Int(at < taken)}\n")
+  "SF:{name}\n{branches.join("")}end_of_record\n"
+}
+
+test "a function's lines and branches are rounded" {
+  write_file("a.c", "x\n".repeat(15))
+  lines = record("a.c", [1, 1, 1, 1, 1, 1, 1, 1, 0, 1, 0, 0, 0, 0, 0])
+  functions = "SF:a.c\nFN:1,9,f\nFN:10,15,g\nend_of_record\n"
+  write_file("unit.info", lines + functions + branch_record("a.c", 5, 9))
+  rows = rows_for(["unit.info"], keys: "\r")
+  expect rows[1] == "60.0% of 15 lines covered, 6 untested"
+  expect rows[3..5] == ["g 5 6 16.7% ■········· –", "f 1 9 88.9% ■■■■■■■■·· 55.6%"]
+}
+
+test "percentages are rounded whichever suites are on" {
+  write_file("a.c", "x\n".repeat(7))
+  write_file("unit.info", record("a.c", [1, 1, 1, 0, 0, 0, 0]))
+  write_file("api.info", record("a.c", [0, 0, 1, 1, 1, 1, 0]))
+  rows = rows_for(["unit.info", "api.info"])
+  expect rows[1] == "85.7% of 7 lines covered, 1 untested"
+  expect rows[21..23] == [
+    "1 [x] unit reaches 3 lines (42.9%), 2 of them alone",
+    "2 [x] api reaches 4 lines (57.1%), 3 of them alone",
+  ]
+  expect rows_for(["unit.info", "api.info"], keys: "2")[1]
+    == "42.9% of 7 lines covered, 4 untested (3 revealed)"
+}
+
+test "a little can round to 0.0%, and a file with nothing to measure has no percentage" {
+  write_partly_run([("a.c", 1, 2000), ("b.c", 1, 2001), ("c.c", 4, 4), ("old.c", 2, 3)])
+  write_file("old.c", "shorter\n")
+  expect rows_for(["unit.info"])[3..7] == [
+    "b.c 2,000 2,001 0.0% ·········· –",
+    "a.c 1,999 2,000 0.1% ·········· –",
+    "old.c [stale] – 0 – –",
+    "c.c 0 4 100.0% ■■■■■■■■■■ –",
+  ]
+  expect rows_for(["unit.info"], keys: "jj\r")[1] == "No lines counted [stale]"
+}
+
+test "at 99.95%, only branches and a suite's reach round up to 100%" {
+  write_partly_run([("a.c", 1999, 2000)])
+  write_file("unit.info", io.read_text("unit.info") + branch_record("a.c", 1999, 2000))
+  rows = rows_for(["unit.info"])
+  expect rows[1] == "99.9% of 2,000 lines covered, 1 untested"
+  expect rows[3] == "a.c 1 2,000 99.9% ■■■■■■■■■· 100.0%"
+  expect rows[22] == "1 [x] unit reaches 1,999 lines (100.0%), 1,999 of them alone"
+}
+
+const demo = embed "../demo/"
+
+test "the demo shows the README's numbers" {
+  for (path, contents) in demo { write_file(path, contents.utf8_lossy()) }
+  reports: List<Path> = ["reports/api.info", "reports/browser.info", "reports/unit.info"]
+  rows = rows_for(reports)
+  expect rows[1] == "73.6% of 53 lines covered, 14 untested [1 stale]"
+  expect rows[3] == "src/ [1 stale] 14 53 73.6% ■■■■■■■··· 68.2%"
+  expect rows_for(reports, keys: "\r\r\r")[..2]
+    == ["Project › src › checkout › payment.c", "56.3% of 16 lines covered, 7 untested"]
+}
