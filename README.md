@@ -118,23 +118,28 @@ a folder. To get past such a folder, exclude it.
   there, or only in how often something repeats, can still look alike.
 
 ## What's proved
-The proofs start from reports that have been read and matched to files, and end at the rows and the
-text that are handed to the screen. They cover the calls that return, so they don't rule out a panic.
+The proofs start once the reports have been read and matched to files, and stop before the screen is
+drawn. They don't rule out a crash.
+
+They also assume that every report gives a branch the same numbers, which Node's reports don't. So in
+merged reports from Node, a branch can count twice, and **one that no suite took can read as taken and be
+folded away.** REVIEWS.md has an example.
 - **Counting.** A file's line or branch counts once, and is covered exactly when a suite that's on ran
-  it. A line's runs are the sum over those suites.
+  it. A line's run count is the sum over those suites.
 - **Stale reports.** A report is stale for a file exactly when it states another length or names a
   line past the end, and then adds no line, branch or function to that file. Every other report's
   counts are kept.
-- **Leaving out.** Given which patterns match each of the reports' files, exactly those that the rule
-  above leaves out are removed and counted, and the rest are unchanged. The patterns never keep the
-  search from a file that they include and don't exclude, or from a folder above it. What a pattern
-  matches is only tested.
-- **No report.** Such a file counts exactly its lines that hold more than spaces and tabs, and has no
-  functions or branches. None is covered, revealed or reached, whichever suites are on. Finding these
-  files is only tested.
+- **Leaving out.** A report's file is left out exactly when an `--exclude` matches it, or it's inside the
+  root and there are `--include`s but none matches it. The count of those files is right, and the others
+  are unchanged. The patterns never make the search skip a file that's included and not excluded. What a
+  pattern matches is only tested.
+- **No report.** A file with this mark counts exactly its lines that hold more than spaces and tabs, and
+  has no functions or branches. Its lines stay untested, and no suite reaches them, whichever suites
+  are on. Finding these files is only tested.
 - **Folders.** Each of a folder's numbers is the sum over the files below it: lines, covered and
-  revealed lines, branches, taken branches, each suite's reach, and the files with each mark. Its
-  table has exactly one row for each file or folder in it, and their untested lines add up to its own.
+  revealed lines, branches, taken branches, each suite's reach, and the files with each mark. (A line is
+  revealed if only suites that are off ran it.) Its table has exactly one row for each file or folder in
+  it, and their untested lines add up to its own.
 - **Functions.** Each counted line and branch of a file is in exactly one row of its table of
   functions, and each row's numbers are for its own lines. Which row gets a line is only tested.
 - **Ranking.** Every table has the most untested lines first, and breaks ties as NOTES.md says.
@@ -144,14 +149,14 @@ text that are handed to the screen. They cover the calls that return, so they do
   on.
 - **Percentages.** A percentage's text is the nearest tenth, with a half going up, except that the heading
   and the Covered column read 99.9% in place of 100% while a line is untested. Either way, it's less than
-  a tenth of a point from the true value. Those two measure lines, and the Branches column measures
-  branches. The bar is never full while a line is untested, and a table's cells spell the counts that
-  they're given. That a suite's reach shows the right percentage is only tested.
-- **Moving.** A move up or down by some number of rows ends that many away, or at the first or last row
-  if fewer are left. The size of a page, and putting the cursor on that row, are only tested.
-- **Folding.** Every line of an open file is in one row, in order, and no untested line or untaken branch is ever in a
-  fold. A stretch is folded exactly when it has five or more lines that aren't marked as opened and
-  aren't within two of such a line. Which lines are marked as opened is only tested.
+  a tenth of a point from the true value. That a suite's reach shows the right percentage is only tested.
+- **Columns.** A row's Untested, Revealed, Lines, Covered and Branches are worked out correctly from its
+  counts. The bar is never full while a line is untested, but how far it's filled is only tested.
+- **Moving.** A move up or down goes its full distance, or stops at the first or last row. Only working
+  out that row is proved. The size of a page, and putting the cursor there, are only tested.
+- **Folding.** Each line of an open file is shown or folded, once and in order. An untested line or an
+  untaken branch is never folded, nor are the two lines on each side of it. Every stretch of five or more
+  other lines is folded, unless it's been opened. Opening and closing folds is only tested.
 
 ## What's only tested
 - Reading LCOV, choosing a report's starting folder, and matching its paths to files.
