@@ -64,3 +64,60 @@ README.md or NOTES.md names each of these gaps but the last. I saw each happen, 
   read 99.9% in the heading and 100.0% in the suite's reach, which is the open question in NOTES.md.
 - **Should a repository with hundreds of reports be supported?** With one report for each package of 2,500 lines,
   200 packages took 1 GB. 400 took 4 GB, 6 seconds to load and 2.4 seconds to switch a suite.
+
+## 2027-01-07, second review, at 01370b1
+The code is the same as in the review above, so I looked elsewhere, and didn't try its bugs again. I ran the
+built program in a terminal on C++ measured by gcc 12, whose JSON I rewrote as LCOV, and on Rust 1.95 exported
+by `llvm-cov` 14, after converting the profile to that version's format. I also tried odd file names in the search
+and in patterns, links within the root, tabs and wide characters while scrolling, every suite off, small screens,
+the help, typing ahead, Ctrl-Z, a closed terminal, 50,000 files in one folder, 300 nested folders, 100,000 branches
+on one line and an unreported file of 5 million lines. Nothing panicked, and I saw no wrong total for a file or
+a folder. I found two bugs.
+
+### 1. A function can be listed with no name
+`s.rs` is:
+
+    pub async fn save<T>(x: T) -> usize
+    where
+        T: AsRef<str>,
+    {
+        x.as_ref().len()
+    }
+
+Its report is cut down from what `llvm-cov` wrote when `save` was called and never awaited. The second function
+is the body of the `async fn`. Run this, and open `s.rs`:
+
+    printf '%s\n' SF:s.rs FN:1,_RINvC1m4saveReE FN:4,_RNCINvC1m4savepE0 \
+      DA:1,1 DA:2,1 DA:3,1 DA:4,0 DA:5,0 DA:6,0 end_of_record > unit.info
+    tmp/main unit.info
+
+- **Right:** the row with the three untested lines says which function it is. SPEC.md has the user choose among
+  ranked functions, and both the report and the source name `save`. NOTES.md replaces a mangled name with the
+  function's first line, which here is `{`, and even that isn't shown.
+- **Seen:** the top row, with 3 untested and 0.0%, has a blank name, and so do the titles "Source · line 4 of 6 ·"
+  and "Suites ·". The only row that names `save` reads 100.0%, with 0 untested. Two such functions give two blank
+  rows. An `async fn` with a parameter on each line has its body listed as `) -> usize`.
+
+### 2. An `--include` for each file of a large project takes over a minute and a half
+There are 30,000 files of 20 lines, `src/m0/f0.c` to `src/m299/f29999.c`, and `u.info` names them all. `list` has
+their paths, one on each line, as `git ls-files` prints them. That's how a user would keep just the tracked files.
+
+    tmp/main $(sed 's/^/--include=/' list) u.info
+
+- **Right:** it loads in seconds. README.md sets no limit on patterns, and `--include src` shows the same files
+  and numbers in 0.8 seconds.
+- **Seen:** nothing was drawn for 102 seconds. 10,000 files took 11 seconds, and 2,000 took 0.6.
+
+### For the owner to decide
+NOTES.md or README.md names or implies each of these gaps. I saw each one give a 100% that could mislead.
+- **Should a function whose end was guessed be marked?** `llvm-cov` gives no ends. A plain Rust function with a
+  `where` clause, laid out as above, read 100.0% of 1 line, and its untested line went to "(outside any function)".
+  With no ends given, so did those of a C++ constructor whose `: a(x),` isn't indented.
+- **Should a function that the report says was never called be marked?** In `std::sort(v.begin(), v.end(), [](int p,
+  int q) { return p > q; });` on an empty vector, gcc counts no calls of the lambda (`FNDA:0`). Its row reads 100.0%,
+  since the line ran. Counts of calls are never shown.
+- **Should an untaken branch on line 0 count for its file?** With `BRDA:0,0,0,-` and `BRDA:3,0,1,1`, the report has
+  one branch of two taken, and Branches reads 100.0%, with no mark.
+- **Should the search enter a dot folder that an `--include` names, and read UTF-16?** With `--include src --include
+  .tools`, and a report on one file in each, the project read 100.0%. The untested `.tools/b.js` and `src/win.c`,
+  which is UTF-16, were neither shown nor counted as left out.
