@@ -453,6 +453,55 @@ test "at 99.95%, only branches and a suite's reach round up to 100%" {
   expect rows[22] == "1 [x] unit reaches 1,999 lines (100.0%), 1,999 of them alone"
 }
 
+// Writes a report that ran each of lib.js's five lines once, and has these BRDA lines.
+fn write_branches(report: Path, branches: Str, more: Str = "") {
+  write_file("lib.js", "x\n".repeat(5))
+  listed = branches.words().map(branch => "BRDA:{branch}\n").join("")
+  io.save(report, record("lib.js", [1, 1, 1, 1, 1]) + "SF:lib.js\n{listed}{more}end_of_record\n")
+}
+
+test "reports that number a line's branches differently don't hide the one that neither took" {
+  write_branches("a.info", "2,1,0,1 2,2,0,0 2,3,0,1")
+  write_branches("b.info", "2,2,0,1 2,3,0,0 2,4,0,1")
+  reports: List<Path> = ["a.info", "b.info"]
+  expect rows_for(reports)[3] == "lib.js 0 5 100.0% ■■■■■■■■■■ 66.7%"
+  source = rows_for(reports, keys: "\r")
+  expect source[3..8]
+    == ["1 2 [12] │ x", "2 2 [12] 2/3 │ x", "3 2 [12] │ x", "4 2 [12] │ x", "5 2 [12] │ x"]
+  expect source[21..23]
+    == ["1 [x] a ran it once, took 2 of 3 branches", "2 [x] b ran it once, took 2 of 3 branches"]
+  expect rows_for(reports, keys: each("\r1", "\r2"))[4] == "2 1 [12] 2/3 │ x"
+  expect rows_for(reports, keys: "\r12")[4] == "2 ✗ 0 [12] 0/3 │ x"
+}
+
+// Returns the branches that lines 1 and 2 show, once some suites have been switched off.
+fn branches_shown(reports: [Path], switched: Str = "") -> List<Text> {
+  rows = rows_for(reports, keys: "\r{switched}z")
+  rows[3..5].map(row => Text(row.trim_suffix(" │ x").cut_last(' ').1 else row))
+}
+
+fn key_for(name: Str, reports: [Path]) -> Text {
+  at = reports.find_where(report => report.display() == name) else panic("{name} isn't given")
+  "{at + 1}"
+}
+
+test "each line's branches are matched by number only if the reports that count agree on it" {
+  write_branches("a.info", "1,0,0,1 1,0,1,0 2,0,0,1 2,0,1,0")
+  write_branches("b.info", "1,0,0,0 1,0,1,1 2,0,0,0 2,0,1,1")
+  write_branches("c.info", "2,5,0,1 2,6,0,0 2,7,0,-")
+  var reports: List<Path> = ["b.info"]
+  reports.insert(each(0, 1), "a.info")
+  reports.insert(each(0, 1, 2), "c.info")
+  expect rows_for(reports)[3] == "lib.js 0 5 100.0% ■■■■■■■■■■ 60.0%"
+  expect branches_shown(reports) == ["2/2", "1/3"]
+  expect rows_for(reports, keys: key_for("c.info", reports))[3].ends_with("60.0%")
+  expect branches_shown(reports, key_for("c.info", reports)) == ["2/2", "1/3"]
+  expect branches_shown(reports, key_for("a.info", reports)) == ["1/2", "1/3"]
+
+  write_branches("c.info", "2,5,0,1 2,6,0,0 2,7,0,-", more: "DA:9,1\n")
+  expect branches_shown(reports) == ["2/2", "2/2"]
+}
+
 const demo = embed "../demo/"
 
 test "the demo shows the README's numbers" {
