@@ -17,9 +17,10 @@ type Suite = Int where 0 <= it < suite_count
 type FileNumber = Int where 0 <= it < 5
 type Line = Int where 1 <= it <= file_length + 1  // The last is past the end of every file.
 type RunCount = Int where 0 <= it <= 2
+type BranchNumber = Int where 0 <= it < 3
 
 // One line of a report. `branch` is none if it's about the source line itself.
-data Fact { suite: Suite, file: FileNumber, line: Line, branch: Bool?, runs: RunCount }
+data Fact { suite: Suite, file: FileNumber, line: Line, branch: BranchNumber?, runs: RunCount }
 
 // Returns the facts that count for the files whose paths start with `prefix`.
 fn counted(facts: [Fact], prefix: Str) -> List<Fact> {
@@ -42,15 +43,31 @@ fn distinct(facts: [Fact], keep: fn(Fact) -> Bool) -> Int {
   ).size
 }
 
+// Returns how many branches these facts come to, and how many of them are taken.
+fn branch_totals(facts: [Fact], is_on: [Bool]) -> (Int, Int) {
+  var branches = 0, taken = 0
+  on_branches = facts.filter(fact => fact.branch is not none)
+  for _, here in on_branches.group_by(fact => (fact.file, fact.line)) {
+    reports = here.group_by(fact => fact.suite).values()
+    is_agreed = reports.all(report => distinct(report, _ => true) == distinct(here, _ => true))
+
+    // Reports that agree are counted together. Otherwise, each is counted alone.
+    groups: List<List<Fact>> = if is_agreed { [here] } else { reports }
+    branches += groups.map(group => distinct(group, _ => true)).max() else 0
+    taken += groups.map(group => distinct(group, fact => fact.runs > 0 and is_on[fact.suite])).max()
+      else 0
+  }
+
+  (branches, taken)
+}
+
 fn expect_as_modeled(entry: Entry, facts: [Fact], is_on: [Bool]) {
   lines = facts.filter(fact => fact.branch is none)
-  branches = facts.filter(fact => fact.branch is not none)
   covered = distinct(lines, fact => fact.runs > 0 and is_on[fact.suite])
   tally = entry.summary.tally
   expect tally.lines == distinct(lines, _ => true) and tally.covered == covered
   expect tally.revealed == distinct(lines, fact => fact.runs > 0) - covered
-  expect tally.branches == distinct(branches, _ => true)
-  expect tally.taken == distinct(branches, fact => fact.runs > 0 and is_on[fact.suite])
+  expect (tally.branches, tally.taken) == branch_totals(facts, is_on)
 
   for suite, share in entry.summary.shares {
     with_it = distinct(lines, fact => fact.runs > 0 and (is_on[fact.suite] or fact.suite == suite))
@@ -84,8 +101,8 @@ fn expect_ranked(rows: [Entry]) {
 
 fn expect_file_as_modeled(file: OpenFile, facts: [Fact], is_on: [Bool]) {
   for line in 1..=file_length {
-    here = facts.filter(fact => fact.line == line)
-    is_gap = distinct(here, _ => true) > distinct(here, fact => fact.runs > 0 and is_on[fact.suite])
+    here = totals(facts.filter(fact => fact.line == line), is_on)
+    is_gap = here.covered < here.lines or here.taken < here.branches
     expect file.listing.gaps[line - 1] == is_gap
     expect not is_gap or file.listing.rows.any(row => row.start == line - 1 and row.end == line)
   }
@@ -161,12 +178,13 @@ data Totals { lines: Int, covered: Int, revealed: Int, branches: Int, taken: Int
 fn totals(facts: [Fact], is_on: [Bool]) -> Totals {
   ran = facts.filter(fact => fact.runs > 0 and is_on[fact.suite])
   covered = distinct(ran, fact => fact.branch is none)
+  (branches, taken) = branch_totals(facts, is_on)
   Totals {
     lines: distinct(facts, fact => fact.branch is none),
     covered,
     revealed: distinct(facts, fact => fact.branch is none and fact.runs > 0) - covered,
-    branches: distinct(facts, fact => fact.branch is not none),
-    taken: distinct(ran, fact => fact.branch is not none),
+    branches,
+    taken,
   }
 }
 
@@ -239,7 +257,8 @@ fn line_note_for(suite: Int, facts: [Fact]) -> Text {
   branches = facts.filter(fact => fact.branch is not none)
   if not branches.is_empty() {
     taken = distinct(branches, fact => fact.suite == suite and fact.runs > 0)
-    parts.push("took {taken} of {distinct(branches, _ => true).with_noun("branch", "branches")}")
+    (count, _) = branch_totals(branches, List.filled(suite_count, true))
+    parts.push("took {taken} of {count.with_noun("branch", "branches")}")
   }
 
   if parts.is_empty() { "–" } else { parts.join(", ") }
@@ -318,7 +337,7 @@ fn many_facts(seed: u64) -> List<Fact> {
     suite: rng.below(suite_count),
     file: rng.below(paths.size),
     line: if rng.below(40) == 0 { file_length + 1 } else { 1 + rng.below(file_length) },
-    branch: if rng.below(4) == 0 { rng.below(2) == 0 } else { none },
+    branch: if rng.below(4) == 0 { rng.below(3) } else { none },
     runs: rng.below(3),
   })
 }
@@ -339,6 +358,51 @@ test "the screen shows the model's numbers, from the root down to the source" (
   while app.file is none { app.act(:open) }
   for step in [Step.toggle(Int(seed % suite_count)), :open, :down, :down] {
     take_step(edit app, edit is_on, step)
+    expect_screen_as_modeled(edit app, facts, is_on)
+  }
+}
+
+// Crowds branches onto two lines of the first file. Each suite lists the line's usual numbers, or
+// none, or some of its own, so the reports agree about as often as they don't.
+fn crowded_branches(seed: u64) -> List<Fact> {
+  var rng = random.new(seed), facts = List<Fact>()
+  for line in 1..=2 {
+    usual = rng.below(8)
+    for suite in 0..suite_count {
+      listed = [usual, usual, 0, rng.below(8)][rng.below(4)]
+      for branch in 0..3 {
+        if ((listed >> branch) & 1) == 1 {
+          facts.push(Fact { suite, file: 0, line, branch, runs: rng.below(3) })
+        }
+      }
+    }
+  }
+
+  if rng.below(4) == 0 {
+    facts.push(Fact {
+      suite: rng.below(suite_count),
+      file: 0,
+      line: file_length + 1,
+      branch: none,
+      runs: 1,
+    })
+  }
+
+  facts
+}
+
+test "a line's branches are the model's, however each report numbers them" (seed: u64) {
+  run_as_written()  // A disk that fails only stops the program from starting.
+  facts = crowded_branches(seed)
+  var app = load_app(facts), is_on = List.filled(suite_count, true)
+  while app.contents.current().name != paths[0] { app.act(:move(:down(1))) }
+  app.act(:open)
+  app.act(:open)
+
+  // This goes through every set of suites that can be on.
+  for suite in [0, 1, 0, 2, 0, 1, 0, 2] {
+    take_step(edit app, edit is_on, :toggle(suite))
+    expect_as_modeled(app.contents.current(), counted(facts, paths[0]), is_on)
     expect_screen_as_modeled(edit app, facts, is_on)
   }
 }
