@@ -7,7 +7,8 @@
 
 ## Rules that must always hold
 1. A line counts once, however many suites reach it, and it's covered only if a suite that's on ran
-   it. The same goes for a branch.
+   it. The same goes for a branch, where the reports give its line the same numbers. Where they don't,
+   the line never shows more taken than one suite that's on took.
 2. A folder's percentage is its covered lines over all of its lines, never an average of its files'.
    I never see 100% in the heading or the Covered column while a line is untested. Branches and a
    suite's reach may read 100%.
@@ -39,7 +40,7 @@
 - Patterns play no part in choosing a report's starting folder, or in whether reports are refused.
 - If the search can't tell whether a name is a file or a folder, it stops, as it does at a folder that
   it can't list. A report that an `--include` matches is found and counted like any other text.
-- Two suites' branches are the same branch when their line, block and branch match.
+- A branch's block and branch numbers are compared as they're written, so `e0,1` isn't `0,1`.
 - A suite is named after its report's file, or its whole path if two would share a name. Long names
   that would look alike on the screen are cut down to the words in which they differ, or if that
   wouldn't show it, to the parts of those words. A part begins at a capital or a separator.

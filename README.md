@@ -71,6 +71,12 @@ folder that they ran in:
 
     awk '{ print } /^SF:/ { f = substr($0, 4); n = 0; while ((getline l < f) > 0) n++; close(f); print "#LINES:" n }' lcov.info > unit.info
 
+Some runners, such as Node's, number their branches afresh in each run. So each line is judged by the
+reports that list a branch on it and aren't stale for the file, whether they're on or off. If they all list
+the same block and branch numbers there, a branch is taken if any suite that's on took it. Otherwise the
+line has as many branches as the most that any one of them lists, and as many taken as the most that any
+one suite that's on took.
+
 Five reports on 3.5 million lines take about 6 seconds and 1.5 GB to load, and half a second to
 switch a suite.
 
@@ -110,8 +116,9 @@ a folder. To get past such a folder, exclude it.
 - Without `--include`, a file that no report names isn't shown or counted, so its folder can read 100%.
 - At 80 columns, a folder's row may cut its marks short. Open it to see them in the heading.
 - Lines that only a switched-off suite lists stay in the totals, as untested.
-- Branches match by line, block and branch. Node numbers its branches afresh in each run, so **merged
-  reports from Node can show 0/1 for a branch that a suite took.** Lines aren't affected.
+- Where reports number a line's branches differently, the line **can understate what the suites took
+  together.** Numbers that agree by chance are still believed, and so are those of one report's several
+  records for a file, so there a branch that no suite took can read as taken. Lines aren't affected.
 - The heading and the Covered column never read 100% while a line is untested, but the Branches column
   and a suite's reach may, since they round up to it from 99.95%. Anything under 0.05% reads 0.0%.
 - A suite's name gets a quarter of the screen's width. Long names that differ in more places than fit
@@ -120,15 +127,14 @@ a folder. To get past such a folder, exclude it.
 ## What's proved
 The proofs start once the reports have been read and matched to files, and stop before the screen is
 drawn. They don't rule out a crash.
-
-They also assume that every report gives a branch the same numbers, which Node's reports don't. So in
-merged reports from Node, a branch can count twice, and **one that no suite took can read as taken and be
-folded away.** REVIEWS.md has an example.
-- **Counting.** A file's line or branch counts once, and is covered exactly when a suite that's on ran
-  it. A line's run count is the sum over those suites.
+- **Counting.** A file's line counts once, and is covered exactly when a suite that's on ran it. Its run
+  count is the sum over those suites.
+- **Branches.** Where the reports list the same numbers on a line, each branch counts once, and is taken
+  exactly when a suite that's on took it. Any other line has as many branches as the most that one report
+  lists, and as many taken as the most that one suite that's on took, so never more than that suite did.
 - **Stale reports.** A report is stale for a file exactly when it states another length or names a
   line past the end, and then adds no line, branch or function to that file. Every other report's
-  counts are kept.
+  lines keep their counts.
 - **Leaving out.** A report's file is left out exactly when an `--exclude` matches it, or it's inside the
   root and there are `--include`s but none matches it. The count of those files is right, and the others
   are unchanged. The patterns never make the search skip a file that's included and not excluded. What a

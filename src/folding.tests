@@ -26,8 +26,8 @@ test "an untaken branch is a gap, even on a line that ran or isn't listed" {
   counts = Counts {
     lines: Map.of_pairs([(1, [1, 0]), (2, [0, 1]), (3, [1, 1])]),
     branches: Map.of_pairs([
-      (Branch { line: 3, label: "a" }, [0, 1]),
-      (Branch { line: 4, label: "a" }, [0, 0]),
+      (Branch { line: 3, label: :numbers("a") }, [0, 1]),
+      (Branch { line: 4, label: :numbers("a") }, [0, 0]),
     ]),
   }
 

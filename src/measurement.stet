@@ -3,7 +3,11 @@
 pub type LineNumber = Int where it >= 1
 
 // One way out of a condition. `label` tells it from the others on its line.
-pub data Branch { line: LineNumber, label: Text }
+pub data Branch { line: LineNumber, label: Label }
+
+pub type Label =
+  | numbers(Text)  // The block and the branch, as the report gives them.
+  | rank(Size)     // Its place on its line, where the reports disagree on the numbers.
 
 // Many tools don't say where a function ends.
 pub data Function { name: Text, first_line: LineNumber, last_line: LineNumber? = none }

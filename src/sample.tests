@@ -52,6 +52,7 @@ const browser = """
   DA:7,3
   DA:8,3
   BRDA:2,0,0,3
+  BRDA:2,0,1,0
   end_of_record
   """
 

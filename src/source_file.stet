@@ -1,5 +1,6 @@
 // One source file, with every suite's report on it merged. A suite is known by its position among
 // the reports.
+import ./branches
 import ./measurement { Branch, Function, LineNumber, Measurement, Mismatch }
 
 // How often each suite ran one line, or took one branch.
@@ -21,9 +22,9 @@ pub data SourceFile {
   stale: Map<Int, Mismatch> = Map(),  // The suites whose reports were left out, and why.
 }
 
-// What a suite's report adds to a line's or a branch's count: nothing, if the report is stale.
-spec fn runs_in<K: Key>(counts: Map<K, u64>, key: K, fits: Bool) -> Int {
-  if fits { counts.get(key) else 0 } else { 0 }
+// What a suite's report adds to a line's count: nothing, if the report is stale.
+spec fn runs_in(counts: Map<LineNumber, u64>, line: LineNumber, fits: Bool) -> Int {
+  if fits { counts.get(line) else 0 } else { 0 }
 }
 
 // `reports` has an entry for each suite, which is empty if its report doesn't name this file.
@@ -33,16 +34,10 @@ pub fn merge(take path: List<Text>, take text: Text, reports: [Measurement]) -> 
     result.stale.has(suite) == not report.fits(text.lines().size)
   }
 
-  // The file has just the lines and branches that a report lists, unless that report is stale.
+  // The file has just the lines that a report lists, unless that report is stale.
   claim every line: LineNumber {
     result.counts.lines.has(line)
       == any report in reports { report.fits(text.lines().size) and report.lines.has(line) }
-  }
-
-  claim every branch: Branch {
-    result.counts.branches.has(branch) == any report in reports {
-      report.fits(text.lines().size) and report.branches.has(branch)
-    }
   }
 
   // Each suite's counts are those in its own report.
@@ -52,11 +47,11 @@ pub fn merge(take path: List<Text>, take text: Text, reports: [Measurement]) -> 
     }
   }
 
-  claim every branch, runs in result.counts.branches {
-    runs.size == reports.size and every suite, report in reports {
-      runs[suite] == runs_in(report.branches, branch, report.fits(text.lines().size))
-    }
-  }
+  // A stale report adds no branch, and has no say in whether a line's numbers agree.
+  claim branches.is_merge_of(
+    result.counts.branches,
+    reports.map(report => if report.fits(text.lines().size) { report.branches } else { Map() }),
+  )
 
   // A stale report's functions are left out too, as they'd divide the file in the wrong places.
   claim every function: Function {
@@ -82,7 +77,7 @@ pub fn merge(take path: List<Text>, take text: Text, reports: [Measurement]) -> 
 
   counts = Counts {
     lines: side_by_side(usable.map(report => report.lines)),
-    branches: side_by_side(usable.map(report => report.branches)),
+    branches: branches.merge(usable.map(report => report.branches)),
   }
 
   functions = usable.flat_map(report => report.functions)
@@ -118,7 +113,7 @@ pub fn unreported(take path: List<Text>, take text: Text, suite_count: Size) -> 
 fn is_blank(line: Str) -> Bool { line.bytes.all(byte => byte is ' ' | '\t') }
 
 // Turns a map for each suite into one map that has every suite's count.
-fn side_by_side<K: Key + Copy + Owned>(by_suite: [Map<K, u64>]) -> Map<K, Runs> {
+pub fn side_by_side<K: Key + Copy + Owned>(by_suite: [Map<K, u64>]) -> Map<K, Runs> {
   claim every key: K {
     result.has(key) == any counts in by_suite { counts.has(key) }
   }
