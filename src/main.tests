@@ -502,6 +502,41 @@ test "each line's branches are matched by number only if the reports that count 
   expect branches_shown(reports) == ["2/2", "2/2"]
 }
 
+// Writes the folder real, with two reports in it, and the link proj, through which api.info goes.
+fn write_linked_project(folder: Path) {
+  io.make_folders("{folder}/real/src")
+  file_details.make_symlink("real", "{folder}/proj")
+  link = "{io.real_path(folder).trim_suffix("/")}/proj"
+  io.save("{folder}/real/src/a.c", "one\ntwo\n")
+  io.save("{folder}/real/unit.info", record("src/a.c", [1, 0]))
+  io.save("{folder}/real/api.info", record("{link}/src/a.c", [0, 1]))
+}
+
+test "a link that --root names is followed, by a relative path as by an absolute one" {
+  run_as_written()
+  write_linked_project(".")
+  write_linked_project("..")
+  (root, folder) = each(
+    ("/here/proj", "proj"),
+    ("proj", "proj"),
+    ("./proj", "proj"),
+    ("proj/", "proj"),
+    ("../proj", "../proj"),
+  )
+  api = "{folder}/api.info"
+  rows = rows_with("--root {root} {folder}/unit.info", report: api)
+  expect rows[1] == "100.0% of 2 lines covered, 0 untested"
+  expect rows[3..5] == ["src/ 0 2 100.0% ■■■■■■■■■■ –", ""]
+  expect rows_with("--root {root}", report: api)[1] == "50.0% of 2 lines covered, 1 untested"
+}
+
+test "a link that --root doesn't name isn't followed" {
+  run_as_written()
+  write_linked_project(".")
+  expect rows_with("--root real proj/unit.info", report: "proj/api.info")[1]
+    == "50.0% of 2 lines covered, 1 untested [1 no source]"
+}
+
 const demo = embed "../demo/"
 
 test "the demo shows the README's numbers" {
