@@ -438,3 +438,55 @@ test "the search says where it was stopped" {
     message: "can't search {named}: access is denied",
   }
 }
+
+// The link proj leads to real. far/proj is another project, which jump/.. is beside.
+fn write_linked_projects() {
+  for folder in ["real", "far/proj"] { Fs.files["{folder}/src/a.c"] = copy "one\ntwo\n".bytes }
+  io.make_folders("far/deep")
+  file_details.make_symlink("real", "proj")
+  file_details.make_symlink("far/deep", "jump")
+}
+
+// Returns each way to write a root in up to four names, with where its spelling alone would lead.
+fn root_spellings() -> List<(Text, List<Text>)> {
+  names: List<Text> = [".", "..", "here", "proj", "real", "src", "far", "jump"]
+  var all = List<(Text, List<Text>)>(), longest: List<(Text, List<Text>)> = [("", ["here"])]
+  for _ in 0..4 {
+    longest = longest.flat_map(((written, place)) => names.map(name => {
+      next: List<Text> = match name {
+        "." => place
+        ".." => place.first_items(max(place.size - 1, 0))
+        else => place + [name]
+      }
+
+      ("{written}{name}/", next)
+    }))
+
+    all.extend(longest)
+  }
+
+  all
+}
+
+test "however the root is written, a path counts if it goes by the root's own name or its real one" {
+  set_time_limit(120s)
+  run_as_written()
+  write_linked_projects()
+  way_in = each("/here/proj", "/here/real", "/here/far/proj")
+  io.save("unit.info", "SF:src/a.c\nend_of_record\n" + record("{way_in}/src/a.c"))
+  (start, end) = each(("", ""), ("", "/"), ("/here/", ""), ("/here//", "/."))
+  var wrong = List<Text>()
+  for (written, place) in root_spellings() {
+    root = system.any_path(start + written.trim_suffix("/") + end)
+    real = io.real_path(root) catch io.Error { reason: :missing, .. } { continue }
+    if real is not "/here/real" | "/here/far/proj" { continue }
+
+    // The link leads only to real, whatever another root's spelling may look like.
+    is_named = real == "/here/real" and place == ["here", "proj"]
+    is_expected = if way_in == "/here/proj" { is_named } else { way_in == real }
+    loaded = read(["unit.info"], root, [])
+    if loaded.summaries[0].tally.lines != 2 * Int(is_expected) { wrong.push(root.display()) }
+  }
+
+  expect wrong == []
+}
