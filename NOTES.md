@@ -53,6 +53,8 @@
   a link goes up from the link's target. A link that's outside the root, passes outside it or leads
   nowhere isn't followed, so a path through it is marked "no source", unless `--root` or `--strip`
   names the link. Outside the root, `..` goes by spelling.
+- A relative `--root` starts at the current folder's real path, so it doesn't name a link by which the
+  shell got there. A `--root` with `..` names a link only if its spelling alone leads to the root too.
 - `--strip` takes off the first prefix that a path goes into, however either is spelled. So with
   `--strip .`, a path such as `src/a.c` starts at the root, wherever its report is.
 - When a report's starting folder is chosen, paths that lead to one file count as one path. A report

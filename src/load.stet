@@ -1,6 +1,7 @@
 // Reads the reports and the source files that they name, and searches for those that they don't.
 // This is the only module that uses files.
 import io
+import system
 import ./coverage { Coverage }
 import ./lcov
 import ./measurement { Measurement }
@@ -9,8 +10,13 @@ import ./source_file { SourceFile }
 
 pub data Failure { message: Text }
 
-// Where the sources are. `prefixes` are folders to take off the front of the reports' paths.
-type Root { path: Path, real_path: Text, prefixes: List<WrittenPath> }
+// Where the sources are.
+type Root {
+  path: Path,
+  real_path: Text,
+  named_path: Text,             // It's absolute too, but goes through any link that --root names.
+  prefixes: List<WrittenPath>,  // Folders to take off the front of the reports' paths.
+}
 
 // A path as a report or --strip gives it. It may have been written on another machine.
 data WrittenPath { origin: Origin, names: List<Text> }
@@ -20,6 +26,7 @@ pub fn read(reports: [Path], folder: Path, prefixes: [Text], scope: Scope = Scop
   root = Root {
     path: folder,
     real_path: io.real_path(folder),
+    named_path: named_path_of(folder),
     prefixes: prefixes.map(prefix => WrittenPath.of(prefix)),
   }
 
@@ -51,6 +58,23 @@ pub fn read(reports: [Path], folder: Path, prefixes: [Text], scope: Scope = Scop
   files.append(root.find_unreported(scope, named, reports.size))
   check_patterns(scope, files)
   Coverage.new(suite_names(reports.map(report => report.display())), files, left_out)
+}
+
+// Returns a folder's absolute path, with its links left in.
+fn named_path_of(folder: Path) -> Text {
+  written = folder.display()
+  absolute = if written.starts_with("/") { written } else { "{io.real_path(".")}/{written}" }
+  named = spelled_plainly(names_in(absolute).map(name => Text(name)))
+  if not names_in(written).has("..") { return named }
+
+  // After a link, .. doesn't go where it's spelled, so `named` could be some other folder. That
+  // path is only compared, and never opened.
+  is_same = io.is_same_file(folder, system.any_path("{named}/")) catch e {
+    if not is_about_the_path(e) { fail e }
+    false
+  }
+
+  if is_same { named } else { io.real_path(folder) }
 }
 
 fn check_patterns(scope: Scope, shown: [SourceFile]) {
@@ -158,8 +182,7 @@ fn Root.locate(self, path: WrittenPath, start: Str) -> Text {
   match path.origin {
     :relative => @locate_on_disk("{start}/{path.names.join("/")}")
     :slash => @locate_on_disk("/{path.names.join("/")}")
-    :drive(drive) =>
-      "/{drive}" + walked(path.names).filter(name => name != "..").map(name => "/{name}").join("")
+    :drive(drive) => "/{drive}" + spelled_plainly(path.names)
   }
 }
 
@@ -206,6 +229,11 @@ fn walked(names: [Text]) -> List<Text> {
   folders
 }
 
+// The same for the names of an absolute path, with a slash before each that's left.
+fn spelled_plainly(names: [Text]) -> Text {
+  walked(names).filter(name => name != "..").map(name => "/{name}").join("")
+}
+
 fn step(edit folders: List<Text>, name: Str) {
   if name == ".." and folders.last() is some(last) and last != ".." {
     _ = folders.pop()
@@ -218,7 +246,7 @@ fn step(edit folders: List<Text>, name: Str) {
 // What's missing holds no link, and what's outside the root can't be looked at, so both are taken
 // as they're spelled. It fails if the disk does, since a guess could count a file under two names.
 fn Root.follow_links(self, absolute: Str) -> Text? {
-  relative = @path.relative_path_of(absolute) catch e {
+  relative = @path.relative_path_of(@past_named_link(absolute)) catch e {
     return match e {
       :absolute_outside | :invalid => absolute
       :has_dot_dot => none
@@ -235,6 +263,13 @@ fn Root.follow_links(self, absolute: Str) -> Text? {
     (folder, some(name)) = absolute.cut_last('/') else panic("the path is absolute")
     return "{try @follow_links(folder)}/{name}"
   }
+}
+
+// Respells a path that goes into the root by the way that --root names.
+fn Root.past_named_link(self, absolute: Str) -> Text {
+  if absolute == @named_path { return @real_path }
+  rest = below(@named_path, absolute) else return absolute
+  "{@real_path.trim_suffix("/")}/{rest}"
 }
 
 fn below(folder: Str, path: Str) -> Text? { try path.strip_prefix("{folder.trim_suffix("/")}/") }

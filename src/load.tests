@@ -227,7 +227,7 @@ test "every path is counted for the file that it really leads to, or for none" {
 test "a disk error while a link is followed doesn't count its file twice" {
   write_maze()
   io.save("unit.info", record("src/deep/a.c") + record("in/a.c"))
-  simulate(replay: "error(Disk.real_path, 5, failed(other))", () => {
+  simulate(replay: "error(Disk.real_path, 6, failed(other))", () => {
     expect read(["unit.info"], "project", []) fails io.Error { reason: :other, .. }
   })
 }

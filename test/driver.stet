@@ -6,18 +6,24 @@ import extra/tui
 // `screen` is a terminal emulator that plays the program's output.
 pub type Driver { child: exec.Child, screen: tui.Pane }
 
-// Starts the program on the reports unit.info and browser.info.
-pub fn start(includes: [Text] = [], excludes: [Text] = []) -> Driver {
+// Starts the program in `folder`, on the reports unit.info and browser.info that are there.
+pub fn start(
+  includes: [Text] = [],
+  excludes: [Text] = [],
+  root: Text? = none,
+  folder: Path = ".",
+) -> Driver {
   program = Env.get("PROGRAM") else panic("PROGRAM isn't set")
   options = exec.Start {
     input: :terminal,
     output: :terminal,
+    folder,
     rows: 24,
     columns: 80,
     input_permit: exec.any_input(),
   }
 
-  command: Command = "{program} --include={any_argument(includes)} --exclude={any_argument(excludes)} unit.info browser.info"
+  command: Command = "{program} --root={any_argument(root)} --include={any_argument(includes)} --exclude={any_argument(excludes)} unit.info browser.info"
   :started(child) = exec.start(command, options) else panic("it didn't start")
   Driver { child, screen: tui.Pane.new(80, 24, 0) }
 }
