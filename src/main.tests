@@ -90,8 +90,8 @@ fn record(name: Str, runs: [Int]) -> Text {
 }
 
 // Loads the reports, and returns the screen's rows, with single spaces between their words.
-fn rows_for(reports: [Path], strip: [Text] = [], keys: Str = "") -> List<Text> {
-  var app = App.new(load.read(reports, ".", strip)), session = ui.Session.new((80, 24))
+fn rows_for(reports: [Path], strip: [Text] = [], keys: Str = "", columns: Int = 80) -> List<Text> {
+  var app = App.new(load.read(reports, ".", strip)), session = ui.Session.new((columns, 24))
   session.send_keys(keys)
   frame = session.render((edit provider) => with ui.View = edit provider { view.show(edit app) })
   frame.text().lines().map(row => row.words().list().join(" "))
@@ -535,6 +535,44 @@ test "a link that --root doesn't name isn't followed" {
   write_linked_project(".")
   expect rows_with("--root real proj/unit.info", report: "proj/api.info")[1]
     == "50.0% of 2 lines covered, 1 untested [1 no source]"
+}
+
+// Writes a source file, and a report that gives its functions in FN lines.
+fn write_rust(name: Str, lines: [Text], functions: Str, runs: [Int]) {
+  write_file(name, lines.join("\n"))
+  listed = functions.words().map(function => "FN:{function}\n").join("")
+  write_file("unit.info", record(name, runs) + "SF:{name}\n{listed}end_of_record\n")
+}
+
+test "a function whose name would be blank is named after the one above it" {
+  save = "pub async fn save<T>(x: T) -> usize"
+  lines: List<Text> = [save, "where", "    T: AsRef<str>,", `{`, "    x.as_ref().len()", "}"]
+  write_rust("s.rs", lines, "1,_RINvC1m4saveReE 4,_RNCINvC1m4savepE0", [1, 1, 1, 0, 0, 0])
+  rows = rows_for(["unit.info"], keys: "\r", columns: 120)
+  expect rows[3..6] == [
+    "{save} (line 4) 3 3 0.0% ·········· –",
+    "(outside any function) 0 2 100.0% ■■■■■■■■■■ –",
+    "{save} 0 1 100.0% ■■■■■■■■■■ –",
+  ]
+  expect rows[6].starts_with("─ Source · line 4 of 6 · {save} (line 4) ─")
+  expect rows[21].starts_with("─ Suites · {save} (line 4) ─")
+
+  write_rust("s.rs", lines, "4,_RNCINvC1m4savepE0", [1, 1, 1, 0, 0, 0])
+  expect rows_for(["unit.info"], keys: "\r")[3] == "(line 4) 3 3 0.0% ·········· –"
+}
+
+test "a name that would begin with ) is replaced too, and a tie goes by the new name" {
+  rest: List<Text> = ["    to: &str,", `) -> usize {`, "    to.len()", "}"]
+  write_rust(
+    "t.rs",
+    [Text("pub async fn send(")] + rest + [Text("pub async fn drop(")] + rest,
+    "1,_RNvC1m4send 3,_RNCNvC1m4send0 6,_RNvC1m4drop 8,_RNCNvC1m4drop0",
+    [1, 1, 1, 0, 0, 1, 1, 1, 0, 0],
+  )
+  expect rows_for(["unit.info"], keys: "\r")[3..5] == [
+    "pub async fn drop( (line 8) 2 3 33.3% ■■■······· –",
+    "pub async fn send( (line 3) 2 3 33.3% ■■■······· –",
+  ]
 }
 
 const demo = embed "../demo/"
