@@ -126,6 +126,44 @@ test "the parts add up to the file, however the functions overlap" (spans: List<
 expect readable_name("_ZN4cart5totalEv", `int Cart::total() {`) == "int Cart::total()"
 expect readable_name("cart.c:helper", "static int helper()") == "cart.c:helper"
 
+// How a line can start a function. `own` is its name, if it has one, with # for the line's number.
+table Opening | reported: Str | source: Str      | own: Str? {
+  plain       | "f#"          | `{`              | "f#"
+  operator    | "operator()#" | `) {`            | "operator()#"
+  signature   | "_RNv#"       | `  fn g#() {`    | "fn g#()"
+  split       | "_ZN4cart"    | "void h#("       | "void h#("
+  brace       | "_RNCNv#"     | "\t\{ "          | none
+  blank_line  | "a.c:_Z1f"    | ""               | none
+  parenthesis | "_RNCNv#"     | `  ) -> usize {` | none
+  empty       | ""            | "fn g#()"        | none
+  spaces      | " \u{a0}"     | "fn g#()"        | none
+  cut_off     | " )#"         | "fn g#()"        | none
+}
+
+test "every function has its own name, or else the nearest one above and its line" (
+  openings: List<Opening?>,
+) {
+  var lines = List<Text>(), functions = List<Function>(), own = List<Text?>()
+  for at, opening in openings {
+    number = "{at + 1}"
+    lines.push((opening?.source else "g();").replace("#", number))
+    own.push(opening?.own.map(name => name.replace("#", number)))
+    if opening?.reported is some(name) {
+      functions.push(Function { name: name.replace("#", number), first_line: at + 1 })
+    }
+  }
+
+  // Reports list functions in any order.
+  names = outline_of(lines, functions.reversed()).parts[1..].map(part => part.name)
+  expect names.size == functions.size
+  for at, function in functions {
+    line = function.first_line
+    above = own[..line - 1].filter_map(name => name).last() else ""
+    guess = "{above} (line {line})"
+    expect names[at] == (own[line - 1] else guess.trim())
+  }
+}
+
 // Node's own reporter counts every line of a file such as this, and doesn't say where a function
 // ends.
 const cart_js: List<Text> = [
