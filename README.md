@@ -121,6 +121,9 @@ a folder. To get past such a folder, exclude it.
   records for a file, so there a branch that no suite took can read as taken. Lines aren't affected.
 - The heading and the Covered column never read 100% while a line is untested, but the Branches column
   and a suite's reach may, since they round up to it from 99.95%. Anything under 0.05% reads 0.0%.
+- A function whose name would be blank or begin with `)`, such as the body of an `async fn` in Rust, gets
+  the name of the nearest function above that has one, and its own first line, as in "save (line 4)".
+  With none above, it's "(line 4)". **That name is a guess.** A narrow table may cut its line off.
 - A suite's name gets a quarter of the screen's width. Long names that differ in more places than fit
   there, or only in how often something repeats, can still look alike.
 
@@ -167,7 +170,7 @@ drawn. They don't rule out a crash.
 ## What's only tested
 - Reading LCOV, choosing a report's starting folder, and matching its paths to files.
 - What a pattern matches, the search of the root, and which patterns are refused.
-- Which function a line is in, including where a function with no stated end stops.
+- Which function a line is in, where a function with no stated end stops, and what a function is called.
 - What each key does, and where the selection and the cursor go.
 - Drawing: which row's numbers go where, the rest of the heading, the marks, the source's margin,
   the suites' names and notes, and the colors.

@@ -1,4 +1,5 @@
 // Divides a file's lines among its functions. Lines here count from 0, apart from a report's.
+import unicode
 import ./function_end { Guesser }
 import ./measurement { Function }
 import ./source_file { Counts, Runs, SourceFile }
@@ -42,12 +43,12 @@ pub fn outline(file: SourceFile, lines: [Text]) -> Outline {
   functions = one_for_each_start(file.functions)
   owners = innermost(spans_of(functions, lines, file.counts), lines.size)
   var parts: List<Part> = [Part { name: "(outside any function)" }]
-  for function in functions {
+  for name in names_of(functions, lines) {
     invariant every part in parts {
       part.counts.lines.size == 0 and part.counts.branches.size == 0
     }
 
-    parts.push(Part { name: readable_name(function.name, lines[function.first_line - 1]) })
+    parts.push(Part { name })
   }
 
   for line, runs in file.counts.lines {
@@ -130,6 +131,28 @@ fn one_for_each_start(functions: [Function]) -> List<Function> {
   var sorted = functions.sorted_by(function => (function.first_line, -(function.last_line else 0)))
   sorted.dedup_by(function => function.first_line)
   sorted
+}
+
+// A function with no name of its own, such as the body of an `async fn`, most likely belongs to the
+// nearest one above that has. The functions are in order.
+fn names_of(functions: [Function], lines: [Text]) -> List<Text> {
+  var names = List<Text>(), above = ""
+  for function in functions {
+    name = readable_name(function.name, lines[function.first_line - 1])
+    if says_nothing(name) {
+      names.push("{above}(line {function.first_line})")
+    } else {
+      above = "{name} "
+      names.push(name)
+    }
+  }
+
+  names
+}
+
+fn says_nothing(name: Str) -> Bool {
+  shown = unicode.trim(name)
+  shown.is_empty() or shown.starts_with(")")
 }
 
 // C++ and Rust reports have mangled names, which say less than the function's own first line does.
