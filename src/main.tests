@@ -176,15 +176,21 @@ fn set_options(options: Str, report: Str = "unit.info") {
 }
 
 // Runs main, and returns the screen's rows after some keys.
-fn rows_with(options: Str, keys: Str = "", report: Str = "unit.info") -> List<Text> {
+fn rows_with(
+  options: Str,
+  keys: Str = "",
+  report: Str = "unit.info",
+  columns: Size = 80,
+) -> List<Text> {
   set_options(options, report)
+  Terminal.columns = columns
   Stdout.out.clear()
   if not keys.is_empty() { Stdin.after(1s, keys) }
   Stdin.after(2s, "q")
   expect main() == 0
 
   // The screen is read as it was just before the program left it.
-  var screen = tui.Pane.new(80, 24, 0)
+  var screen = tui.Pane.new(columns, 24, 0)
   _ = screen.push(Stdout.out.cut_bytes("\x1b[?1049l").0)
   screen.frame(0).text().lines().map(row => row.words().list().join(" "))
 }
@@ -573,6 +579,56 @@ test "a name that would begin with ) is replaced too, and a tie goes by the new 
     "pub async fn drop( (line 8) 2 3 33.3% ■■■······· –",
     "pub async fn send( (line 3) 2 3 33.3% ■■■······· –",
   ]
+}
+
+// src has 100 files that u.info partly ran, 12 stale, 12 missing and 120 that have no report.
+fn write_marked_project() {
+  var report = ""
+  for number in 100..200 {
+    write_file("src/{number}.c", "x\n".repeat(120))
+    report.add(record("src/{number}.c", List.filled_by(120, at => Int(at < 90))))
+  }
+
+  for number in 10..22 {
+    write_file("src/old{number}.c", "x\n")
+    report.add(record("src/old{number}.c", [1, 1]) + record("src/gone{number}.c", [1]))
+  }
+
+  for number in 0..120 { write_file("src/new{number}.c", "x\n") }
+  write_file("u.info", report)
+  write_file("v.info", record("src/100.c", [1]))
+}
+
+test "marks that don't fit beside the heading go on the next line" {
+  run_as_written()
+  write_marked_project()
+  options = "--include src u.info"
+  heading = "74.3% of 12,120 lines covered, 3,120 untested"
+  marks = "[12 stale, 12 no source, 120 no report]"
+  for keys in ["", "\r"] {
+    expect rows_with(options, keys, "v.info")[1..3] == [heading, marks]
+  }
+
+  without_u = rows_with(options, "\r1G", "v.info")
+  expect without_u[1..3]
+    == ["0.0% of 12,120 lines covered, 12,119 untested (8,999 revealed)", marks]
+  expect without_u[3].starts_with("Name (244 of 244)")
+    and without_u[19].starts_with("old21.c [stale]")
+  expect without_u[23].ends_with("q quit")
+
+  wide = rows_with(options, report: "v.info", columns: 120)
+  expect wide[1] == "{heading} {marks}" and wide[2].starts_with("Name")
+}
+
+test "counts in marks have commas, and a heading that's too wide ends in an ellipsis" {
+  run_as_written()
+  for number in 0..1200 { Fs.files["src/new{number}.c"] = copy "x\n".bytes }
+  write_partly_run([("src/a.c", 1, 1)])
+  rows = rows_with("--include src")
+  expect rows[1] == "0.1% of 1,201 lines covered, 1,200 untested [1,200 no report]"
+  expect rows[3] == "src/ [1,200 no report] 1,200 1,201 0.1% ·········· –"
+  expect rows_with("--include src", columns: 40)[1..3]
+    == ["0.1% of 1,201 lines covered, 1,200 unt…", "[1,200 no report]"]
 }
 
 const demo = embed "../demo/"
