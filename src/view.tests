@@ -2,7 +2,7 @@
 import ./coverage { Coverage }
 import ./measurement { Function, Measurement }
 import ./sample
-import ./source_file
+import ./source_file { SourceFile }
 
 fn frame_after(keys: Str, size: (Int, Int) = (80, 24)) -> Frame {
   frame_of(sample.project(), keys, size)
@@ -230,6 +230,73 @@ test "files that no report names are marked, and counted after the other marks" 
   expect top[1] == "88.2% of 51 lines covered, 6 untested {marks}"
   expect top[3] == "src/ {marks} 5 11 54.5% ■■■■■····· 100.0%"
   expect rows_of(frame_of(project, "\r", (80, 24)))[4] == "new.c [no report] 1 1 0.0% ·········· –"
+}
+
+// In src, a.c has 2,000 lines, of which the one suite ran 1,000. So many others have each mark.
+fn marked_project(stale: Size, unreadable: Size, unreported: Size) -> Coverage {
+  report = Measurement { lines: Map.of_pairs(List.filled_by(2000, at => (at + 1, u64(at % 2)))) }
+  old_report = Measurement { stated_lengths: [2] }
+  var files: List<SourceFile> = [source_file.merge(["src", "a.c"], "x\n".repeat(2000), [report])]
+  for n in 0..stale {
+    files.push(source_file.merge(["src", "s{n}"], "x", [old_report]))
+  }
+
+  for n in 0..unreadable {
+    files.push(SourceFile { path: ["src", "g{n}"], source: :unreadable("") })
+  }
+
+  for n in 0..unreported { files.push(source_file.unreported(["src", "n{n}"], "x", 1)) }
+  Coverage.new(["unit"], files)
+}
+
+fn rows_at(edit app: App, columns: Size) -> List<Text> {
+  var session = ui.Session.new((columns, 24))
+  rows_of(session.render((edit provider) => with ui.View = edit provider { show(edit app) }))
+}
+
+// Whether a row has all of some text, or if there's no room, as much as fits before an ellipsis.
+fn shows_what_fits(row: Str, text: Str, room: Int) -> Bool {
+  row == if text.size <= room { Text(text) } else { "{text[..room - 1]}…" }
+}
+
+test "at any width, the heading and its marks are whole, or show that they were cut" {
+  counts = [each(0, 12, 1200), each(0, 1200), each(0, 1, 1200)]
+  var app = App.new(marked_project(counts[0], counts[1], counts[2]))
+  if each(false, true) { app.act(:toggle(0)) }
+  var named = List<Text>()
+  for at, word in ["stale", "no source", "no report"] {
+    if counts[at] > 0 { named.push("{counts[at].with_commas()} {word}") }
+  }
+
+  marks = if named.is_empty() { Text("") } else { "[{named.join(", ")}]" }
+  whole = rows_at(edit app, 200)[1]
+  expect whole.ends_with(marks)
+  heading = whole.trim_suffix(marks).trim()
+  for columns in 8..=125 {
+    rows = rows_at(edit app, columns)
+    room = columns - 1  // The first column is a margin.
+    if whole.size <= room or marks.is_empty() {
+      expect shows_what_fits(rows[1], whole, room)
+    } else {
+      expect shows_what_fits(rows[1], heading, room) and shows_what_fits(rows[2], marks, room)
+    }
+
+    // The table follows at once, and the suites and the keys stay at the bottom.
+    titles = if whole.size <= room or marks.is_empty() { rows[2] } else { rows[3] }
+    expect titles.contains("Untest") and rows[22].starts_with("1 [") and rows[23].starts_with("↑↓")
+    if columns >= 80 { expect rows[1].ends_with(marks) or rows[2] == marks }
+  }
+}
+
+test "a file's marks go on a line of their own too" {
+  rows = rows_after("\rG\r", (20, 24))
+  expect rows[1..3] == ["No lines counted", "[stale]"] and rows[3].starts_with("─ Source")
+}
+
+test "a page is as many rows as the table shows, wherever the marks are" {
+  (columns, page) = each((120, 18), (80, 17))
+  rows = rows_of(frame_of(marked_project(12, 12, 120), "\r\x1b[6~", (columns, 24)))
+  expect rows[20 - page].starts_with("Name ({page + 1} of 145)")
 }
 
 test "long lines scroll sideways under the margin" {
