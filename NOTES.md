@@ -29,6 +29,7 @@
 12. A "no report" file's lines are never covered or revealed, whichever suites are on.
 13. A percentage is always less than a tenth of a point from the true value.
 14. Rounding only affects a percentage's text, and never a count, mark, ranking, bar or fold.
+15. At 80 columns or more, the heading shows every mark whole.
 
 ## Other rules
 - A plain report is stale only if it names a line past the end. `#LINES:` must match exactly. Dates
@@ -69,6 +70,9 @@
   report doesn't say where a function ends, that's guessed from braces and indentation, which can be
   wrong but never changes a file's totals. Functions that start on one line are one row, and a mangled
   name is replaced by the function's first line.
+- When the heading and its marks don't fit on one line, the marks go on the next, by themselves, and a
+  page is one row less. A line of the heading that's still too wide ends in "…". Counts in marks have
+  commas, in rows too.
 - A file whose reports name no functions opens straight into its source.
 - A stretch is folded if at least five lines can be hidden, leaving two on each side of an untested
   line or untaken branch. A file with no counted lines is never folded.

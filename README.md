@@ -114,7 +114,8 @@ a folder. To get past such a folder, exclude it.
 
 ## Limits
 - Without `--include`, a file that no report names isn't shown or counted, so its folder can read 100%.
-- At 80 columns, a folder's row may cut its marks short. Open it to see them in the heading.
+- At 80 columns, a folder's row may cut its marks short. Open it to see them in the heading, which from
+  that width up always shows them whole.
 - Lines that only a switched-off suite lists stay in the totals, as untested.
 - Where reports number a line's branches differently, the line **can understate what the suites took
   together.** Numbers that agree by chance are still believed, and so are those of one report's several

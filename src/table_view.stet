@@ -73,7 +73,7 @@ pub fn marks_for(entry: Entry) -> Text {
   var marks = List<Text>()
   for (count, word) in counts {
     if count > 0 {
-      marks.push(if entry.target is :folder { "{count} {word}" } else { word })
+      marks.push(if entry.target is :folder { "{count.with_commas()} {word}" } else { word })
     }
   }
 

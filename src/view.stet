@@ -1,6 +1,6 @@
 // How the screen is laid out, and what each key does.
 import extra/term_ui as ui
-import extra/tui { Frame, Key }
+import extra/tui { Frame, Key, Run }
 import ./app { Action, App }
 import ./entries { Entry }
 import ./look
@@ -37,7 +37,8 @@ const help = """
 pub fn show(edit app: App) {
   if app.is_help_open { return show_help(edit app) }
 
-  ui.with_size((_, rows) => {
+  ui.with_size((columns, rows) => {
+    heading_height = show_heading(app, columns)
     if app.file is some(file) { show_file(app, file, rows) } else { show_folder(app) }
 
     suites_height = suites_view.height(app.coverage, rows)
@@ -48,7 +49,7 @@ pub fn show(edit app: App) {
     ui.label(hints(app), style: look.muted)
 
     // A page is what's left beside the heading, the hints and a table's titles.
-    handle_keys(edit app, max(rows - suites_height - 4, 1))
+    handle_keys(edit app, max(rows - suites_height - heading_height - 2, 1))
   })
 }
 
@@ -64,12 +65,10 @@ fn show_help(edit app: App) {
 }
 
 fn show_folder(app: App) {
-  show_heading(top_line(app, app.folder), app.folder_total)
   ui.canvas((edit frame) => table_view.draw(edit frame, app.contents, app.coverage))
 }
 
 fn show_file(app: App, file: OpenFile, screen_rows: Size) {
-  show_heading(top_line(app, app.coverage.files[file.at].path), app.contents.current())
   if file.choices is some(choices) {
     height = 1 + min(choices.rows.size, max(screen_rows / 4, 1))
     ui.canvas(
@@ -89,8 +88,20 @@ fn top_line(app: App, path: [Text]) -> Text {
   (["Project"] + path).join(" › ")
 }
 
-fn show_heading(title: Str, total: Entry) {
-  ui.canvas(height: :fixed(2), (edit frame) => draw_heading(edit frame, title, total))
+// Returns how many rows it takes, with the top line.
+fn show_heading(app: App, columns: Size) -> Size {
+  (title, lines) = if app.file is some(file) {
+    (
+      top_line(app, app.coverage.files[file.at].path),
+      heading_lines(app.contents.current(), columns),
+    )
+  } else {
+    (top_line(app, app.folder), heading_lines(app.folder_total, columns))
+  }
+
+  height = 1 + lines.size
+  ui.canvas(height: :fixed(height), (edit frame) => draw_heading(edit frame, title, lines))
+  height
 }
 
 fn suite_notes(app: App) -> suites_view.Notes {
@@ -144,24 +155,44 @@ fn action_for(key: Key, page: Size) -> Action? {
   }
 }
 
-fn draw_heading(edit frame: Frame, title: Str, total: Entry) {
+fn draw_heading(edit frame: Frame, title: Str, lines: [List<Run>]) {
   // If the path is too long, it's the start that goes.
   trail = " {title}"
   frame.put(min(frame.columns - tui.display_width(trail), 0), 0, trail, look.strong)
 
-  tally = total.summary.tally
-  frame.put(1, 1, covered_phrase(tally), look.plain)
+  for at, line in lines {
+    look.put_runs(edit frame, at + 1, line, is_selected: false)
+    if width_of(line) > frame.columns { frame.put(frame.columns - 1, at + 1, "…", look.plain) }
+  }
+}
+
+// The marks follow the numbers if there's room for both, and otherwise have a line of their own.
+fn heading_lines(total: Entry, columns: Size) -> List<List<Run>> {
+  numbers = heading_numbers(total.summary.tally)
+  marks = Run { text: table_view.marks_for(total), style: look.warning }
+  together = numbers + [marks]
+  if marks.text.is_empty() or width_of(together) <= columns {
+    [together]
+  } else {
+    [numbers, [marks]]
+  }
+}
+
+fn width_of(line: [Run]) -> Int { line.sum(run => tui.display_width(run.text)) }
+
+fn heading_numbers(tally: Tally) -> List<Run> {
+  var runs: List<Run> = [Run { text: " {covered_phrase(tally)}" }]
   if tally.lines > 0 {
     style = if tally.untested() > 0 { look.untested } else { look.covered }
-    frame.append(", ", look.plain)
-    frame.append("{tally.untested().with_commas()} untested", style)
+    runs.push(Run { text: ", " })
+    runs.push(Run { text: "{tally.untested().with_commas()} untested", style })
   }
 
   if tally.revealed > 0 {
-    frame.append(" ({tally.revealed.with_commas()} revealed)", look.revealed)
+    runs.push(Run { text: " ({tally.revealed.with_commas()} revealed)", style: look.revealed })
   }
 
-  frame.append(table_view.marks_for(total), look.warning)
+  runs
 }
 
 fn covered_phrase(tally: Tally) -> Text {

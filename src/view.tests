@@ -63,7 +63,7 @@ test "the selection stops at either end, and going back returns to the folder th
 }
 
 test "a narrow screen keeps the names and the untested lines" {
-  expect rows_after("", (30, 12))[2] == "Name Untested"
+  expect rows_after("", (30, 12))[2..4] == ["[1 stale, 1 no source]", "Name Untested"]
 }
 
 test "the suites say what they reach of the selected row" {

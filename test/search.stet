@@ -29,7 +29,7 @@ fn main() {
 
   started = Clock.monotonic()
   var program = driver.start(includes: ["*.js"], excludes: ["node_modules"])
-  program.press("", "0.0% of 900,016 lines covered, 900,008 untested [3001 no report]")
+  program.press("", "0.0% of 900,016 lines covered, 900,008 untested [3,001 no report]")
   took = Clock.monotonic() - started
   program.press("1", "900,016 untested (8 revealed)")
   program.press("\rG\r", "Source · line 1 of 300")
