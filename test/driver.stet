@@ -46,8 +46,13 @@ pub fn Driver.rows(self) -> List<Text> {
 pub fn Driver.quit(take self) {
   terminal = Exec.stream(@child, :input) else panic("it has no terminal")
   terminal.add("q".bytes)
+  @expect_exit(0)
+}
+
+pub fn Driver.expect_exit(take self, code: Int) {
+  terminal = Exec.stream(@child, :input) else panic("it has no terminal")
 
   // Read to the end, since it can't end while the terminal's buffer is full.
   while tasks.limit_waits(60s, () => terminal.next()) is not none {}
-  if not exec.wait_for_end(take @child) is :exited(0) { panic("it didn't end cleanly") }
+  if exec.wait_for_end(take @child) != :exited(code) { panic("it didn't exit with {code}") }
 }
