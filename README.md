@@ -112,6 +112,10 @@ An empty pattern, or one with `..` as a name, exits with 2. The program exits wi
 matches no file that would be shown, if the patterns leave no readable file, or if the search can't list
 a folder. To get past such a folder, exclude it.
 
+Patterns without `*` are looked up, so one for each of 30,000 files loads in about a second. **Many patterns
+with `*` are slow,** since each is tried on every path below the folder that it spells out before its `*`. A
+thousand such as `*f1.c` take 4 to 8 seconds on those files.
+
 ## Limits
 - Without `--include`, a file that no report names isn't shown or counted, so its folder can read 100%.
 - At 80 columns, a folder's row may cut its marks short. Open it to see them in the heading, which from

@@ -78,7 +78,7 @@ fn named_path_of(folder: Path) -> Text {
 }
 
 fn check_patterns(scope: Scope, shown: [SourceFile]) {
-  unmatched = scope.unmatched_includes(shown).map(pattern => "--include {pattern}")
+  unmatched = scope.includes.unmatched(shown).map(pattern => "--include {pattern}")
   if not unmatched.is_empty() {
     fail Failure { message: "no file that would be shown matches {unmatched.join(" or ")}" }
   }

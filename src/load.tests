@@ -1,6 +1,7 @@
 import file_details
 import system { FakeDisk }
 import ./pattern { Pattern }
+import ./pattern_set { PatternSet }
 import ./source_file { Source }
 
 with Fs, Disk, FileInfo, FileControl = FakeDisk.new()
@@ -408,7 +409,7 @@ test "a path on a drive is absolute, and only its own drive's prefix is stripped
 }
 
 fn everything() -> Scope {
-  Scope { includes: [Pattern.read("*") else panic("it's valid")] }
+  Scope { includes: PatternSet([Pattern.read("*") else panic("it's valid")]) }
 }
 
 test "the search starts at the root however that's named, takes any name, and skips a pipe" {

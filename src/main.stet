@@ -10,6 +10,7 @@ import extra/term_ui as ui
 import ./app { App }
 import ./load
 import ./pattern { Pattern }
+import ./pattern_set { PatternSet }
 import ./scope { Scope }
 import ./view
 
@@ -58,7 +59,7 @@ fn main() -> u8 {
   options = cli.read<Options>("untested") catch e { return cli.report(e) }
   root: Path = if options.root is some(folder) { folder.path() } else { "." }
   reports = options.reports.map(report => report.path())
-  scope = Scope { includes: options.include, excludes: options.exclude }
+  scope = Scope { includes: PatternSet(options.include), excludes: PatternSet(options.exclude) }
   loaded = load.read(reports, root, options.strip, scope) catch e {
     return match e {
       load.Failure(failure) => io.report(1, "untested: {system.unquoted_line(failure.message)}")

@@ -9,8 +9,9 @@ pub type Pattern { written: Text, start: Start, head: Piece, later: List<Piece> 
 // How a pattern begins: with ./, with / or with a name.
 type Start = root | slash | name
 
-// A wildcard for each of some names in a row.
-type Piece = List<Text>
+// What each of some names in a row has to be.
+type Piece = List<Name>
+type Name = exact(Text) | wildcard(Text)
 
 pub Pattern is Shown {
   fn text(self) -> Text { @written }
@@ -37,9 +38,11 @@ pub Pattern is FromText {
     for name in names {
       if name == "**" {
         pieces.push([])
-      } else if name != "." {
+      } else if name.has('*') {
         // To glob, a bare ? is any character.
-        pieces[pieces.size - 1].push(name.replace("?", `\?`))
+        pieces[pieces.size - 1].push(:wildcard(name.replace("?", `\?`)))
+      } else if name != "." {
+        pieces[pieces.size - 1].push(:exact(name))
       }
     }
 
@@ -49,6 +52,8 @@ pub Pattern is FromText {
 
 // Whether the pattern matches a path, or a folder above it.
 pub fn Pattern.matches(self, path: [Text], is_outside_root: Bool) -> Bool {
+  claim result == @is_match(path, is_outside_root)
+
   @can_start(path, is_outside_root)
     and fits_at(@head, path, 0)
     and fit_in_order(@later, path, @head.size)
@@ -56,17 +61,80 @@ pub fn Pattern.matches(self, path: [Text], is_outside_root: Bool) -> Bool {
 
 // Whether the pattern could match a path inside the root, or anything below it.
 pub fn Pattern.could_match_within(self, path: [Text]) -> Bool {
+  claim result == @is_possible_within(path)
+
   @can_start(path, false) and fits_at(@head.first_items(path.size), path, 0)
+}
+
+// A claim about a whole set uses these two, since it's also about the patterns that were never
+// tried.
+pub spec fn Pattern.is_match(self, path: [Text], is_outside_root: Bool) -> Bool {
+  @can_start(path, is_outside_root)
+    and is_at(@head, path, 0)
+    and can_be_placed(@later, path, @head.size)
+}
+
+pub spec fn Pattern.is_possible_within(self, path: [Text]) -> Bool {
+  @can_start(path, false) and is_at(@head.first_items(path.size), path, 0)
 }
 
 // Matching a folder matches everything below it, and no folder above a match is ruled out.
 pub proof fn agrees_with_folders(pattern: Pattern, folder: List<Text>, path: List<Text>) {
   require folder.is_prefix_of(path), every name in path { not name.starts_with("/") }
-  claim if pattern.matches(folder, false) { pattern.matches(path, false) }
-  claim if pattern.matches(path, false) { pattern.could_match_within(folder) }
+  claim if pattern.is_match(folder, false) { pattern.is_match(path, false) }
+  claim if pattern.is_match(path, false) { pattern.is_possible_within(folder) }
 
   fit_below_too(pattern.later, folder, path, pattern.head.size)
 }
+
+// Returns the names that the pattern spells out, up to its first *. Each path that it matches
+// begins with them, or if the pattern is a single name, has that name somewhere.
+pub fn Pattern.anchor(self) -> List<Text> {
+  claim if @is_single_name() {
+    result.size == 1 and @later[0][0] == :exact(result[0])
+  } else {
+    result.size <= @head.size and every at, text in result { @head[at] == :exact(text) }
+  }
+
+  var names = List<Text>()
+  for name in if @is_single_name() { @later[0] } else { @head } {
+    :exact(text) = name else break
+    names.push(text)
+  }
+
+  names
+}
+
+// Whether a path with these names begins with the anchor, or has its only name.
+pub spec fn has_anchor(names: [Text], anchor: [Text]) -> Bool {
+  anchor.is_prefix_of(names) or (anchor.size == 1 and names.has(anchor[0]))
+}
+
+pub proof fn matches_have_the_anchor(pattern: Pattern, path: [Text], is_outside_root: Bool) {
+  claim if pattern.is_match(path, is_outside_root) {
+    has_anchor(bare_names(path), pattern.anchor())
+  }
+}
+
+// A folder in which a pattern could match has its anchor, or is on the way to it.
+pub proof fn folders_lead_to_the_anchor(pattern: Pattern, folder: [Text]) {
+  require every name in folder { not name.starts_with("/") }
+  claim if pattern.is_possible_within(folder) and not pattern.is_single_name() {
+    not pattern.is_absolute()
+      and (has_anchor(bare_names(folder), pattern.anchor())
+        or folder.is_prefix_of(pattern.anchor()))
+  }
+}
+
+// Whether it's one name with no *, which matches at any depth.
+pub fn Pattern.is_single_name(self) -> Bool {
+  @start is :name and @head.is_empty() and @later is [[:exact(_)]]
+}
+
+pub fn Pattern.is_absolute(self) -> Bool { @start is :slash }
+
+// Returns a path's names, without the slash that begins an absolute one.
+pub fn bare_names(path: [Text]) -> List<Text> { path.map(name => Text(name.trim_prefix("/"))) }
 
 fn Pattern.can_start(self, path: [Text], is_outside_root: Bool) -> Bool {
   has_slash = path.first() is some(name) and name.starts_with("/")
@@ -84,9 +152,9 @@ spec fn can_be_placed(pieces: [Piece], path: [Text], from: Int) -> Bool {
   }
 }
 
-spec fn is_at(piece: [Text], path: [Text], at: Int) -> Bool {
+spec fn is_at(piece: [Name], path: [Text], at: Int) -> Bool {
   0 <= at <= path.size - piece.size
-    and every i, wildcard in piece { matches_name(wildcard, path[at + i]) }
+    and every i, wanted in piece { matches_name(wanted, path[at + i]) }
 }
 
 proof fn fit_below_too(pieces: [Piece], folder: [Text], path: [Text], from: Int) {
@@ -123,17 +191,20 @@ fn fit_in_order(pieces: [Piece], path: [Text], from: Size) -> Bool {
   true
 }
 
-fn fits_at(piece: [Text], path: [Text], at: Size) -> Bool {
+fn fits_at(piece: [Name], path: [Text], at: Size) -> Bool {
   claim result == is_at(piece, path, at)
 
   if at + piece.size > path.size { return false }
-  for i, wildcard in piece {
-    if not matches_name(wildcard, path[at + i]) { return false }
+  for i, wanted in piece {
+    if not matches_name(wanted, path[at + i]) { return false }
   }
 
   true
 }
 
-fn matches_name(wildcard: Str, name: Str) -> Bool {
-  glob.matches_wildcard(wildcard, name.trim_prefix("/"))
+fn matches_name(wanted: Name, name: Str) -> Bool {
+  match wanted {
+    :exact(text) => text == name.trim_prefix("/")
+    :wildcard(wildcard) => glob.matches_wildcard(wildcard, name.trim_prefix("/"))
+  }
 }

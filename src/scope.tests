@@ -4,6 +4,7 @@ import system { FakeDisk }
 import ./coverage { Coverage }
 import ./entries
 import ./load
+import ./pattern { Pattern }
 
 with Fs, Disk, FileInfo, FileControl = FakeDisk.new()
 
@@ -53,8 +54,8 @@ fn load_with(includes: [Sample], excludes: [Sample]) -> Coverage {
   load.read(["unit.info", "browser.info"], "project", [], scope)
 }
 
-fn patterns_of(samples: [Sample]) -> List<Pattern> {
-  samples.map(sample => Pattern.read(sample.written) else panic("it's a valid pattern"))
+fn patterns_of(samples: [Sample]) -> PatternSet {
+  PatternSet(samples.map(sample => Pattern.read(sample.written) else panic("it's a valid pattern")))
 }
 
 fn has_match(samples: [Sample], at: Size) -> Bool {

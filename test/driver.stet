@@ -17,6 +17,7 @@ pub fn start(
   options = exec.Start {
     input: :terminal,
     output: :terminal,
+    error: :terminal,
     folder,
     rows: 24,
     columns: 80,

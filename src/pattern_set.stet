@@ -1,0 +1,122 @@
+// Any number of patterns, filed by their anchors, so that a path is only tried against the few that
+// could match it. One with a * in its first name has an empty anchor, so it is always tried.
+import ./pattern { Pattern, bare_names, has_anchor }
+import ./source_file { SourceFile }
+
+pub type PatternSet {
+  pub readonly all: List<Pattern>,  // As they were given, so there may be repeats.
+  by_anchor: Map<List<Text>, List<Pattern>>,
+  on_the_way: Set<List<Text>>,  // The folders inside the root that lead to an anchor.
+  has_single_name: Bool,
+}
+  claim every pattern in @all {
+    @by_anchor.get(pattern.anchor()) is some(filed) and filed.has(pattern)
+  }
+  claim every _, filed in @by_anchor {
+    every pattern in filed { @all.has(pattern) }
+  }
+  claim every pattern in @all {
+    pattern.is_absolute()
+      or every end in 0..pattern.anchor().size { @on_the_way.has(pattern.anchor()[..end]) }
+  }
+  claim @has_single_name == any pattern in @all { pattern.is_single_name() }
+
+pub fn PatternSet.new(take all: List<Pattern> = []) -> PatternSet {
+  claim result.all == old all
+
+  by_anchor = Set.of(all).keys().group_by(pattern => pattern.anchor())
+  var on_the_way = Set<List<Text>>()
+  for pattern in all {
+    if pattern.is_absolute() { continue }
+    anchor = pattern.anchor()
+    for end in 0..anchor.size { on_the_way.add(anchor[..end]) }
+  }
+
+  has_single_name = all.any(pattern => pattern.is_single_name())
+  PatternSet { all, by_anchor, on_the_way, has_single_name }
+}
+
+// Whether any of the patterns matches a path, or a folder above it.
+pub fn PatternSet.matches(self, path: [Text], is_outside_root: Bool) -> Bool {
+  claim result == any pattern in @all { pattern.is_match(path, is_outside_root) }
+
+  prove every one in @all {
+    if one.is_match(path, is_outside_root) { has_anchor(bare_names(path), one.anchor()) }
+  } by {
+    pattern.matches_have_the_anchor(one, path, is_outside_root)
+  }
+
+  @any_anchored_in(path, pattern => pattern.matches(path, is_outside_root))
+}
+
+// Whether any of the patterns could match a path inside the root, or anything below it.
+pub fn PatternSet.could_match_within(self, path: [Text]) -> Bool {
+  claim if (every name in path { not name.starts_with("/") })
+      and any pattern in @all { pattern.is_possible_within(path) } {
+    result
+  }
+
+  prove every one in @all {
+    if (every name in path { not name.starts_with("/") })
+        and one.is_possible_within(path)
+        and not one.is_single_name() {
+      @on_the_way.has(path) or has_anchor(bare_names(path), one.anchor())
+    }
+  } by {
+    if every name in path { not name.starts_with("/") } {
+      pattern.folders_lead_to_the_anchor(one, path)
+    }
+  }
+
+  @has_single_name
+    or @on_the_way.has(path)
+    or @any_anchored_in(path, pattern => pattern.could_match_within(path))
+}
+
+// Returns each pattern that matches none of these files.
+pub fn PatternSet.unmatched(self, files: [SourceFile]) -> List<Pattern> {
+  var waiting = copy @by_anchor
+  for file in files {
+    names = bare_names(file.path)
+    for anchor in anchors_in(names) {
+      edit filed = waiting.get(anchor) else continue
+      filed.retain(pattern => not pattern.matches(file.path, file.is_outside_root))
+    }
+  }
+
+  left = Set.of(waiting.values().flat_map(filed => filed))
+  @all.filter(pattern => left.has(pattern))
+}
+
+fn PatternSet.any_anchored_in(self, path: [Text], passes: fn(Pattern) -> Bool) -> Bool {
+  claim if result {
+    any pattern in @all { passes(pattern) }
+  }
+
+  claim if any pattern in @all {
+    has_anchor(bare_names(path), pattern.anchor()) and passes(pattern)
+  } {
+    result
+  }
+
+  if @all.is_empty() { return false }
+  names = bare_names(path)
+  anchors_in(names).any(anchor => @by_anchor.get(anchor) is some(filed) and filed.any(passes))
+}
+
+// Returns each anchor that a pattern could have, if it matches the path with these names.
+fn anchors_in(names: [Text]) -> List<[Text]> {
+  claim every anchor: List<Text> {
+    if has_anchor(names, anchor) {
+      any found in result { found == anchor }
+    }
+  }
+
+  var anchors: List<[Text]> = [names[..0]]
+  for at in 0..names.size {
+    anchors.push(names[..at + 1])
+    if at > 0 { anchors.push(names[at..at + 1]) }
+  }
+
+  anchors
+}
