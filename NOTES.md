@@ -1,9 +1,7 @@
 # Notes
 
 ## Open questions
-- Should the heading and the Covered column round up to 100.0% while a line is untested? The ticket on
-  rounding asks for the nearest tenth there, which for 2,999 of 3,000 lines is 100.0%. Rule 2 forbids
-  that, and the ticket doesn't name it, so they read 99.9%. A suite's reach of the same lines reads 100.0%.
+None.
 
 ## Rules that must always hold
 1. A line counts once, however many suites reach it, and it's covered only if a suite that's on ran
@@ -48,7 +46,7 @@
 - Test names (`TN:`) inside a report are ignored, and its records for one file are added together.
 - A report that's damaged, cut short, empty or given twice stops the program with exit code 1. So does
   a set of reports none of whose source files can be read, or a disk error while a path is resolved.
-  A cut that falls between two records isn't noticed, and a line with an unknown tag is ignored.
+  A line with an unknown tag is ignored.
 - A file that's missing, unreadable or outside the root is marked "no source", and isn't counted.
 - Paths that lead to the same file through `.`, `..` or a symbolic link are one file, and `..` after
   a link goes up from the link's target. A link that's outside the root, passes outside it or leads

@@ -44,7 +44,8 @@ Give it one LCOV file for each suite. `--root FOLDER` says where the sources are
 current folder. `--strip PREFIX` takes a folder off the front of the reports' paths, for reports made
 on another machine. The program writes no files, and reads no source outside the root. A link
 outside the root isn't followed unless `--root` or `--strip` names it, so if you reached the project
-through one, and its files are marked "no source", add `--root "$PWD"`.
+through one, and its files are marked "no source", add `--root "$PWD"`. `--root` may name the link by a
+relative path or an absolute one.
 
 In a report's paths and in `--strip`, `\` separates folders as `/` does, so a file with a backslash in
 its own name can't be matched. A path that begins with a drive is absolute, and is "no source" unless
@@ -118,6 +119,18 @@ thousand such as `*f1.c` take 4 to 8 seconds on those files.
 
 ## Limits
 - Without `--include`, a file that no report names isn't shown or counted, so its folder can read 100%.
+- A report that's cut between two records loads with no mark. The files in its lost part vanish, so the
+  project can read 100%. Only `--include` brings them back, as "no report".
+- The search takes a UTF-16 file for binary, since it has zero bytes. If no report names it, it's neither
+  shown nor counted as left out, even with `--include`. The same goes for a file in a dot folder.
+- Where a report doesn't say where a function ends, that's guessed, with no mark. If the guess is short,
+  as with a `where` clause in Rust, the function can read 100% while its untested lines are listed under
+  "(outside any function)". The file's totals aren't affected.
+- Counts of calls aren't used. A function that was never called reads 100% if it's all on a line that ran,
+  as a short lambda may be.
+- Branches on line 0 are skipped, so Branches can read 100% while one of those is untaken.
+- Each line keeps a count for every report, so hundreds of reports take a lot of memory. With one for each
+  package of 2,500 lines, 200 take 1 GB. 400 take 4 GB, and over two seconds to switch a suite.
 - At 80 columns, a folder's row may cut its marks short. Open it to see them in the heading, which from
   that width up always shows them whole.
 - Lines that only a switched-off suite lists stay in the totals, as untested.
@@ -174,17 +187,19 @@ drawn. They don't rule out a crash.
 
 ## What's only tested
 - Reading LCOV, choosing a report's starting folder, and matching its paths to files.
-- What a pattern matches, the search of the root, and which patterns are refused.
+- What a pattern matches, the search of the root, which patterns are refused, and which `--include`s
+  match nothing.
 - Which function a line is in, where a function with no stated end stops, and what a function is called.
 - What each key does, and where the selection and the cursor go.
 - Drawing: which row's numbers go where, the rest of the heading, the marks, the source's margin,
   the suites' names and notes, and the colors.
 
-Two tests compare every table, and the text on the screen, with a plain model on generated reports.
+Three tests compare every table, and the text on the screen, with a plain model on generated reports.
 Others compare paths with a plain walk through links, compare starting folders, patterns and the files
 that they choose with plain models, make the disk fail while loading and searching, and compare guessed
 ends with the real ones in generated programs. The scripts in test/ drive the built program, on a million
-lines, on files of 50,000 functions and on 3,000 files that no report names too.
+lines, on files of 50,000 functions, on 3,000 files that no report names, on a linked root and with
+30,000 patterns too.
 
 ## What's checked at run time
 Indexes and arithmetic, where they aren't proved. The limits in package.stet stop the program from

@@ -1,4 +1,6 @@
 # Reviews
+The five bugs in the two reviews of 2027-01-07 are mended. The owner settled all of their questions as the
+program behaves, and README.md warns of each gap.
 
 ## 2027-01-07, at affd183
 I ran the built program in a terminal on the demo, on real reports from Node 22, and on made-up ones. I
