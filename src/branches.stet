@@ -216,12 +216,10 @@ proof fn ranks_give_the_most(
   }
 
   count_ranks(line, merged, most_listed(line, by_suite))
-  prove merged.count((branch, _) => branch.line == line) == most_listed(line, by_suite)
   prove every is_on: List<Bool> {
     merged.count((branch, runs) => branch.line == line and is_reached(runs, is_on))
       == most_taken(line, by_suite, is_on)
   } by {
-    prove 0 <= most_taken(line, by_suite, is_on) <= most_listed(line, by_suite)
     prove every branch, runs in merged {
       if branch.line == line {
         is_reached(runs, is_on) == is_ranked_below(most_taken(line, by_suite, is_on), branch)
@@ -243,7 +241,6 @@ proof fn count_ranks(line: LineNumber, merged: Map<Branch, Runs>, count: Size) {
   if count > 0 {
     count_ranks(line, merged, count - 1)
     last = Branch { line, label: :rank(count - 1) }
-    prove merged.has(last)
     if merged.entry_list().find_where(entry => entry.key == last) is some(at) {
       count_differs_at(
         merged.entry_list(),

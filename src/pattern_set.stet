@@ -40,6 +40,7 @@ pub fn PatternSet.new(take all: List<Pattern> = []) -> PatternSet {
 pub fn PatternSet.matches(self, path: [Text], is_outside_root: Bool) -> Bool {
   claim result == any pattern in @all { pattern.is_match(path, is_outside_root) }
 
+  // The patterns that are never tried couldn't have matched.
   prove every one in @all {
     if one.is_match(path, is_outside_root) { has_anchor(bare_names(path), one.anchor()) }
   } by {
