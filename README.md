@@ -42,10 +42,17 @@ stop at 99.9% while a line is untested. The bar fills a cell for each whole tent
 ## Reports
 Give it one LCOV file for each suite. `--root FOLDER` says where the sources are, if not in the
 current folder. `--strip PREFIX` takes a folder off the front of the reports' paths, for reports made
-on another machine. The program writes no files, and reads no source outside the root. A link
-outside the root isn't followed unless `--root` or `--strip` names it, so if you reached the project
-through one, and its files are marked "no source", add `--root "$PWD"`. `--root` may name the link by a
-relative path or an absolute one.
+on another machine. The program writes no files, and reads no source outside the root. A file that's
+missing, unreadable or outside the root is marked **no source**, and isn't counted.
+
+Paths that lead to the same file through `.`, `..` or a symbolic link are one file. A `..` after a link
+goes up from the link's target, and outside the root it goes by spelling. A link that's outside the root,
+passes outside it or leads nowhere isn't followed, so a path through it is "no source", unless `--root` or
+`--strip` names the link.
+
+`--root` may name a link by a relative path or an absolute one, but a `--root` with `..` names it only if
+its spelling alone leads to the root too. A relative `--root` starts at the current folder's real path.
+So if your shell reached the project through a link, and its files are "no source", add `--root "$PWD"`.
 
 In a report's paths and in `--strip`, `\` separates folders as `/` does, so a file with a backslash in
 its own name can't be matched. A path that begins with a drive is absolute, and is "no source" unless
