@@ -3,9 +3,8 @@
 import io
 import random
 import system { FakeDisk }
-import extra/term_ui as ui
 import ./load
-import ./view
+import ./screen { render, rows_of }
 
 with Fs, Disk, FileInfo, FileControl = FakeDisk.new()
 
@@ -146,15 +145,6 @@ test "every table agrees with the model, after any steps" (facts: List<Fact>, st
     }
   }
 }
-
-// Returns the screen's rows, with single spaces between their words.
-fn screen_of(edit app: App) -> List<Text> {
-  var session = ui.Session.new((100, 24))
-  frame = session.render((edit provider) => with ui.View = edit provider { view.show(edit app) })
-  frame.text().lines().map(row => squeezed(row))
-}
-
-fn squeezed(row: Str) -> Text { row.words().list().join(" ") }
 
 fn percentage(part: Int, whole: Int) -> Text {
   if whole == 0 { return "–" }
@@ -311,7 +301,7 @@ fn expect_file_on_screen(screen: [Text], file: OpenFile, facts: [Fact], is_on: [
 }
 
 fn expect_screen_as_modeled(edit app: App, facts: [Fact], is_on: [Bool]) {
-  screen = screen_of(edit app)
+  screen = rows_of(render(edit app, size: (100, 24)))
   expect_suites_on_screen(screen, app, facts, is_on)
 
   folder = app.folder.map(name => name + "/").join("")

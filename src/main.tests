@@ -4,6 +4,7 @@ import sockets { FakeSignals }
 import system { FakeDisk, FakeEnv, FakeLog, FakeStdin, FakeStdout }
 import unix { FakeTerminal }
 import extra/tui
+import ./screen { render, rows_of }
 
 fn disk_with_report() -> FakeDisk {
   var disk = FakeDisk.new()
@@ -91,10 +92,8 @@ fn record(name: Str, runs: [Int]) -> Text {
 
 // Loads the reports, and returns the screen's rows, with single spaces between their words.
 fn rows_for(reports: [Path], strip: [Text] = [], keys: Str = "", columns: Int = 80) -> List<Text> {
-  var app = App.new(load.read(reports, ".", strip)), session = ui.Session.new((columns, 24))
-  session.send_keys(keys)
-  frame = session.render((edit provider) => with ui.View = edit provider { view.show(edit app) })
-  frame.text().lines().map(row => row.words().list().join(" "))
+  var app = App.new(load.read(reports, ".", strip))
+  rows_of(render(edit app, keys, (columns, 24)))
 }
 
 const indexes: List<Text> = ["src/index.js", "packages/a/src/index.js", "packages/b/src/index.js"]
@@ -190,9 +189,9 @@ fn rows_with(
   expect main() == 0
 
   // The screen is read as it was just before the program left it.
-  var screen = tui.Pane.new(columns, 24, 0)
-  _ = screen.push(Stdout.out.cut_bytes("\x1b[?1049l").0)
-  screen.frame(0).text().lines().map(row => row.words().list().join(" "))
+  var pane = tui.Pane.new(columns, 24, 0)
+  _ = pane.push(Stdout.out.cut_bytes("\x1b[?1049l").0)
+  rows_of(pane.frame(0))
 }
 
 // Expects main to exit with 1 before it opens the screen, and returns its message.

@@ -1,7 +1,7 @@
-// A Session runs the view with no terminal.
 import ./coverage { Coverage }
 import ./measurement { Function, Measurement }
 import ./sample
+import ./screen { press, render, rows_of, selection_of }
 import ./source_file { SourceFile }
 
 fn frame_after(keys: Str, size: (Int, Int) = (80, 24)) -> Frame {
@@ -9,23 +9,15 @@ fn frame_after(keys: Str, size: (Int, Int) = (80, 24)) -> Frame {
 }
 
 fn frame_of(take project: Coverage, keys: Str, size: (Int, Int)) -> Frame {
-  var app = App.new(project), session = ui.Session.new(size)
-  session.send_keys(keys)
-  session.render((edit provider) => with ui.View = edit provider { show(edit app) })
-}
-
-// Returns the screen's rows, with single spaces between their words.
-fn rows_of(frame: Frame) -> List<Text> {
-  frame.text().lines().map(row => row.words().list().join(" "))
+  var app = App.new(project)
+  render(edit app, keys, size)
 }
 
 fn rows_after(keys: Str, size: (Int, Int) = (80, 24)) -> List<Text> {
   rows_of(frame_after(keys, size))
 }
 
-fn selection_after(keys: Str) -> Text {
-  ui.highlighted_text(frame_after(keys)).words().list().join(" ")
-}
+fn selection_after(keys: Str) -> Text { selection_of(frame_after(keys)) }
 
 test "the root's folders and files are ranked by untested lines" {
   expect rows_after("")[..5] == [
@@ -250,8 +242,7 @@ fn marked_project(stale: Size, unreadable: Size, unreported: Size) -> Coverage {
 }
 
 fn rows_at(edit app: App, columns: Size) -> List<Text> {
-  var session = ui.Session.new((columns, 24))
-  rows_of(session.render((edit provider) => with ui.View = edit provider { show(edit app) }))
+  rows_of(render(edit app, size: (columns, 24)))
 }
 
 // Whether a row has all of some text, or if there's no room, as much as fits before an ellipsis.
@@ -350,9 +341,9 @@ test "the last row of a long table or a long file can be reached, and is on the 
   files = List.filled_by(30, i => source_file.merge(["{i + 10}.c"], "x\n".repeat(50), [report]))
   size = (80, each(8, 15, 24))
   table = frame_of(Coverage.new(["unit"], files), "G", size)
-  expect ui.highlighted_text(table).trim().starts_with("39.c") and table.text().contains("30 of 30")
+  expect selection_of(table).starts_with("39.c") and table.text().contains("30 of 30")
   source = frame_of(Coverage.new(["unit"], files), "\rG", size)
-  expect ui.highlighted_text(source).trim().starts_with("50 ")
+  expect selection_of(source).starts_with("50 ")
 }
 
 test "Page Down and Page Up move by a page, and stop at the last row and the first" {
@@ -362,7 +353,7 @@ test "Page Down and Page Up move by a page, and stop at the last row and the fir
   var keys = ""
   for (key, line) in [("\r", 1), (down, 19), (down, 37), (down, 50), (up, 32), (up, 14), (up, 1)] {
     keys.add(key)
-    expect ui.highlighted_text(frame_of(project, keys, (80, 24))).trim().starts_with("{line} ")
+    expect selection_of(frame_of(project, keys, (80, 24))).starts_with("{line} ")
   }
 }
 
@@ -389,8 +380,7 @@ test "no keys and no size of screen cause a panic" (choices: List<u8>, columns: 
   ]
   var app = App.new(sample.project()), session = ui.Session.new((columns % 100, rows % 30))
   for choice in choices.first_items(30) {
-    session.send_keys(keys[choice % keys.size])
-    _ = session.render((edit provider) => with ui.View = edit provider { show(edit app) })
+    _ = press(edit session, edit app, keys[choice % keys.size])
   }
 }
 
@@ -414,10 +404,7 @@ test "no names and no source text cause a panic" (
 
   file = source_file.merge(copy path[..], source.join("\n") + "\n", [report, report])
   var app = App.new(Coverage.new(copy suites[..], [file])), session = ui.Session.new((columns, 24))
-  for keys in ["", "\r", "\r", "j1", "\rz>", "Gh"] {
-    session.send_keys(keys)
-    _ = session.render((edit provider) => with ui.View = edit provider { show(edit app) })
-  }
+  for keys in ["", "\r", "\r", "j1", "\rz>", "Gh"] { _ = press(edit session, edit app, keys) }
 }
 
 test "the help fits a standard screen, and closing it leaves everything as it was" {
