@@ -1,22 +1,17 @@
 import file_details
 import system { FakeDisk }
-import ./pattern { Pattern }
+import ./fixtures { lists_of, pattern_of, record, write_file }
 import ./pattern_set { PatternSet }
 import ./source_file { Source }
 
 with Fs, Disk, FileInfo, FileControl = FakeDisk.new()
 
-fn write_sources() {
-  io.make_folders("project/src")
-  io.save("project/src/a.c", "one\ntwo\n")
-}
-
-fn record(name: Str) -> Text { "SF:{name}\nDA:1,1\nDA:2,0\nend_of_record\n" }
+fn write_project() { write_file("project/src/a.c", "one\ntwo\n") }
 
 fn paths(loaded: Coverage) -> List<Text> { loaded.files.map(file => file.path.join("/")) }
 
 test "a file is counted once, however the reports spell it" {
-  write_sources()
+  write_project()
   file_details.make_symlink("src", "project/link")
   spelling =
     each("./src//a.c", "src/../src/a.c", "../project/src/a.c", "link/a.c", "/ci/work/src/a.c")
@@ -28,7 +23,7 @@ test "a file is counted once, however the reports spell it" {
 }
 
 test "the .. after a link leads out of the link's target, as it did for the compiler" {
-  write_sources()
+  write_project()
   io.save("project/a.c", "another\nfile\n")
   io.make_folders("project/src/deep")
   file_details.make_symlink("src/deep", "project/build")
@@ -38,7 +33,7 @@ test "the .. after a link leads out of the link's target, as it did for the comp
 }
 
 test "the .. after a link that can't be followed doesn't lead back to the link's own folder" {
-  write_sources()
+  write_project()
   io.make_folders("elsewhere/build")
   file_details.make_symlink(each("../../elsewhere/build", "../out/gone"), "project/src/build")
   io.save("unit.info", record("src/a.c"))
@@ -50,7 +45,7 @@ test "the .. after a link that can't be followed doesn't lead back to the link's
 }
 
 test "the .. after a folder that's gone, such as a build folder, leads to the one above" {
-  write_sources()
+  write_project()
   io.save(
     "unit.info",
     record(each("out/obj/../../src/a.c", "/../..{io.real_path("project")}/src/a.c")),
@@ -59,7 +54,7 @@ test "the .. after a folder that's gone, such as a build folder, leads to the on
 }
 
 test "a report that's stale for one file still counts for another" {
-  write_sources()
+  write_project()
   io.save("project/short.c", "one\n")
   io.save("unit.info", record("short.c") + record("src/a.c"))
   loaded = read(["unit.info"], "project", [])
@@ -67,7 +62,7 @@ test "a report that's stale for one file still counts for another" {
 }
 
 test "a file that's missing or outside the root is listed, but isn't read or counted" {
-  write_sources()
+  write_project()
   io.save("secret", "one\ntwo\n")
   io.save(
     "unit.info",
@@ -81,19 +76,19 @@ test "a file that's missing or outside the root is listed, but isn't read or cou
 }
 
 test "one readable file is enough, even if it isn't the first" {
-  write_sources()
+  write_project()
   io.save("unit.info", record("gone.c") + record("src/a.c"))
   expect read(["unit.info"], "project", []).summaries.map(summary => summary.tally.lines) == [0, 2]
 }
 
 test "the first prefix that fits is the one that's stripped" {
-  write_sources()
+  write_project()
   io.save("unit.info", record("/ci/src/a.c"))
   expect paths(read(["unit.info"], "project", ["/other", "/ci", "/ci/src"])) == ["src/a.c"]
 }
 
 test "a prefix is stripped however it and the path are spelled" {
-  write_sources()
+  write_project()
   (prefix, spelling) = each(
     ("/ci/work", "/ci/work//src/a.c"),
     ("/ci/work", "/ci/./work/src/a.c"),
@@ -112,7 +107,7 @@ test "a prefix is stripped however it and the path are spelled" {
 }
 
 test "a report can't read a file outside the root through a link" {
-  write_sources()
+  write_project()
   io.save("secret", "one\ntwo\n")
   file_details.make_symlink("../secret", "project/link.c")
   io.save("unit.info", record("src/a.c") + record("link.c") + record("."))
@@ -127,7 +122,7 @@ test "a source file needn't be UTF-8" {
 }
 
 test "the wrong root, a damaged report and a repeated one are refused" {
-  write_sources()
+  write_project()
   io.save("unit.info", record("src/a.c"))
   io.save("cut.info", "SF:src/a.c\nDA:1,1\n")
   expect read(["unit.info"], ".", []) fails Failure {
@@ -185,18 +180,6 @@ fn source_reached_by(folders: [Text]) -> Source? {
   if sources.has(path) { :text("{path}\n\n") } else { none }
 }
 
-// Returns every list of up to four steps from one folder to another.
-fn walks() -> List<List<Text>> {
-  steps: List<Text> = ["..", ".", "", "src", "gone", "in", "out", "broken", "project"]
-  var all: List<List<Text>> = [[]], longest = copy all
-  for _ in 0..4 {
-    longest = longest.flat_map(walk => steps.map(step => walk + [step]))
-    all.extend(longest)
-  }
-
-  all
-}
-
 // Returns the source that a report's lines are counted for, if there is one.
 fn source_counted_for(spelling: Str) -> Source? {
   Fs.files["unit.info"] = (record(spelling) + "SF:a.c\nend_of_record\n").into_bytes()
@@ -216,8 +199,9 @@ test "every path is counted for the file that it really leads to, or for none" {
     (".", `\`),
     (`C:/ci\build\..\project`, `\`),
   )
+  steps: List<Text> = ["..", ".", "", "src", "gone", "in", "out", "broken", "project"]
   var wrong = List<Text>()
-  for walk in walks() {
+  for walk in lists_of(steps, 4) + [[]] {
     spelling = root + separator + (walk + ["a.c"]).join(separator)
     if source_counted_for(spelling) != source_reached_by(walk) { wrong.push(spelling) }
   }
@@ -351,7 +335,7 @@ test "each report is credited to the files that the rule gives for it alone" (
 
 // The package has a src/a.c, as the root does.
 fn write_package() {
-  write_sources()
+  write_project()
   io.make_folders("project/lib/src")
   io.save("project/lib/src/a.c", "one\ntwo\n")
 }
@@ -397,7 +381,7 @@ test "whatever the disk does, loading fails or a report starts at the same folde
 }
 
 test "a path on a drive is absolute, and only its own drive's prefix is stripped from it" {
-  write_sources()
+  write_project()
   io.make_folders("project/C:/src")
   io.save("project/C:/src/a.c", "one\ntwo\n")
   spellings: List<Text> = ["src/a.c", `C:\src\a.c`, "C:/src/a.c", `C:\..\src\.\x\..\a.c`]
@@ -408,12 +392,10 @@ test "a path on a drive is absolute, and only its own drive's prefix is stripped
   expect loaded.files[1].source == :unreadable("it's outside the root")
 }
 
-fn everything() -> Scope {
-  Scope { includes: PatternSet([Pattern.read("*") else panic("it's valid")]) }
-}
+fn everything() -> Scope { Scope { includes: PatternSet([pattern_of("*")]) } }
 
 test "the search starts at the root however that's named, takes any name, and skips a pipe" {
-  write_sources()
+  write_project()
   io.save("unit.info", record("src/a.c"))
   file_details.make_symlink("project", ".work")
   file_details.make_pipe("project/src/pipe.c", 0x1a4)
@@ -425,7 +407,7 @@ test "the search starts at the root however that's named, takes any name, and sk
 }
 
 test "the search says where it was stopped" {
-  write_sources()
+  write_project()
   io.save("unit.info", record("src/a.c"))
   io.make_folders("project/src/deep")
   io.save("project/src/deep/b.c", "one\n")
@@ -448,25 +430,14 @@ fn write_linked_projects() {
   file_details.make_symlink("far/deep", "jump")
 }
 
-// Returns each way to write a root in up to four names, with where its spelling alone would lead.
-fn root_spellings() -> List<(Text, List<Text>)> {
-  names: List<Text> = [".", "..", "here", "proj", "real", "src", "far", "jump"]
-  var all = List<(Text, List<Text>)>(), longest: List<(Text, List<Text>)> = [("", ["here"])]
-  for _ in 0..4 {
-    longest = longest.flat_map(((written, place)) => names.map(name => {
-      next: List<Text> = match name {
-        "." => place
-        ".." => place.first_items(max(place.size - 1, 0))
-        else => place + [name]
-      }
-
-      ("{written}{name}/", next)
-    }))
-
-    all.extend(longest)
+// Returns where a root's spelling alone would lead, from the current folder.
+fn place_spelled_by(names: [Text]) -> List<Text> {
+  var place: List<Text> = ["here"]
+  for name in names {
+    if name == ".." { _ = place.pop() } else if name != "." { place.push(name) }
   }
 
-  all
+  place
 }
 
 test "however the root is written, a path counts if it goes by the root's own name or its real one" {
@@ -477,13 +448,13 @@ test "however the root is written, a path counts if it goes by the root's own na
   io.save("unit.info", "SF:src/a.c\nend_of_record\n" + record("{way_in}/src/a.c"))
   (start, end) = each(("", ""), ("", "/"), ("/here/", ""), ("/here//", "/."))
   var wrong = List<Text>()
-  for (written, place) in root_spellings() {
-    root = system.any_path(start + written.trim_suffix("/") + end)
+  for names in lists_of([".", "..", "here", "proj", "real", "src", "far", "jump"], 4) {
+    root = system.any_path(start + names.join("/") + end)
     real = io.real_path(root) catch io.Error { reason: :missing, .. } { continue }
     if real is not "/here/real" | "/here/far/proj" { continue }
 
     // The link leads only to real, whatever another root's spelling may look like.
-    is_named = real == "/here/real" and place == ["here", "proj"]
+    is_named = real == "/here/real" and place_spelled_by(names) == ["here", "proj"]
     is_expected = if way_in == "/here/proj" { is_named } else { way_in == real }
     loaded = read(["unit.info"], root, [])
     if loaded.summaries[0].tally.lines != 2 * Int(is_expected) { wrong.push(root.display()) }

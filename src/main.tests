@@ -4,6 +4,7 @@ import sockets { FakeSignals }
 import system { FakeDisk, FakeEnv, FakeLog, FakeStdin, FakeStdout }
 import unix { FakeTerminal }
 import extra/tui
+import ./fixtures { record, write_file, write_sources }
 import ./screen { render, rows_of }
 
 fn disk_with_report() -> FakeDisk {
@@ -73,21 +74,6 @@ test "--root and --strip say where a report's files are" {
 test "it needs a report" {
   Env.arguments = []
   expect main() == 2
-}
-
-fn write_file(path: Str, text: Str) {
-  here: Path = "."
-  if path.cut_last('/') is (folder, some(_)) { io.make_folders(here.resolve_inside(folder)) }
-  io.save(here.resolve_inside(path), text)
-}
-
-fn write_sources(paths: [Text]) {
-  for path in paths { write_file(path, "one\ntwo\nthree\nfour\n") }
-}
-
-fn record(name: Str, runs: [Int]) -> Text {
-  lines = List.filled_by(runs.size, at => "DA:{at + 1},{runs[at]}\n")
-  "SF:{name}\n{lines.join("")}end_of_record\n"
 }
 
 // Loads the reports, and returns the screen's rows, with single spaces between their words.

@@ -1,4 +1,4 @@
-fn parsed(written: Str) -> Pattern { Pattern.read(written) else panic("{written} is refused") }
+import ./fixtures { lists_of, pattern_of }
 
 fn path_of(shown: Str) -> List<Text> {
   var path = shown.trim_prefix("/").split('/').map(name => Text(name))
@@ -7,7 +7,7 @@ fn path_of(shown: Str) -> List<Text> {
 }
 
 fn is_match(written: Str, shown: Str) -> Bool {
-  parsed(written).matches(path_of(shown), shown.starts_with("/") or shown.starts_with("C:"))
+  pattern_of(written).matches(path_of(shown), shown.starts_with("/") or shown.starts_with("C:"))
 }
 
 test is_match {
@@ -57,17 +57,6 @@ test "many stars don't take long to fail" {
   expect not is_match("*a".repeat(40) + "b", "a".repeat(200))
 }
 
-// Returns every list of one to `most` of these names.
-fn lists_of(names: [Text], most: Size) -> List<List<Text>> {
-  var all = List<List<Text>>(), longest: List<List<Text>> = [[]]
-  for _ in 0..most {
-    longest = longest.flat_map(list => names.map(name => list + [name]))
-    all.extend(longest)
-  }
-
-  all
-}
-
 // Whether a pattern's names match all of a path's, trying every way that they could.
 fn matches_whole(names: [Text], path: [Text]) -> Bool {
   if names.is_empty() { return path.is_empty() }
@@ -83,7 +72,7 @@ fn matches_whole(names: [Text], path: [Text]) -> Bool {
 test "every short pattern matches the paths that a plain search does" {
   paths = lists_of(["a", "b"], 5)
   for names in lists_of(["a", "b", "*", "**"], 5) {
-    pattern = parsed(names.join("/"))
+    pattern = pattern_of(names.join("/"))
     for path in paths {
       is_expected = List
         .filled_by(path.size, last => {
@@ -98,12 +87,12 @@ test "every short pattern matches the paths that a plain search does" {
 test "a pattern could match within a folder just if it matches some path there" {
   endings = lists_of(["a", "b"], 3)
   for names in lists_of(["a", "b", "*", "**"], 3) {
-    pattern = parsed(names.join("/"))
+    pattern = pattern_of(names.join("/"))
     for folder in endings {
       expect pattern.could_match_within(folder)
         == endings.any(ending => pattern.matches(folder + ending, false))
     }
   }
 
-  expect not parsed("/**").could_match_within(["src"])
+  expect not pattern_of("/**").could_match_within(["src"])
 }

@@ -1,4 +1,5 @@
 // Compares a set with trying each of its patterns in turn.
+import ./fixtures { lists_of, pattern_of }
 
 table Word | written: Str {
   a        | "a"
@@ -19,21 +20,11 @@ type Words = List<Word> where 1 <= it.size <= 3
 
 data DrawnPattern { opening: Opening, words: Words }
 
-fn DrawnPattern.read(self) -> Pattern {
-  written = @opening.written + @words.map(word => word.written).join("/")
-  Pattern.read(written) else panic("{written} is refused")
+fn DrawnPattern.written(self) -> Text {
+  @opening.written + @words.map(word => word.written).join("/")
 }
 
-// Returns every path of up to three names that begins with one of these.
-fn paths_from(first_names: [Text]) -> List<List<Text>> {
-  var longest = first_names.map(name => List.filled(1, name)), all = copy longest
-  for _ in 0..2 {
-    longest = longest.flat_map(path => ["a", "b", "?"].map(name => path + [Text(name)]))
-    all.extend(longest)
-  }
-
-  all
-}
+const names: List<Text> = ["a", "b", "?"]
 
 fn files_at(paths: [List<Text>], is_outside_root: Bool) -> List<SourceFile> {
   paths.map(path => SourceFile { path, source: :text(""), is_outside_root })
@@ -43,14 +34,16 @@ test "a set gives the same answers as its patterns do one by one" (
   drawn: List<DrawnPattern>,
   shown: List<u8>,
 ) {
-  patterns = drawn.map(pattern => pattern.read())
+  patterns = drawn.map(pattern => pattern_of(pattern.written()))
   set = PatternSet(patterns)
-  inside = paths_from(["a", "b", "?"])
+  inside = lists_of(names, 3)
   for path in inside + [[]] {
     expect set.could_match_within(path) == patterns.any(pattern => pattern.could_match_within(path))
   }
 
-  files = files_at(inside, false) + files_at(paths_from(["/a", "/b", "C:"]), true)
+  tops: List<Text> = ["/a", "/b", "C:"]
+  outside = tops.flat_map(top => (lists_of(names, 2) + [[]]).map(rest => [top] + rest))
+  files = files_at(inside, false) + files_at(outside, true)
   for file in files {
     expect set.matches(file.path, file.is_outside_root)
       == patterns.any(pattern => pattern.matches(file.path, file.is_outside_root))

@@ -3,8 +3,8 @@ import file_details
 import system { FakeDisk }
 import ./coverage { Coverage }
 import ./entries
+import ./fixtures { pattern_of }
 import ./load
-import ./pattern { Pattern }
 
 with Fs, Disk, FileInfo, FileControl = FakeDisk.new()
 
@@ -55,7 +55,7 @@ fn load_with(includes: [Sample], excludes: [Sample]) -> Coverage {
 }
 
 fn patterns_of(samples: [Sample]) -> PatternSet {
-  PatternSet(samples.map(sample => Pattern.read(sample.written) else panic("it's a valid pattern")))
+  PatternSet(samples.map(sample => pattern_of(sample.written)))
 }
 
 fn has_match(samples: [Sample], at: Size) -> Bool {

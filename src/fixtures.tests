@@ -1,0 +1,36 @@
+// Makes the files, reports, patterns and lists of names that the other tests give the program.
+import io
+import ./pattern { Pattern }
+
+// Makes the file's folders too.
+pub fn write_file(path: Str, text: Str) {
+  here: Path = "."
+  if path.cut_last('/') is (folder, some(_)) { io.make_folders(here.resolve_inside(folder)) }
+  io.save(here.resolve_inside(path), text)
+}
+
+// Each source has four lines.
+pub fn write_sources(paths: [Text]) {
+  for path in paths { write_file(path, "one\ntwo\nthree\nfour\n") }
+}
+
+// Returns a report's record for one file, with how often each of its first lines ran.
+pub fn record(name: Str, runs: [Int] = [1, 0]) -> Text {
+  lines = List.filled_by(runs.size, at => "DA:{at + 1},{runs[at]}\n")
+  "SF:{name}\n{lines.join("")}end_of_record\n"
+}
+
+pub fn pattern_of(written: Str) -> Pattern {
+  Pattern.read(written) else panic("{written} is refused")
+}
+
+// Returns every list of one to `most` of these names.
+pub fn lists_of(names: [Text], most: Size) -> List<List<Text>> {
+  var all = List<List<Text>>(), longest: List<List<Text>> = [[]]
+  for _ in 0..most {
+    longest = longest.flat_map(list => names.map(name => list + [name]))
+    all.extend(longest)
+  }
+
+  all
+}
