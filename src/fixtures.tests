@@ -20,6 +20,17 @@ pub fn record(name: Str, runs: [Int] = [1, 0]) -> Text {
   "SF:{name}\n{lines.join("")}end_of_record\n"
 }
 
+// Writes sources, each given as its name, the lines that ran and all its lines, and unit.info.
+pub fn write_partly_run(files: [(Text, Size, Size)]) {
+  var report = ""
+  for (name, ran, length) in files {
+    write_file(name, "x\n".repeat(length))
+    report.add(record(name, List.filled_by(length, at => Int(at < ran))))
+  }
+
+  write_file("unit.info", report)
+}
+
 pub fn pattern_of(written: Str) -> Pattern {
   Pattern.read(written) else panic("{written} is refused")
 }
