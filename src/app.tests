@@ -21,14 +21,23 @@ type BranchNumber = Int where 0 <= it < 3
 // One line of a report. `branch` is none if it's about the source line itself.
 data Fact { suite: Suite, file: FileNumber, line: Line, branch: BranchNumber?, runs: RunCount }
 
+fn is_stale(facts: [Fact], suite: Int, file: Int) -> Bool {
+  facts.any(fact => fact.suite == suite and fact.file == file and fact.line > file_length)
+}
+
 // Returns the facts that count for the files whose paths start with `prefix`.
 fn counted(facts: [Fact], prefix: Str) -> List<Fact> {
-  facts.filter(fact => {
-    is_stale = facts.any(
-      other => other.suite == fact.suite and other.file == fact.file and other.line > file_length
-    )
-    paths[fact.file].starts_with(prefix) and not is_stale
-  })
+  facts.filter(
+    fact => paths[fact.file].starts_with(prefix) and not is_stale(facts, fact.suite, fact.file)
+  )
+}
+
+// Returns how many of those files have a stale report.
+fn stale_files(facts: [Fact], prefix: Str) -> Int {
+  stale = facts.filter(
+    fact => paths[fact.file].starts_with(prefix) and is_stale(facts, fact.suite, fact.file)
+  )
+  Set.of(stale.map(fact => fact.file)).size
 }
 
 // Every file has one function, "middle", and its other lines are outside any.
@@ -60,14 +69,32 @@ fn branch_totals(facts: [Fact], is_on: [Bool]) -> (Int, Int) {
   (branches, taken)
 }
 
-fn expect_as_modeled(entry: Entry, facts: [Fact], is_on: [Bool]) {
-  lines = facts.filter(fact => fact.branch is none)
-  covered = distinct(lines, fact => fact.runs > 0 and is_on[fact.suite])
-  tally = entry.summary.tally
-  expect tally.lines == distinct(lines, _ => true) and tally.covered == covered
-  expect tally.revealed == distinct(lines, fact => fact.runs > 0) - covered
-  expect (tally.branches, tally.taken) == branch_totals(facts, is_on)
+data Totals { lines: Int, covered: Int, revealed: Int, branches: Int, taken: Int }
 
+fn totals(facts: [Fact], is_on: [Bool]) -> Totals {
+  ran = facts.filter(fact => fact.runs > 0 and is_on[fact.suite])
+  covered = distinct(ran, fact => fact.branch is none)
+  (branches, taken) = branch_totals(facts, is_on)
+  Totals {
+    lines: distinct(facts, fact => fact.branch is none),
+    covered,
+    revealed: distinct(facts, fact => fact.branch is none and fact.runs > 0) - covered,
+    branches,
+    taken,
+  }
+}
+
+fn expect_as_modeled(entry: Entry, facts: [Fact], is_on: [Bool]) {
+  tally = entry.summary.tally
+  expect totals(facts, is_on) == Totals {
+    lines: tally.lines,
+    covered: tally.covered,
+    revealed: tally.revealed,
+    branches: tally.branches,
+    taken: tally.taken,
+  }
+
+  lines = facts.filter(fact => fact.branch is none)
   for suite, share in entry.summary.shares {
     with_it = distinct(lines, fact => fact.runs > 0 and (is_on[fact.suite] or fact.suite == suite))
     without_it =
@@ -136,8 +163,7 @@ test "every table agrees with the model, after any steps" (facts: List<Fact>, st
     for row in app.contents.rows.value {
       prefix = folder + row.name + if row.target is :folder { "/" } else { "" }
       expect_as_modeled(row, counted(facts, prefix), is_on)
-      stale = facts.filter(fact => paths[fact.file].starts_with(prefix) and fact.line > file_length)
-      expect row.stale_files == Set.of(stale.map(fact => fact.file)).size
+      expect row.stale_files == stale_files(facts, prefix)
     }
 
     if app.file is some(file) {
@@ -163,24 +189,8 @@ fn covered_percentage(total: Totals) -> Text {
   if nearest == "100.0%" and total.covered < total.lines { "99.9%" } else { nearest }
 }
 
-data Totals { lines: Int, covered: Int, revealed: Int, branches: Int, taken: Int }
-
-fn totals(facts: [Fact], is_on: [Bool]) -> Totals {
-  ran = facts.filter(fact => fact.runs > 0 and is_on[fact.suite])
-  covered = distinct(ran, fact => fact.branch is none)
-  (branches, taken) = branch_totals(facts, is_on)
-  Totals {
-    lines: distinct(facts, fact => fact.branch is none),
-    covered,
-    revealed: distinct(facts, fact => fact.branch is none and fact.runs > 0) - covered,
-    branches,
-    taken,
-  }
-}
-
 fn stale_mark(facts: [Fact], prefix: Str, is_folder: Bool) -> Text {
-  stale = facts.filter(fact => paths[fact.file].starts_with(prefix) and fact.line > file_length)
-  count = Set.of(stale.map(fact => fact.file)).size
+  count = stale_files(facts, prefix)
   if count == 0 { "" } else if is_folder { " [{count} stale]" } else { " [stale]" }
 }
 
@@ -275,10 +285,8 @@ fn expect_suites_on_screen(screen: [Text], app: App, facts: [Fact], is_on: [Bool
     + if selected.target is :folder { "/" } else { "" }
   for suite in 0..suite_count {
     (subject, note) = suite_note_for(suite, app, counted(facts, path), is_on)
-    is_stale = facts.any(
-      fact => fact.suite == suite and paths[fact.file] == path and fact.line > file_length
-    )
-    said = if is_stale { "stale: it names line 7, but the file has 6" } else { note }
+    is_marked = paths.find(path) is some(file) and is_stale(facts, suite, file)
+    said = if is_marked { "stale: it names line 7, but the file has 6" } else { note }
     expect screen[19].starts_with("─ Suites · {subject} ─")
     expect screen[20 + suite]
       == "{suite + 1} [{if is_on[suite] { "x" } else { " " }}] {suite} {said}"
