@@ -49,6 +49,20 @@ fn write_rust(name: Str, lines: [Text], functions: Str, runs: [Int]) {
 }
 
 const demo = embed "../demo/"
+const demo_reports: List<Path> = ["reports/api.info", "reports/browser.info", "reports/unit.info"]
+
+fn write_demo() {
+  for (path, contents) in demo { write_file(path, contents.utf8_lossy()) }
+}
+
+const up = "\x1b[A"
+const down = "\x1b[B"
+const right = "\x1b[C"
+const left = "\x1b[D"
+const home = "\x1b[H"
+const end = "\x1b[F"
+const backspace = "\x7f"
+const escape = "\x1b"
 
 // Where a report's paths lead
 
@@ -245,14 +259,71 @@ test "a name that would begin with ) is replaced too, and a tie goes by the new 
   ]
 }
 
+// The source and the suites
+
+test "the margin, the title and a suite's note are all about the right line" {
+  write_file("a.c", "0123456789abcdefTAIL\nx\nx\n")
+  branches = "SF:a.c\nBRDA:1,0,0,5\nBRDA:3,0,0,7\nBRDA:3,0,1,0\nend_of_record\n"
+  write_file("u.info", record("a.c", [100_000, 99_999]) + branches)
+  rows = rows_for(["u.info"], keys: "\r")
+  expect rows[2].starts_with("─ Source · line 3 of 3 ─")
+  expect rows[3..6] == ["1 100k [1] 1/1 │ 0123456789abcdefTAIL", "2 99999 [1] │ x", "3 1/2 │ x"]
+  expect rows[22] == "1 [x] u took 1 of 2 branches"
+
+  scrolled = rows_for(["u.info"], keys: "\r<>")
+  expect scrolled[2].starts_with("─ Source · line 3 of 3, from column 17 ─")
+  expect scrolled[3] == "1 100k [1] 1/1 │ TAIL"
+  expect rows_for(["u.info"], keys: "\rg")[22] == "1 [x] u ran it 100000 times, took 1 of 1 branch"
+}
+
+test "a suite that's scrolled out of sight can be switched, and Tab brings it into view" {
+  write_file("a.c", "x\n")
+  reports: List<Path> = ["a.info", "b.info", "c.info", "d.info", "e.info", "f.info"]
+  for at, report in reports { io.save(report, record("a.c", [Int(at == 5)])) }
+  rows = rows_for(reports, keys: "6")
+  expect rows[1] == "0.0% of 1 line covered, 1 untested (1 revealed)"
+  expect rows[17].starts_with("─ 6 suites (Tab scrolls) · a.c ─")
+  expect rows[18..23].map(row => Text(row.trim_suffix(" reaches nothing here")))
+    == ["1 [x] a", "2 [x] b", "3 [x] c", "4 [x] d", "5 [x] e"]
+  expect rows_for(reports, keys: "6\t{end}")[22]
+    == "6 [ ] f reaches 1 line (100.0%), 1 of them now untested"
+}
+
 // The demo
 
 test "the demo shows the README's numbers" {
-  for (path, contents) in demo { write_file(path, contents.utf8_lossy()) }
-  reports: List<Path> = ["reports/api.info", "reports/browser.info", "reports/unit.info"]
-  rows = rows_for(reports)
+  write_demo()
+  rows = rows_for(demo_reports)
   expect rows[1] == "73.6% of 53 lines covered, 14 untested [1 stale]"
   expect rows[3] == "src/ [1 stale] 14 53 73.6% ■■■■■■■··· 68.2%"
-  expect rows_for(reports, keys: "\r\r\r")[..2]
+  expect rows_for(demo_reports, keys: "\r\r\r")[..2]
     == ["Project › src › checkout › payment.c", "56.3% of 16 lines covered, 7 untested"]
+}
+
+test "each way to open, move and go back works in the demo" {
+  write_demo()
+  opened = "{right}l "
+  expect rows_for(demo_reports, keys: opened)[0] == "Project › src › checkout › payment.c"
+  for (keys, name) in [(down, "pay"), (end, "pay"), (end + up, "refund"), (end + home, "refund")] {
+    expect rows_for(demo_reports, keys: opened + keys)[19].starts_with("─ Suites · {name} ─")
+  }
+
+  expect rows_for(demo_reports, keys: opened + left + backspace + escape) == rows_for(demo_reports)
+}
+
+test "the table loses its columns one by one as the screen narrows" {
+  write_demo()
+  (widths, row) = each(
+    ((79, 79), "14 53 73.6% ■■■■■■■··· 68.2%"),
+    ((78, 68), "14 73.6% ■■■■■■■··· 68.2%"),
+    ((67, 58), "14 73.6% ■■■■■■■···"),
+    ((57, 47), "14 73.6%"),
+    ((46, 46), "14"),
+  )
+  expect rows_for(demo_reports, columns: each(widths.0, widths.1)).has("src/ [1 stale] {row}")
+}
+
+test "a top line that's too long loses its start" {
+  write_demo()
+  expect rows_for(demo_reports, keys: "\r\r\r", columns: 26)[0] == "src › checkout › payment.c"
 }

@@ -184,6 +184,37 @@ test "a link that --root doesn't name isn't followed" {
     == "50.0% of 2 lines covered, 1 untested [1 no source]"
 }
 
+test "a link above the root is followed into the root, and not into a folder beside it" {
+  run_as_written()
+  for path in ["real/pkg/a.c", "real/lib/b.c"] { write_file(path, "one\ntwo\n") }
+  file_details.make_symlink("real", "proj")
+  write_file(
+    "unit.info",
+    record("/here/proj/pkg/a.c", [1])
+      + "SF:/here/real/pkg/a.c\nDA:2,1\nend_of_record\n"
+      + record("/here/proj/lib/b.c", [1]),
+  )
+  heading = "100.0% of 2 lines covered, 0 untested"
+  expect rows_from_main("--root proj/pkg")[1] == "{heading} [1 no source]"
+  expect rows_from_main("--root proj/pkg --exclude b.c")[..2]
+    == ["Project (1 file left out)", heading]
+}
+
+test "a path is shown and matched by where it is: inside, outside, on a drive or past a dead link" {
+  run_as_written()
+  write_file("usr/x.h", "one\ntwo\n")
+  file_details.make_symlink("nothing", "dead")
+  names: List<Text> = ["usr/x.h", "/usr/x.h", `C:\w\y.c`, "dead/../z.c", "-gone.c"]
+  write_file("unit.info", names.map(name => record(name)).join(""))
+  top = rows_from_main("")
+  expect top[1] == "50.0% of 2 lines covered, 1 untested [4 no source]"
+  expect top[3..9].map(row => Text(row.cut(' ').0))
+    == ["usr/", "-gone.c", "/usr/", "C:/", "dead/", ""]
+  expect rows_from_main("", "jj\r\r")[0] == "Project › /usr › x.h"
+  included = rows_from_main("--include ./usr")
+  expect included[0] == "Project (2 files left out)" and included[1].ends_with("[2 no source]")
+}
+
 // Patterns
 
 test "with no pattern, or an --exclude that matches nothing, the reports decide what's shown" {
