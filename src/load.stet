@@ -7,6 +7,8 @@ import ./lcov
 import ./measurement { Measurement }
 import ./scope { Scope }
 import ./source_file { SourceFile }
+import ./spelling { WrittenPath }
+import ./suite_names
 
 pub data Failure { message: Text }
 
@@ -17,10 +19,6 @@ type Root {
   named_path: Text,             // It's absolute too, but goes through any link that --root names.
   prefixes: List<WrittenPath>,  // Folders to take off the front of the reports' paths.
 }
-
-// A path as a report or --strip gives it. It may have been written on another machine.
-data WrittenPath { origin: Origin, names: List<Text> }
-type Origin = relative | slash | drive(Text)
 
 pub fn read(reports: [Path], folder: Path, prefixes: [Text], scope: Scope = Scope {}) -> Coverage {
   root = Root {
@@ -57,15 +55,15 @@ pub fn read(reports: [Path], folder: Path, prefixes: [Text], scope: Scope = Scop
   left_out = scope.leave_out(edit files)
   files.append(root.find_unreported(scope, named, reports.size))
   check_patterns(scope, files)
-  Coverage.new(suite_names(reports.map(report => report.display())), files, left_out)
+  Coverage.new(suite_names.of_reports(reports.map(report => report.display())), files, left_out)
 }
 
 // Returns a folder's absolute path, with its links left in.
 fn named_path_of(folder: Path) -> Text {
   written = folder.display()
   absolute = if written.starts_with("/") { written } else { "{io.real_path(".")}/{written}" }
-  named = spelled_plainly(names_in(absolute).map(name => Text(name)))
-  if not names_in(written).has("..") { return named }
+  named = spelling.absolute_path(spelling.names_in(absolute).map(name => Text(name)))
+  if not spelling.names_in(written).has("..") { return named }
 
   // After a link, .. doesn't go where it's spelled, so `named` could be some other folder. That
   // path is only compared, and never opened.
@@ -88,22 +86,6 @@ fn check_patterns(scope: Scope, shown: [SourceFile]) {
   }
 }
 
-// Names each suite after its report's file, or after the whole path if that would be ambiguous.
-fn suite_names(paths: [Text]) -> List<Text> {
-  stems = paths.map(path => stem(path))
-  List.filled_by(paths.size, i => if stems.count(other => other == stems[i]) > 1 {
-    paths[i]
-  } else {
-    stems[i]
-  })
-}
-
-fn stem(path: Str) -> Text {
-  name = path.cut_last('/').1 else path
-  before_dot = name.cut_last('.').0
-  if before_dot.is_empty() { name } else { before_dot }
-}
-
 fn Root.read_report(self, report: Path) -> Map<Text, Measurement> {
   bytes = io.reader(report).read_all()
   start = @starting_folder(report, bytes)
@@ -119,7 +101,7 @@ fn Root.starting_folder(self, report: Path, bytes: [u8]) -> Text {
   if folders.size <= 1 { return @real_path }
 
   paths = lcov.source_names(bytes).map(name => WrittenPath.of(name))
-  relative = paths.filter(path => path.origin is :relative and @stripped(path) is none)
+  relative = paths.filter(path => path.origin is :relative and path.stripped(@prefixes) is none)
   var best = copy @real_path, most = 0
   for folder in folders {
     if folder == @real_path and most == 0 { break }  // It's the root, whatever is found there.
@@ -139,7 +121,7 @@ fn Root.folders_above(self, report: Path) -> List<Text> {
   }
 
   var folders = List<Text>()
-  while below(@real_path, path) is not none {
+  while spelling.below(@real_path, path) is not none {
     path = Text(path.cut_last('/').0)
     folders.push(path)
   }
@@ -151,7 +133,7 @@ fn Root.folders_above(self, report: Path) -> List<Text> {
 fn Root.file_at(self, path: Str) -> Text? {
   // Most paths that are tried are missing, and those are slow to locate, so look first.
   absolute = @normalized(path)
-  is_there = @has_file(below(@real_path, absolute) else @locate_on_disk(absolute))
+  is_there = @has_file(spelling.below(@real_path, absolute) else @locate_on_disk(absolute))
   if is_there { @locate_on_disk(absolute) } else { none }
 }
 
@@ -170,19 +152,15 @@ fn is_about_the_path(error: io.Error) -> Bool {
   error.reason is :missing | :denied | :not_folder | :invalid
 }
 
-fn Root.stripped(self, path: WrittenPath) -> Text? {
-  try @prefixes.filter_map(prefix => without_prefix(path, prefix)).first()
-}
-
 // Returns one spelling for a file that a report names, so that its lines are never counted under
 // two names. That's its path below the root, or one that begins with / if it's somewhere else.
 // `start` is the report's starting folder.
 fn Root.locate(self, path: WrittenPath, start: Str) -> Text {
-  if @stripped(path) is some(rest) { return @locate_on_disk("{@real_path}/{rest}") }
+  if path.stripped(@prefixes) is some(rest) { return @locate_on_disk("{@real_path}/{rest}") }
   match path.origin {
     :relative => @locate_on_disk("{start}/{path.names.join("/")}")
     :slash => @locate_on_disk("/{path.names.join("/")}")
-    :drive(drive) => "/{drive}" + spelled_plainly(path.names)
+    :drive(drive) => "/{drive}" + spelling.absolute_path(path.names)
   }
 }
 
@@ -191,55 +169,7 @@ fn Root.locate_on_disk(self, path: Str) -> Text {
 
   // If a link can't be followed, reading the file will fail too, and that's where it's reported.
   real = @follow_links(absolute) else absolute
-  below(@real_path, real) else real
-}
-
-// Returns the rest of a path, from where it goes into the folder `prefix`. That folder may be on
-// another machine, so the way to it can only go by spelling.
-fn without_prefix(path: WrittenPath, prefix: WrittenPath) -> Text? {
-  if path.origin != prefix.origin { return none }
-  wanted = walked(prefix.names)
-  var here = List<Text>()
-  for at, name in path.names {
-    if here == wanted and name != ".." { return path.names[at..].join("/") }
-    step(edit here, name)
-  }
-
-  none
-}
-
-fn WrittenPath.of(text: Str) -> WrittenPath {
-  path = text.replace(`\`, "/")
-  names = names_in(path).map(name => Text(name))
-  if is_drive(path.cut('/').0) {
-    return WrittenPath { origin: :drive(names[0]), names: names[1..] }
-  }
-
-  WrittenPath { origin: if path.starts_with("/") { :slash } else { :relative }, names }
-}
-
-fn is_drive(name: Str) -> Bool { name.bytes is [letter, ':'] and letter.is_letter() }
-
-fn names_in(path: Str) -> List<Str> { path.split('/').filter(name => name is not "" | ".") }
-
-// Returns where the names lead, going by their spelling alone.
-fn walked(names: [Text]) -> List<Text> {
-  var folders = List<Text>()
-  for name in names { step(edit folders, name) }
-  folders
-}
-
-// The same for the names of an absolute path, with a slash before each that's left.
-fn spelled_plainly(names: [Text]) -> Text {
-  walked(names).filter(name => name != "..").map(name => "/{name}").join("")
-}
-
-fn step(edit folders: List<Text>, name: Str) {
-  if name == ".." and folders.last() is some(last) and last != ".." {
-    _ = folders.pop()
-  } else {
-    folders.push(name)
-  }
+  spelling.below(@real_path, real) else real
 }
 
 // Returns where an absolute path really leads, or none if it has a link that can't be followed.
@@ -268,17 +198,15 @@ fn Root.follow_links(self, absolute: Str) -> Text? {
 // Respells a path that goes into the root by the way that --root names.
 fn Root.past_named_link(self, absolute: Str) -> Text {
   if absolute == @named_path { return @real_path }
-  rest = below(@named_path, absolute) else return absolute
+  rest = spelling.below(@named_path, absolute) else return absolute
   "{@real_path.trim_suffix("/")}/{rest}"
 }
-
-fn below(folder: Str, path: Str) -> Text? { try path.strip_prefix("{folder.trim_suffix("/")}/") }
 
 // Takes each ., .. and repeated slash out of an absolute path. A .. stays if there's no telling
 // where it leads.
 fn Root.normalized(self, absolute: Str) -> Text {
   var path = ""
-  for name in names_in(absolute) {
+  for name in spelling.names_in(absolute) {
     // After a link, .. is the folder above the link's target, and not the one that it's in.
     if name == ".." and @follow_links(path) is some(real) {
       path = real.cut_last('/').0
@@ -297,7 +225,7 @@ fn Root.read_source(self, located: Str, reports: [Measurement]) -> SourceFile {
       return SourceFile { path, source: :unreadable("its path has a link that can't be followed") }
     }
 
-    if not is_drive(path[0]) { path[0].insert(0, "/") }
+    if not spelling.is_drive(path[0]) { path[0].insert(0, "/") }
     return SourceFile { path, source: :unreadable("it's outside the root"), is_outside_root: true }
   }
 

@@ -138,9 +138,6 @@ test "the wrong root, a damaged report and a repeated one are refused" {
   }
 }
 
-expect suite_names(["a/lcov.info", "b/lcov.info", "c/api.v2.info", ".lcov", "plain"])
-  == ["a/lcov.info", "b/lcov.info", "api.v2", ".lcov", "plain"]
-
 const links: List<(Text, Text)> = [
   ("project/in", "project/src/deep"),
   ("project/out", "elsewhere/build"),
