@@ -4,4 +4,4 @@ stet 55 sha384:26ddffcae810c9e652173bd82c143449b901fbec22662ef3d37be99e9c436ea6b
 limits src/main.stet
   may read args, .
   may run nothing
-  only src/load, test/run, test/large, test/many_functions, test/search, test/linked_root, test/many_patterns may use files
+  only src/disk/, test/run, test/large, test/many_functions, test/search, test/linked_root, test/many_patterns may use files

@@ -3,7 +3,7 @@
 import io
 import random
 import system { FakeDisk }
-import ./load
+import ./disk/load
 import ./screen { render, rows_of }
 
 with Fs, Disk, FileInfo, FileControl = FakeDisk.new()

@@ -4,7 +4,7 @@ import io
 import system { FakeDisk }
 import ./app { App }
 import ./fixtures { record, write_file, write_partly_run, write_sources }
-import ./load
+import ./disk/load
 import ./screen { render, rows_of }
 
 with Fs, Disk, FileInfo, FileControl = FakeDisk.new()

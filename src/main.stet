@@ -8,7 +8,7 @@ import system
 import terminal
 import extra/term_ui as ui
 import ./app { App }
-import ./load
+import ./disk/load
 import ./pattern { Pattern }
 import ./pattern_set { PatternSet }
 import ./scope { Scope }

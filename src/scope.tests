@@ -4,7 +4,7 @@ import system { FakeDisk }
 import ./coverage { Coverage }
 import ./entries
 import ./fixtures { pattern_of }
-import ./load
+import ./disk/load
 
 with Fs, Disk, FileInfo, FileControl = FakeDisk.new()
 

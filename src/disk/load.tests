@@ -1,8 +1,8 @@
 import file_details
 import system { FakeDisk }
-import ./fixtures { lists_of, pattern_of, record, write_file }
-import ./pattern_set { PatternSet }
-import ./source_file { Source }
+import ../fixtures { lists_of, pattern_of, record, write_file }
+import ../pattern_set { PatternSet }
+import ../source_file { Source }
 
 with Fs, Disk, FileInfo, FileControl = FakeDisk.new()
 

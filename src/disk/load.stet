@@ -1,0 +1,88 @@
+// Reads the reports and their source files, and makes a Coverage of them. Only this folder's
+// modules use files, and `read` is the only way into them.
+import io
+import ../coverage { Coverage }
+import ../lcov
+import ../measurement { Measurement }
+import ../scope { Scope }
+import ../source_file { SourceFile }
+import ../spelling { WrittenPath }
+import ../suite_names
+import ./root { Root }
+import ./search
+import ./starting_folder
+
+pub data Failure { message: Text }
+
+pub fn read(reports: [Path], folder: Path, prefixes: [Text], scope: Scope = Scope {}) -> Coverage {
+  root = Root(folder, prefixes)
+  var by_path = Map<Text, List<Measurement>>()
+  for suite, report in reports {
+    // A suite that was loaded twice would always cover for itself when it was switched off.
+    if reports[..suite].any(earlier => io.is_same_file(earlier, report)) {
+      fail Failure { message: "{report.display()} is given twice" }
+    }
+
+    measurements = read_report(root, report)
+    for path, measured in take measurements {
+      by_path.get_or_insert_by(path, () => List.filled(reports.size, Measurement {}))[suite] =
+        measured
+    }
+  }
+
+  named = Set.of(by_path.keys())
+  var files = List<SourceFile>()
+  for path, by_suite in take by_path { files.push(read_source(root, path, by_suite)) }
+  if files.all(file => file.source is :unreadable(_)) and files[0].source is :unreadable(reason) {
+    fail Failure {
+      message: "none of the reports' source files can be read, such as {files[0].path.join("/")} ({reason}). Try --root or --strip",
+    }
+  }
+
+  // The patterns come last, so they can't change how a report is read or whether it's refused.
+  left_out = scope.leave_out(edit files)
+  unreported = search.find_unreported(root, scope, named, reports.size) catch search.Stopped(e) {
+    fail Failure { message: "can't search {e.name}: {e.error.reason}" }
+  }
+
+  files.append(unreported)
+  check_patterns(scope, files)
+  Coverage.new(suite_names.of_reports(reports.map(report => report.display())), files, left_out)
+}
+
+fn read_report(root: Root, report: Path) -> Map<Text, Measurement> {
+  bytes = io.reader(report).read_all()
+  start = starting_folder.choose(root, report, bytes)
+  lcov.parse(bytes, name => root.locate(WrittenPath.of(name), start)) catch lcov.Invalid(e) {
+    fail Failure { message: "{report.display()}:{e.line_number}: {e.problem.message}" }
+  }
+}
+
+fn read_source(root: Root, located: Str, reports: [Measurement]) -> SourceFile {
+  var path = located.trim_prefix("/").split('/').map(name => Text(name))
+  inside = root.path.inside(located) else {
+    if path.has("..") {
+      return SourceFile { path, source: :unreadable("its path has a link that can't be followed") }
+    }
+
+    if not spelling.is_drive(path[0]) { path[0].insert(0, "/") }
+    return SourceFile { path, source: :unreadable("it's outside the root"), is_outside_root: true }
+  }
+
+  bytes = io.read(inside) catch e {
+    return SourceFile { path, source: :unreadable("{e.reason}") }
+  }
+
+  source_file.merge(path, bytes.utf8_lossy(), reports)
+}
+
+fn check_patterns(scope: Scope, shown: [SourceFile]) {
+  unmatched = scope.includes.unmatched(shown).map(pattern => "--include {pattern}")
+  if not unmatched.is_empty() {
+    fail Failure { message: "no file that would be shown matches {unmatched.join(" or ")}" }
+  }
+
+  if shown.all(file => file.source is :unreadable(_)) {
+    fail Failure { message: "the patterns leave no readable file" }
+  }
+}
