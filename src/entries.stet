@@ -1,5 +1,6 @@
 // The rows of a ranked table.
 import ./coverage { Coverage }
+import ./location { Location }
 import ./source_file { SourceFile }
 import ./tally { Share, Summary, Tally }
 
@@ -115,8 +116,8 @@ pub proof fn file_keeps_its_row(row: Entry, rows: [Entry], files: [SourceFile], 
 // Whether each file that's directly in the folder has a row, and each file's row opens that file.
 pub spec fn opens_every_file(rows: [Entry], files: [SourceFile], folder: [Text]) -> Bool {
   (every row in rows { opens_its_file(row, files, folder) }) and every file in files {
-    not is_directly_in(file.path, folder) or any row in rows {
-      row.name == file.path[folder.size] and row.target is :file(_)
+    not is_directly_in(file.location, folder) or any row in rows {
+      file.location.is_shown_as(folder.size, row.name) and row.target is :file(_)
     }
   }
 }
@@ -124,12 +125,14 @@ pub spec fn opens_every_file(rows: [Entry], files: [SourceFile], folder: [Text])
 pub spec fn opens_its_file(row: Entry, files: [SourceFile], folder: [Text]) -> Bool {
   :file(at) = row.target else return true
   at < files.size and every i in 0..=at {
-    (is_directly_in(files[i].path, folder) and files[i].path[folder.size] == row.name) == (i == at)
+    (is_directly_in(files[i].location, folder)
+        and files[i].location.is_shown_as(folder.size, row.name))
+      == (i == at)
   }
 }
 
-spec fn is_directly_in(path: [Text], folder: [Text]) -> Bool {
-  folder.is_prefix_of(path) and path.size == folder.size + 1
+spec fn is_directly_in(location: Location, folder: [Text]) -> Bool {
+  location.begins_with(folder) and location.names.size == folder.size + 1
 }
 
 spec fn left_in(summary: Summary) -> Int { summary.tally.lines - summary.tally.covered }
@@ -160,10 +163,13 @@ fn files_below(coverage: Coverage, folder: [Text]) -> List<Member> {
 
   var found = List<Member>()
   for at, file in coverage.files.value {
-    if not is_below(file.path, folder) { continue }
+    if not file.location.is_below(folder) { continue }
     found.push(Member {
       at,
-      child: Child { name: file.path[folder.size], is_folder: file.path.size > folder.size + 1 },
+      child: Child {
+        name: file.location.shown_name(folder.size),
+        is_folder: file.location.names.size > folder.size + 1,
+      },
       summary: coverage.summaries[at],
       is_stale: not file.stale.is_empty(),
       is_unreadable: file.source is :unreadable(_),
@@ -178,7 +184,7 @@ fn files_below(coverage: Coverage, folder: [Text]) -> List<Member> {
 spec fn lists_files_below(members: [Member], coverage: Coverage, folder: [Text]) -> Bool {
   (every at, file in coverage.files.value {
     (any member in members { member.at == at })
-      == (folder.is_prefix_of(file.path) and file.path != folder)
+      == (file.location.begins_with(folder) and file.location.names.size != folder.size)
   })
     and every i, member in members {
       describes_its_file(member, coverage, folder) and every j in 0..i { members[j].at < member.at }
@@ -188,15 +194,11 @@ spec fn lists_files_below(members: [Member], coverage: Coverage, folder: [Text])
 spec fn describes_its_file(member: Member, coverage: Coverage, folder: [Text]) -> Bool {
   coverage.files.get(member.at) is some(file)
     and coverage.summaries.get(member.at) == member.summary
-    and file.path.get(folder.size) == member.child.name
-    and member.child.is_folder == (file.path.size != folder.size + 1)
+    and file.location.is_shown_as(folder.size, member.child.name)
+    and member.child.is_folder == (file.location.names.size != folder.size + 1)
     and member.is_stale == (file.stale.size > 0)
     and member.is_unreadable == (file.source is not :text(_))
     and member.is_unreported == file.is_unreported
-}
-
-fn is_below(path: [Text], folder: [Text]) -> Bool {
-  path.size > folder.size and path[..folder.size] == folder
 }
 
 // Only counts are added up, and never percentages.

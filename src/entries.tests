@@ -1,3 +1,4 @@
+import ./fixtures { location_of }
 import ./measurement { Measurement }
 
 // A file of `length` lines, of which each of two suites ran the first few.
@@ -6,7 +7,7 @@ fn file(path: Str, length: Size, unit: Size, browser: Size) -> SourceFile {
     lines: Map.of_pairs(List.filled_by(length, i => (i + 1, u64(Int(i < reached))))),
   })
 
-  source_file.merge(path.split('/').map(name => Text(name)), "x\n".repeat(length), reports)
+  source_file.merge(location_of(path), "x\n".repeat(length), reports)
 }
 
 fn project() -> Coverage {
@@ -59,7 +60,11 @@ test "ties go to untaken branches, then to files that couldn't be measured, and 
 }
 
 test "having no report breaks no tie" {
-  files = [file("c.c", 1, 0, 0), source_file.unreported(["b.c"], "x\n", 2), file("a.c", 1, 0, 0)]
+  files = [
+    file("c.c", 1, 0, 0),
+    source_file.unreported(location_of("b.c"), "x\n", 2),
+    file("a.c", 1, 0, 0),
+  ]
   expect untested_in(Coverage.new(["unit", "browser"], files), []) == ["a.c 1", "b.c 1", "c.c 1"]
 }
 
@@ -72,9 +77,11 @@ test "switching a suite off ranks everything again, and switching it on undoes t
 }
 
 test "files that couldn't be measured are counted, and rank above covered ones" {
-  stale =
-    source_file.merge(["z", "old.c"], "x\n", [Measurement { stated_lengths: [2] }, Measurement {}])
-  gone = SourceFile { path: ["z", "gone.c"], source: :unreadable("missing") }
+  stale = source_file.merge(location_of("z/old.c"), "x\n", [
+    Measurement { stated_lengths: [2] },
+    Measurement {},
+  ])
+  gone = SourceFile { location: location_of("z/gone.c"), source: :unreadable("missing") }
   [first, _] = in_folder(Coverage.new(["a", "b"], [file("a.c", 1, 1, 1), stale, gone]), [])
     else panic("two entries")
   expect first.name == "z" and first.stale_files == 1 and first.unreadable_files == 1
@@ -82,7 +89,7 @@ test "files that couldn't be measured are counted, and rank above covered ones" 
 }
 
 test "a deleted file and a folder that took its name are kept apart" {
-  gone = SourceFile { path: ["a"], source: :unreadable("it's a folder") }
+  gone = SourceFile { location: location_of("a"), source: :unreadable("it's a folder") }
   coverage = Coverage.new(["a", "b"], [gone, file("a/b.c", 1, 0, 0)])
   expect in_folder(coverage, []).map(entry => entry.target) == [:folder, :file(0)]
   expect in_folder(coverage, ["a"]).map(entry => entry.target) == [:file(1)]

@@ -1,5 +1,6 @@
 // Makes the files, reports, patterns and lists of names that the other tests give the program.
 import io
+import ./location { Location }
 import ./pattern { Pattern }
 
 // Makes the file's folders too.
@@ -29,6 +30,20 @@ pub fn write_partly_run(files: [(Text, Size, Size)]) {
   }
 
   write_file("unit.info", report)
+}
+
+// Takes a path as the browser shows it, such as src/a.c, /usr/x.h or C:/ci/a.c.
+pub fn location_of(shown: Str) -> Location {
+  names = shown.trim_prefix("/").split('/').map(name => Text(name))
+  if shown.starts_with("/") {
+    return Location { area: :outside, names, starts_at_root: false }
+  }
+
+  if shown.starts_with("C:") {
+    return Location { area: :on_drive, names, starts_at_root: false }
+  }
+
+  Location.inside(names)
 }
 
 pub fn pattern_of(written: Str) -> Pattern {

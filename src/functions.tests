@@ -1,3 +1,4 @@
+import ./fixtures { location_of }
 import ./measurement { Measurement }
 import ./source_file
 
@@ -8,7 +9,10 @@ fn outline_of(lines: [Text], functions: [Function]) -> Outline {
     functions,
   }
 
-  outline(source_file.merge(["a"], lines.map(line => line + "\n").join(""), [report]), lines)
+  outline(
+    source_file.merge(location_of("a"), lines.map(line => line + "\n").join(""), [report]),
+    lines,
+  )
 }
 
 fn starting_at(first_lines: [Int]) -> List<Function> {
@@ -62,7 +66,7 @@ fn guessed_owners(lines: [Text], counted: [Int]) -> List<Size> {
     functions: starting_at([1]),
   }
 
-  outline(source_file.merge(["a"], "x\n".repeat(lines.size), [report]), lines).owners
+  outline(source_file.merge(location_of("a"), "x\n".repeat(lines.size), [report]), lines).owners
 }
 
 test "a guessed end doesn't depend on the lines around it being executable" {

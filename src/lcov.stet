@@ -15,20 +15,23 @@ pub data Invalid { line_number: Int, problem: Problem }
 
 const tag_characters = ascii_set_where(c => c is 'A'..='Z' | '0'..='9' | '_')
 
-type Reader { files: Map<Text, Measurement> = Map(), record: Record? = none }
+type Reader<K: Key> { files: Map<K, Measurement> = Map(), record: Record<K>? = none }
 
 // The lines from an SF: to its end_of_record.
-type Record {
-  path: Text,
+type Record<K> {
+  file: K,
   measured: Measurement,
   // Since LCOV 2.2, FNL: gives a function's lines under an index, and FNA: then names it.
   unnamed: Map<Text, Function> = Map(),
 }
 
 // Returns each source file's measurement. `locate` turns a name as the report spells it into the
-// path to file it under, and records that have the same path are added together.
-pub fn parse<E>(report: [u8], locate: fn(Str) -> Text fails E) -> Map<Text, Measurement> {
-  var reader = Reader {}, line_number = 0
+// key to file it under, and records that have the same key are added together.
+pub fn parse<K: Key + Copy + Owned, E>(
+  report: [u8],
+  locate: fn(Str) -> K fails E,
+) -> Map<K, Measurement> {
+  var reader = Reader<K> {}, line_number = 0
   for line in contents(report).split('\n') {
     line_number += 1
     reader.read_line(line.trim(), locate) catch Problem(problem) {
@@ -53,11 +56,11 @@ pub fn source_names(report: [u8]) -> Set<Text> {
 
 fn contents(report: [u8]) -> [u8] { (report.strip_prefix("\u{feff}") else report).trim_end() }
 
-fn Reader.read_line<E>(edit self, line: [u8], locate: fn(Str) -> Text fails E) {
+fn Reader.read_line<K: Key + Copy + Owned, E>(edit self, line: [u8], locate: fn(Str) -> K fails E) {
   if line.is_empty() or (line.starts_with("#") and not line.starts_with("#LINES:")) { return }
   if line == "end_of_record".bytes {
     finished = @record.take() else fail Problem.outside_record
-    @files[finished.path] = finished.measured
+    @files[finished.file] = finished.measured
     return
   }
 
@@ -65,8 +68,9 @@ fn Reader.read_line<E>(edit self, line: [u8], locate: fn(Str) -> Text fails E) {
   if tag is "SF" {
     if @record is not none { fail Problem.unfinished }
     if fields.is_empty() { fail Problem.bad_field }
-    path = locate(system.decode_file_name(fields))
-    @record = Record { path, measured: @files.swap_remove(path) else Measurement {} }
+    file = locate(system.decode_file_name(fields))
+    measured = @files.swap_remove(file) else Measurement {}
+    @record = Record { file, measured }
   } else if tag is "DA" | "BRDA" | "FN" | "FNL" | "FNA" | "#LINES" {
     edit record = @record else fail Problem.outside_record
     record.read_fields(tag, fields)

@@ -1,4 +1,6 @@
-fn read(report: Str) -> Map<Text, Measurement> { parse(report, name => name.trim_prefix("./")) }
+fn read(report: Str) -> Map<Text, Measurement> {
+  parse(report, name => Text(name.trim_prefix("./")))
+}
 
 fn read_record(body: Str) -> Measurement {
   read("SF:a.c\n{body}\nend_of_record\n").get("a.c") else panic("a.c is missing")
@@ -64,7 +66,7 @@ test "a report from Windows is read" {
 test "a file's name keeps its bytes, even if they aren't UTF-8" {
   names: List<List<u8>> = [[0xe8, '.', 'c'], [0xe9, '.', 'c']]
   report = names.flat_map(name => concat(["SF:", name, "\nDA:1,0\nend_of_record\n"]))
-  expect parse(report, name => name).keys().filter_map(name => system.encode_file_name(name))
+  expect parse(report, name => Text(name)).keys().filter_map(name => system.encode_file_name(name))
     == names
 }
 
@@ -101,7 +103,9 @@ test "a report that's cut anywhere inside a record is refused" {
 
 test "any fields are read or refused, with no panic" (fields: List<u8>) {
   tag = each("SF", "DA", "BRDA", "FN", "FNL", "FNA", "#LINES")
-  _ = parse(concat(["SF:a\n{tag}:1,", fields, "\nend_of_record"]), name => name) catch _ { return }
+  _ = parse(concat(["SF:a\n{tag}:1,", fields, "\nend_of_record"]), name => Text(name)) catch _ {
+    return
+  }
 }
 
 test "the names of the sources are those that parsing finds" {

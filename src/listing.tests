@@ -1,3 +1,4 @@
+import ./fixtures { location_of }
 import ./measurement { Measurement }
 import ./source_file
 
@@ -13,7 +14,7 @@ fn file_like(picture: Str) -> SourceFile {
     report
   })
 
-  source_file.merge(["a.c"], "x\n".repeat(picture.size), reports)
+  source_file.merge(location_of("a.c"), "x\n".repeat(picture.size), reports)
 }
 
 test "jumps go to the start of each run of gaps, and around the ends" {

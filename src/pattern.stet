@@ -1,6 +1,6 @@
-// The patterns of --include and --exclude. A path here is a SourceFile's, as the browser shows it,
-// so an absolute one has its slash in its first name.
+// The patterns of --include and --exclude.
 import glob
+import ./location { Area, Location }
 
 // `**` divides a pattern into pieces. `head` has to match at the start of a path, and each of the
 // `later` pieces anywhere after the one before. Any names may follow, since they're below a match.
@@ -50,39 +50,39 @@ pub Pattern is FromText {
   }
 }
 
-// Whether the pattern matches a path, or a folder above it.
-pub fn Pattern.matches(self, path: [Text], is_outside_root: Bool) -> Bool {
-  claim result == @is_match(path, is_outside_root)
+// Whether the pattern matches a file or a folder, or any folder above it.
+pub fn Pattern.matches(self, location: Location) -> Bool {
+  claim result == @is_match(location)
 
-  @can_start(path, is_outside_root)
-    and fits_at(@head, path, 0)
-    and fit_in_order(@later, path, @head.size)
+  @can_start(location.area)
+    and fits_at(@head, location.names, 0)
+    and fit_in_order(@later, location.names, @head.size)
 }
 
 // Whether the pattern could match a path inside the root, or anything below it.
 pub fn Pattern.could_match_within(self, path: [Text]) -> Bool {
   claim result == @is_possible_within(path)
 
-  @can_start(path, false) and fits_at(@head.first_items(path.size), path, 0)
+  @can_start(:inside) and fits_at(@head.first_items(path.size), path, 0)
 }
 
 // A claim about a whole set uses these two, since it's also about the patterns that were never
 // tried.
-pub spec fn Pattern.is_match(self, path: [Text], is_outside_root: Bool) -> Bool {
-  @can_start(path, is_outside_root)
-    and is_at(@head, path, 0)
-    and can_be_placed(@later, path, @head.size)
+pub spec fn Pattern.is_match(self, location: Location) -> Bool {
+  @can_start(location.area)
+    and is_at(@head, location.names, 0)
+    and can_be_placed(@later, location.names, @head.size)
 }
 
 pub spec fn Pattern.is_possible_within(self, path: [Text]) -> Bool {
-  @can_start(path, false) and is_at(@head.first_items(path.size), path, 0)
+  @can_start(:inside) and is_at(@head.first_items(path.size), path, 0)
 }
 
 // Matching a folder matches everything below it, and no folder above a match is ruled out.
 pub proof fn agrees_with_folders(pattern: Pattern, folder: List<Text>, path: List<Text>) {
-  require folder.is_prefix_of(path), every name in path { not name.starts_with("/") }
-  claim if pattern.is_match(folder, false) { pattern.is_match(path, false) }
-  claim if pattern.is_match(path, false) { pattern.is_possible_within(folder) }
+  require folder.is_prefix_of(path)
+  claim if pattern.is_match(Location.inside(folder)) { pattern.is_match(Location.inside(path)) }
+  claim if pattern.is_match(Location.inside(path)) { pattern.is_possible_within(folder) }
 
   fit_below_too(pattern.later, folder, path, pattern.head.size)
 }
@@ -110,19 +110,15 @@ pub spec fn has_anchor(names: [Text], anchor: [Text]) -> Bool {
   anchor.is_prefix_of(names) or (anchor.size == 1 and names.has(anchor[0]))
 }
 
-pub proof fn matches_have_the_anchor(pattern: Pattern, path: [Text], is_outside_root: Bool) {
-  claim if pattern.is_match(path, is_outside_root) {
-    has_anchor(bare_names(path), pattern.anchor())
-  }
+pub proof fn matches_have_the_anchor(pattern: Pattern, location: Location) {
+  claim if pattern.is_match(location) { has_anchor(location.names, pattern.anchor()) }
 }
 
 // A folder in which a pattern could match has its anchor, or is on the way to it.
 pub proof fn folders_lead_to_the_anchor(pattern: Pattern, folder: [Text]) {
-  require every name in folder { not name.starts_with("/") }
   claim if pattern.is_possible_within(folder) and not pattern.is_single_name() {
     not pattern.is_absolute()
-      and (has_anchor(bare_names(folder), pattern.anchor())
-        or folder.is_prefix_of(pattern.anchor()))
+      and (has_anchor(folder, pattern.anchor()) or folder.is_prefix_of(pattern.anchor()))
   }
 }
 
@@ -133,15 +129,11 @@ pub fn Pattern.is_single_name(self) -> Bool {
 
 pub fn Pattern.is_absolute(self) -> Bool { @start is :slash }
 
-// Returns a path's names, without the slash that begins an absolute one.
-pub fn bare_names(path: [Text]) -> List<Text> { path.map(name => Text(name.trim_prefix("/"))) }
-
-fn Pattern.can_start(self, path: [Text], is_outside_root: Bool) -> Bool {
-  has_slash = path.first() is some(name) and name.starts_with("/")
+fn Pattern.can_start(self, area: Area) -> Bool {
   match @start {
-    :root => not is_outside_root
-    :slash => has_slash
-    :name => not has_slash or @head.is_empty()
+    :root => not area.is_outside_root
+    :slash => area is :outside
+    :name => area is not :outside or @head.is_empty()
   }
 }
 
@@ -204,7 +196,7 @@ fn fits_at(piece: [Name], path: [Text], at: Size) -> Bool {
 
 fn matches_name(wanted: Name, name: Str) -> Bool {
   match wanted {
-    :exact(text) => text == name.trim_prefix("/")
-    :wildcard(wildcard) => glob.matches_wildcard(wildcard, name.trim_prefix("/"))
+    :exact(text) => text == name
+    :wildcard(wildcard) => glob.matches_wildcard(wildcard, name)
   }
 }

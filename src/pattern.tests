@@ -1,14 +1,6 @@
-import ./fixtures { lists_of, pattern_of }
+import ./fixtures { lists_of, location_of, pattern_of }
 
-fn path_of(shown: Str) -> List<Text> {
-  var path = shown.trim_prefix("/").split('/').map(name => Text(name))
-  if shown.starts_with("/") { path[0].insert(0, "/") }
-  path
-}
-
-fn is_match(written: Str, shown: Str) -> Bool {
-  pattern_of(written).matches(path_of(shown), shown.starts_with("/") or shown.starts_with("C:"))
-}
+fn is_match(written: Str, shown: Str) -> Bool { pattern_of(written).matches(location_of(shown)) }
 
 test is_match {
   "a.c", "src/deep/a.c"         => true
@@ -79,7 +71,7 @@ test "every short pattern matches the paths that a plain search does" {
           matches_whole(names, path[if names.size == 1 { last } else { 0 }..last + 1])
         })
         .has(true)
-      expect (names, path, pattern.matches(path, false)) == (names, path, is_expected)
+      expect (names, path, pattern.matches(Location.inside(path))) == (names, path, is_expected)
     }
   }
 }
@@ -90,7 +82,7 @@ test "a pattern could match within a folder just if it matches some path there" 
     pattern = pattern_of(names.join("/"))
     for folder in endings {
       expect pattern.could_match_within(folder)
-        == endings.any(ending => pattern.matches(folder + ending, false))
+        == endings.any(ending => pattern.matches(Location.inside(folder + ending)))
     }
   }
 

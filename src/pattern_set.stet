@@ -1,6 +1,7 @@
 // Any number of patterns, filed by their anchors, so that a path is only tried against the few that
 // could match it. One with a * in its first name has an empty anchor, so it is always tried.
-import ./pattern { Pattern, bare_names, has_anchor }
+import ./location { Location }
+import ./pattern { Pattern, has_anchor }
 import ./source_file { SourceFile }
 
 pub type PatternSet {
@@ -36,37 +37,30 @@ pub fn PatternSet.new(take all: List<Pattern> = []) -> PatternSet {
   PatternSet { all, by_anchor, on_the_way, has_single_name }
 }
 
-// Whether any of the patterns matches a path, or a folder above it.
-pub fn PatternSet.matches(self, path: [Text], is_outside_root: Bool) -> Bool {
-  claim result == any pattern in @all { pattern.is_match(path, is_outside_root) }
+// Whether any of the patterns matches a file or a folder, or any folder above it.
+pub fn PatternSet.matches(self, location: Location) -> Bool {
+  claim result == any pattern in @all { pattern.is_match(location) }
 
   // The patterns that are never tried couldn't have matched.
   prove every one in @all {
-    if one.is_match(path, is_outside_root) { has_anchor(bare_names(path), one.anchor()) }
+    if one.is_match(location) { has_anchor(location.names, one.anchor()) }
   } by {
-    pattern.matches_have_the_anchor(one, path, is_outside_root)
+    pattern.matches_have_the_anchor(one, location)
   }
 
-  @any_anchored_in(path, pattern => pattern.matches(path, is_outside_root))
+  @any_anchored_in(location.names, pattern => pattern.matches(location))
 }
 
 // Whether any of the patterns could match a path inside the root, or anything below it.
 pub fn PatternSet.could_match_within(self, path: [Text]) -> Bool {
-  claim if (every name in path { not name.starts_with("/") })
-      and any pattern in @all { pattern.is_possible_within(path) } {
-    result
-  }
+  claim if any pattern in @all { pattern.is_possible_within(path) } { result }
 
   prove every one in @all {
-    if (every name in path { not name.starts_with("/") })
-        and one.is_possible_within(path)
-        and not one.is_single_name() {
-      @on_the_way.has(path) or has_anchor(bare_names(path), one.anchor())
+    if one.is_possible_within(path) and not one.is_single_name() {
+      @on_the_way.has(path) or has_anchor(path, one.anchor())
     }
   } by {
-    if every name in path { not name.starts_with("/") } {
-      pattern.folders_lead_to_the_anchor(one, path)
-    }
+    pattern.folders_lead_to_the_anchor(one, path)
   }
 
   @has_single_name
@@ -78,10 +72,9 @@ pub fn PatternSet.could_match_within(self, path: [Text]) -> Bool {
 pub fn PatternSet.unmatched(self, files: [SourceFile]) -> List<Pattern> {
   var waiting = copy @by_anchor
   for file in files {
-    names = bare_names(file.path)
-    for anchor in anchors_in(names) {
+    for anchor in anchors_in(file.location.names) {
       edit filed = waiting.get(anchor) else continue
-      filed.retain(pattern => not pattern.matches(file.path, file.is_outside_root))
+      filed.retain(pattern => not pattern.matches(file.location))
     }
   }
 
@@ -89,19 +82,16 @@ pub fn PatternSet.unmatched(self, files: [SourceFile]) -> List<Pattern> {
   @all.filter(pattern => left.has(pattern))
 }
 
-fn PatternSet.any_anchored_in(self, path: [Text], passes: fn(Pattern) -> Bool) -> Bool {
+fn PatternSet.any_anchored_in(self, names: [Text], passes: fn(Pattern) -> Bool) -> Bool {
   claim if result {
     any pattern in @all { passes(pattern) }
   }
 
-  claim if any pattern in @all {
-    has_anchor(bare_names(path), pattern.anchor()) and passes(pattern)
-  } {
+  claim if any pattern in @all { has_anchor(names, pattern.anchor()) and passes(pattern) } {
     result
   }
 
   if @all.is_empty() { return false }
-  names = bare_names(path)
   anchors_in(names).any(anchor => @by_anchor.get(anchor) is some(filed) and filed.any(passes))
 }
 

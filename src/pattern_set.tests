@@ -1,5 +1,5 @@
 // Compares a set with trying each of its patterns in turn.
-import ./fixtures { lists_of, pattern_of }
+import ./fixtures { lists_of, location_of, pattern_of }
 
 table Word | written: Str {
   a        | "a"
@@ -26,8 +26,8 @@ fn DrawnPattern.written(self) -> Text {
 
 const names: List<Text> = ["a", "b", "?"]
 
-fn files_at(paths: [List<Text>], is_outside_root: Bool) -> List<SourceFile> {
-  paths.map(path => SourceFile { path, source: :text(""), is_outside_root })
+fn files_at(paths: [List<Text>]) -> List<SourceFile> {
+  paths.map(path => SourceFile { location: location_of(path.join("/")), source: :text("") })
 }
 
 test "a set gives the same answers as its patterns do one by one" (
@@ -43,14 +43,12 @@ test "a set gives the same answers as its patterns do one by one" (
 
   tops: List<Text> = ["/a", "/b", "C:"]
   outside = tops.flat_map(top => (lists_of(names, 2) + [[]]).map(rest => [top] + rest))
-  files = files_at(inside, false) + files_at(outside, true)
+  files = files_at(inside + outside)
   for file in files {
-    expect set.matches(file.path, file.is_outside_root)
-      == patterns.any(pattern => pattern.matches(file.path, file.is_outside_root))
+    expect set.matches(file.location) == patterns.any(pattern => pattern.matches(file.location))
   }
 
   few = shown.map(at => files[at % files.size])
-  expect set.unmatched(few) == patterns.filter(
-    pattern => not few.any(file => pattern.matches(file.path, file.is_outside_root))
-  )
+  expect set.unmatched(few)
+    == patterns.filter(pattern => not few.any(file => pattern.matches(file.location)))
 }

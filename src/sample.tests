@@ -1,5 +1,6 @@
 // A small project for the tests of the screen.
 import ./coverage { Coverage }
+import ./fixtures { location_of }
 import ./lcov
 import ./measurement { Measurement }
 import ./source_file { SourceFile }
@@ -63,7 +64,8 @@ fn main_record() -> Text {
 }
 
 pub fn project() -> Coverage {
-  reports = [unit + "", browser + main_record()].map(report => lcov.parse(report, name => name))
+  reports =
+    [unit + "", browser + main_record()].map(report => lcov.parse(report, name => Text(name)))
   main_source = List.filled_by(40, i => "step{i + 1}();\n").join("")
   sources: List<(Text, Text)> = [
     ("src/cart.c", cart),
@@ -72,11 +74,15 @@ pub fn project() -> Coverage {
   ]
   var files = sources.map(
     ((path, text)) => source_file.merge(
-      path.split('/').map(name => Text(name)),
+      location_of(path),
       text,
       reports.map(report => report.get(path) else Measurement {}),
     )
   )
-  files.push(SourceFile { path: ["src", "gone.c"], source: :unreadable("no such file or folder") })
+  files.push(SourceFile {
+    location: location_of("src/gone.c"),
+    source: :unreadable("no such file or folder"),
+  })
+
   Coverage.new(["unit", "browser"], files)
 }

@@ -1,4 +1,5 @@
 // Which files are the project, by --include and --exclude.
+import ./location { Location }
 import ./pattern
 import ./pattern_set { PatternSet }
 import ./source_file { SourceFile }
@@ -6,55 +7,53 @@ import ./source_file { SourceFile }
 pub data Scope { includes: PatternSet = PatternSet(), excludes: PatternSet = PatternSet() }
 
 // A file outside the root needs no --include: its mark may be the only sign of a forgotten --strip.
-pub fn Scope.keeps(self, path: [Text], is_outside_root: Bool) -> Bool {
-  claim result == not @leaves_out(path, is_outside_root)
+pub fn Scope.keeps(self, location: Location) -> Bool {
+  claim result == not @leaves_out(location)
 
-  if @excludes.matches(path, is_outside_root) { return false }
-  is_outside_root or @includes.all.is_empty() or @includes.matches(path, false)
+  if @excludes.matches(location) { return false }
+  location.area.is_outside_root or @includes.all.is_empty() or @includes.matches(location)
 }
 
 // Whether the search has to look at a path inside the root. With no --include, it looks at none.
 pub fn Scope.is_searched(self, path: [Text]) -> Bool {
-  @includes.could_match_within(path) and not @excludes.matches(path, false)
+  @includes.could_match_within(path) and not @excludes.matches(Location.inside(path))
 }
 
 // The search never passes over a file that the patterns keep, or a folder on the way to it.
 pub proof fn search_reaches_what_is_kept(scope: Scope, folder: List<Text>, path: List<Text>) {
-  require folder.is_prefix_of(path), every name in path { not name.starts_with("/") }
-  claim if scope.includes.all.size > 0 and scope.keeps(path, false) { scope.is_searched(folder) }
+  require folder.is_prefix_of(path)
+  claim if scope.includes.all.size > 0 and scope.keeps(Location.inside(path)) {
+    scope.is_searched(folder)
+  }
 
-  prove every name in folder { not name.starts_with("/") }
   prove every include in scope.includes.all {
-    if include.is_match(path, false) { include.is_possible_within(folder) }
+    if include.is_match(Location.inside(path)) { include.is_possible_within(folder) }
   } by {
     pattern.agrees_with_folders(include, folder, path)
   }
 
   prove every exclude in scope.excludes.all {
-    if exclude.is_match(folder, false) { exclude.is_match(path, false) }
+    if exclude.is_match(Location.inside(folder)) { exclude.is_match(Location.inside(path)) }
   } by {
     pattern.agrees_with_folders(exclude, folder, path)
   }
 }
 
-spec fn Scope.leaves_out(self, path: [Text], is_outside_root: Bool) -> Bool {
+spec fn Scope.leaves_out(self, location: Location) -> Bool {
   opaque
-  (any exclude in @excludes.all { exclude.is_match(path, is_outside_root) })
+  (any exclude in @excludes.all { exclude.is_match(location) })
     or (@includes.all.size > 0
-      and not is_outside_root
-      and every include in @includes.all { not include.is_match(path, false) })
+      and not location.area.is_outside_root
+      and every include in @includes.all { not include.is_match(location) })
 }
 
 // Removes the files that are left out, and returns how many there were.
 pub fn Scope.leave_out(self, edit files: List<SourceFile>) -> Size {
   // Each file that stays is there once, exactly as it was.
-  claim identical(
-    files,
-    (old files).filter(file => not @leaves_out(file.path, file.is_outside_root)),
-  )
-  claim result == (old files).count(file => @leaves_out(file.path, file.is_outside_root))
+  claim identical(files, (old files).filter(file => not @leaves_out(file.location)))
+  claim result == (old files).count(file => @leaves_out(file.location))
 
   count = files.size
-  files.retain(file => @keeps(file.path, file.is_outside_root))
+  files.retain(file => @keeps(file.location))
   count - files.size
 }

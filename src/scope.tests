@@ -98,10 +98,10 @@ test "patterns choose the files that the model does, and change none that a repo
   var expected = shown.map(at => paths[at])
   if includes.is_empty() { expected.push("main.py") } else { left_out += 1 }
   loaded = load_with(includes, excludes)
-  expect loaded.files.map(file => file.path.join("/")).sorted() == expected.sorted()
+  expect loaded.files.map(file => file.location.text()).sorted() == expected.sorted()
   expect loaded.left_out == left_out
   for file in load_with([], []).files.value {
-    expect loaded.files.has(file) == expected.has(file.path.join("/"))
+    expect loaded.files.has(file) == expected.has(file.location.text())
   }
 
   reported = shown.count(at => states[at] is :reported and not paths[at].starts_with("/"))
@@ -116,9 +116,9 @@ test "whatever the disk does, the search fails or lists the same files" {
   write_project([:reported, :unreported, :stale, :unreported, :unreported, :unreported])
   simulate(() => {
     loaded = load_with([:any_a], []) catch _ { return }
-    expect loaded.files.map(file => file.path.join("/")).sorted() == paths[1..5].sorted()
+    expect loaded.files.map(file => file.location.text()).sorted() == paths[1..5].sorted()
     for file in loaded.files.value {
-      is_found = file.source is :text(_) and file.path != ["a", "two.h"]
+      is_found = file.source is :text(_) and file.location.names != ["a", "two.h"]
       expect file.is_unreported == is_found and file.counts.lines.size == 2 * Int(is_found)
     }
   })

@@ -1,6 +1,7 @@
 // One source file, with every suite's report on it merged. A suite is known by its position among
 // the reports.
 import ./branches
+import ./location { Location }
 import ./measurement { Branch, Function, LineNumber, Measurement, Mismatch }
 
 // How often each suite ran one line, or took one branch.
@@ -12,9 +13,8 @@ pub data Counts { lines: Map<LineNumber, Runs> = Map(), branches: Map<Branch, Ru
 pub type Source = text(Text) | unreadable(reason: Text)
 
 pub data SourceFile {
-  path: List<Text>,  // The folders below the root, and then the file's name.
+  location: Location,
   source: Source,
-  is_outside_root: Bool = false,
   is_unreported: Bool = false,
   length: Size = 0,  // In lines.
   counts: Counts = Counts {},
@@ -28,7 +28,7 @@ spec fn runs_in(counts: Map<LineNumber, u64>, line: LineNumber, fits: Bool) -> I
 }
 
 // `reports` has an entry for each suite, which is empty if its report doesn't name this file.
-pub fn merge(take path: List<Text>, take text: Text, reports: [Measurement]) -> SourceFile {
+pub fn merge(take location: Location, take text: Text, reports: [Measurement]) -> SourceFile {
   // Exactly the reports that disagree with the file's length are marked stale.
   claim every suite, report in reports {
     result.stale.has(suite) == not report.fits(text.lines().size)
@@ -60,7 +60,7 @@ pub fn merge(take path: List<Text>, take text: Text, reports: [Measurement]) -> 
     }
   }
 
-  claim result.path == old path and result.source == :text(old text)
+  claim result.location == old location and result.source == :text(old text)
   claim result.length == text.lines().size
 
   length = text.lines().size
@@ -81,12 +81,12 @@ pub fn merge(take path: List<Text>, take text: Text, reports: [Measurement]) -> 
   }
 
   functions = usable.flat_map(report => report.functions)
-  SourceFile { path, source: :text(text), length, counts, functions, stale }
+  SourceFile { location, source: :text(text), length, counts, functions, stale }
 }
 
 // Returns a file that no report names. Nothing says which of its lines are code, so each that isn't
 // blank counts.
-pub fn unreported(take path: List<Text>, take text: Text, suite_count: Size) -> SourceFile {
+pub fn unreported(take location: Location, take text: Text, suite_count: Size) -> SourceFile {
   claim every line: LineNumber {
     result.counts.lines.has(line)
       == (text.lines().get(line - 1) is some(held)
@@ -98,7 +98,9 @@ pub fn unreported(take path: List<Text>, take text: Text, suite_count: Size) -> 
   }
 
   claim result.counts.branches.size == 0 and result.functions.size == 0 and result.stale.size == 0
-  claim result.is_unreported and result.path == old path and result.source == :text(old text)
+  claim result.is_unreported
+    and result.location == old location
+    and result.source == :text(old text)
 
   lines = text.lines()
   length = lines.size
@@ -107,7 +109,7 @@ pub fn unreported(take path: List<Text>, take text: Text, suite_count: Size) -> 
     if not is_blank(line) { counts.lines[at + 1] = List.filled(suite_count, u64(0)) }
   }
 
-  SourceFile { path, source: :text(text), is_unreported: true, length, counts }
+  SourceFile { location, source: :text(text), is_unreported: true, length, counts }
 }
 
 fn is_blank(line: Str) -> Bool { line.bytes.all(byte => byte is ' ' | '\t') }

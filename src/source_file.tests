@@ -1,6 +1,10 @@
+import ./fixtures { location_of }
+
 fn ran(lines: [(LineNumber, u64)]) -> Measurement { Measurement { lines: Map.of_pairs(lines) } }
 
-fn three_lines(reports: [Measurement]) -> SourceFile { merge(["a.c"], "a\nb\nc\n", reports) }
+fn three_lines(reports: [Measurement]) -> SourceFile {
+  merge(location_of("a.c"), "a\nb\nc\n", reports)
+}
 
 test "a line that several suites list is kept once, with each suite's count" {
   file = three_lines([ran([(1, 2), (2, 0)]), Measurement {}, ran([(1, 5), (3, 1)])])
@@ -38,11 +42,11 @@ test "a stated length has to match, whether the file has grown or shrunk" {
 
 test "a last line counts with or without its line break" {
   text = each("a\nb", "a\nb\n", "a\r\nb\r\n", "a\n\n")
-  expect merge(["a.c"], text, [ran([(2, 1)]), ran([(3, 1)])]).stale.keys() == [1]
+  expect merge(location_of("a.c"), text, [ran([(2, 1)]), ran([(3, 1)])]).stale.keys() == [1]
 }
 
 test "with no report, each line that holds more than spaces and tabs is one that no suite ran" {
-  file = unreported(["a.c"], "\u{feff}\n// comment\r\n \t\r\n\n\x0c\n\tlast", 2)
+  file = unreported(location_of("a.c"), "\u{feff}\n// comment\r\n \t\r\n\n\x0c\n\tlast", 2)
   expect file.counts == Counts { lines: Map.of_pairs([(2, [0, 0]), (5, [0, 0]), (6, [0, 0])]) }
   expect file.length == 6 and file.is_unreported and file.functions.is_empty()
 }

@@ -41,9 +41,9 @@ pub fn below(folder: Str, path: Str) -> Text? {
   try path.strip_prefix("{folder.trim_suffix("/")}/")
 }
 
-// Returns the absolute path, with no .. in it, that these names lead to from the top.
-pub fn absolute_path(names: [Text]) -> Text {
-  destination(names).filter(name => name != "..").map(name => "/{name}").join("")
+// Returns where the names of an absolute path lead. A .. at the top goes nowhere.
+pub fn without_dot_dots(names: [Text]) -> List<Text> {
+  destination(names).filter(name => name != "..")
 }
 
 // Returns where the names lead. A .. stays only if it goes above where they start.

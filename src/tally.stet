@@ -1,4 +1,5 @@
 // Counts what's covered, given which suites are on. `is_on` has an entry for each suite.
+import ./location { Location }
 import ./measurement { LineNumber }
 import ./source_file { Counts, Runs }
 
@@ -143,11 +144,11 @@ proof fn counts_after_switching_off(
 
 // Whichever suites are on, none has any part in a file that no report names. This too is here for
 // its claim.
-pub fn unreported_stays_untested(path: [Text], text: Str, is_on: [Bool]) -> Summary {
+pub fn unreported_stays_untested(location: Location, text: Str, is_on: [Bool]) -> Summary {
   claim result.tally.covered == 0 and result.tally.revealed == 0
   claim every part in result.shares { part.reached == 0 and part.alone == 0 }
 
-  summarize(source_file.unreported(path, text, is_on.size).counts, is_on)
+  summarize(source_file.unreported(location, text, is_on.size).counts, is_on)
 }
 
 pub fn Tally.untested(self) -> Int { @lines - @covered }

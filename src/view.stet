@@ -92,7 +92,7 @@ fn top_line(app: App, path: [Text]) -> Text {
 fn show_heading(app: App, columns: Size) -> Size {
   (title, lines) = if app.file is some(file) {
     (
-      top_line(app, app.coverage.files[file.at].path),
+      top_line(app, app.coverage.files[file.at].location.shown()),
       heading_lines(app.contents.current(), columns),
     )
   } else {

@@ -1,4 +1,6 @@
 import ./coverage { Coverage }
+import ./fixtures { location_of }
+import ./location { Location }
 import ./measurement { Function, Measurement }
 import ./sample
 import ./screen { press, render, rows_of, selection_of }
@@ -35,7 +37,7 @@ test "one untested line in thousands keeps the folder, the file and the function
     functions: [Function { name: "f", first_line: 1, last_line: 3000 }],
   }
 
-  file = source_file.merge(["src", "a.c"], "x\n".repeat(3000), [report])
+  file = source_file.merge(location_of("src/a.c"), "x\n".repeat(3000), [report])
   (keys, name) = each(("", "src/"), ("\r", "a.c"), ("\r\r", "f"))
   rows = rows_of(frame_of(Coverage.new(["unit"], [file]), keys, (80, 24)))
   expect rows[1] == "99.9% of 3,000 lines covered, 1 untested"
@@ -85,7 +87,7 @@ test "switching a suite off reveals its lines, and the selection follows its row
 
 test "a report for another length is marked stale, however long the file's name is" {
   reports = [Measurement { stated_lengths: [1] }, Measurement { lines: Map.of_pairs([(1, 1)]) }]
-  file = source_file.merge(["long".repeat(30)], "one\ntwo\n", reports)
+  file = source_file.merge(location_of("long".repeat(30)), "one\ntwo\n", reports)
   rows = rows_of(frame_of(Coverage.new(["unit", "browser"], [file]), "", (80, 24)))
   expect rows[3].ends_with("… [stale] 0 1 100.0% ■■■■■■■■■■ –")
   expect rows[21] == "1 [x] unit stale: it's for 1 line, but the file has 2"
@@ -95,14 +97,14 @@ test "Tab reaches a suite that has no number" {
   suites = List.filled_by(12, i => "suite{i + 1}")
   reports =
     suites.map(name => Measurement { lines: Map.of_pairs([(1, u64(Int(name == "suite12")))]) })
-  project = Coverage.new(suites, [source_file.merge(["a.c"], "one", reports)])
+  project = Coverage.new(suites, [source_file.merge(location_of("a.c"), "one", reports)])
   screen = frame_of(project, "\tG ", (80, 24)).text()
   expect screen.contains("+ [ ] suite12") and screen.contains("1 untested (1 revealed)")
 }
 
 // Returns the names that a standard screen shows for up to five suites.
 fn names_on_screen(suites: [Text]) -> List<Text> {
-  file = source_file.merge(["a.c"], "one", suites.map(_ => Measurement {}))
+  file = source_file.merge(location_of("a.c"), "one", suites.map(_ => Measurement {}))
   rows = rows_of(frame_of(Coverage.new(suites, [file]), "", (80, 24)))
   rows[23 - suites.size..23].map(row => Text(row[6..].trim_suffix(" reaches nothing here")))
 }
@@ -215,7 +217,8 @@ test "a stale file shows its source with no counts, and a missing one says why" 
 }
 
 test "files that no report names are marked, and counted after the other marks" {
-  found = ["new.c", "newer.c"].map(name => source_file.unreported(["src", name], "one\n", 2))
+  found =
+    ["new.c", "newer.c"].map(name => source_file.unreported(location_of("src/{name}"), "one\n", 2))
   project = Coverage.new(["unit", "browser"], sample.project().files.value + found)
   marks = "[1 stale, 1 no source, 2 no report]"
   top = rows_of(frame_of(project, "", (100, 24)))
@@ -228,16 +231,21 @@ test "files that no report names are marked, and counted after the other marks" 
 fn marked_project(stale: Size, unreadable: Size, unreported: Size) -> Coverage {
   report = Measurement { lines: Map.of_pairs(List.filled_by(2000, at => (at + 1, u64(at % 2)))) }
   old_report = Measurement { stated_lengths: [2] }
-  var files: List<SourceFile> = [source_file.merge(["src", "a.c"], "x\n".repeat(2000), [report])]
+  var files: List<SourceFile> = [
+    source_file.merge(location_of("src/a.c"), "x\n".repeat(2000), [report]),
+  ]
   for n in 0..stale {
-    files.push(source_file.merge(["src", "s{n}"], "x", [old_report]))
+    files.push(source_file.merge(location_of("src/s{n}"), "x", [old_report]))
   }
 
   for n in 0..unreadable {
-    files.push(SourceFile { path: ["src", "g{n}"], source: :unreadable("") })
+    files.push(SourceFile { location: location_of("src/g{n}"), source: :unreadable("") })
   }
 
-  for n in 0..unreported { files.push(source_file.unreported(["src", "n{n}"], "x", 1)) }
+  for n in 0..unreported {
+    files.push(source_file.unreported(location_of("src/n{n}"), "x", 1))
+  }
+
   Coverage.new(["unit"], files)
 }
 
@@ -291,7 +299,7 @@ test "a page is as many rows as the table shows, wherever the marks are" {
 }
 
 test "long lines scroll sideways under the margin" {
-  file = source_file.merge(["a.c"], "0123456789abcdefTAIL", [
+  file = source_file.merge(location_of("a.c"), "0123456789abcdefTAIL", [
     Measurement { lines: Map.of_pairs([(1, 1)]) },
   ])
   expect frame_of(Coverage.new(["unit"], [file]), "\r>><", (80, 24))
@@ -338,7 +346,9 @@ test "going back from the list of suites stays in the folder" {
 
 test "the last row of a long table or a long file can be reached, and is on the screen" {
   report = Measurement { lines: Map.of_pairs(List.filled_by(50, at => (at + 1, u64(0)))) }
-  files = List.filled_by(30, i => source_file.merge(["{i + 10}.c"], "x\n".repeat(50), [report]))
+  files = List.filled_by(30, i => source_file.merge(location_of("{i + 10}.c"), "x\n".repeat(50), [
+    report,
+  ]))
   size = (80, each(8, 15, 24))
   table = frame_of(Coverage.new(["unit"], files), "G", size)
   expect selection_of(table).starts_with("39.c") and table.text().contains("30 of 30")
@@ -348,7 +358,8 @@ test "the last row of a long table or a long file can be reached, and is on the 
 
 test "Page Down and Page Up move by a page, and stop at the last row and the first" {
   report = Measurement { lines: Map.of_pairs(List.filled_by(50, at => (at + 1, u64(0)))) }
-  project = Coverage.new(["unit"], [source_file.merge(["a.c"], "x\n".repeat(50), [report])])
+  project =
+    Coverage.new(["unit"], [source_file.merge(location_of("a.c"), "x\n".repeat(50), [report])])
   (down, up) = ("\x1b[6~", "\x1b[5~")
   var keys = ""
   for (key, line) in [("\r", 1), (down, 19), (down, 37), (down, 50), (up, 32), (up, 14), (up, 1)] {
@@ -402,7 +413,8 @@ test "no names and no source text cause a panic" (
     }),
   }
 
-  file = source_file.merge(copy path[..], source.join("\n") + "\n", [report, report])
+  file =
+    source_file.merge(Location.inside(copy path[..]), source.join("\n") + "\n", [report, report])
   var app = App.new(Coverage.new(copy suites[..], [file])), session = ui.Session.new((columns, 24))
   for keys in ["", "\r", "\r", "j1", "\rz>", "Gh"] { _ = press(edit session, edit app, keys) }
 }

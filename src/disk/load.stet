@@ -3,6 +3,7 @@
 import io
 import ../coverage { Coverage }
 import ../lcov
+import ../location { Location }
 import ../measurement { Measurement }
 import ../scope { Scope }
 import ../source_file { SourceFile }
@@ -16,7 +17,7 @@ pub data Failure { message: Text }
 
 pub fn read(reports: [Path], folder: Path, prefixes: [Text], scope: Scope = Scope {}) -> Coverage {
   root = Root(folder, prefixes)
-  var by_path = Map<Text, List<Measurement>>()
+  var by_location = Map<Location, List<Measurement>>()
   for suite, report in reports {
     // A suite that was loaded twice would always cover for itself when it was switched off.
     if reports[..suite].any(earlier => io.is_same_file(earlier, report)) {
@@ -24,18 +25,20 @@ pub fn read(reports: [Path], folder: Path, prefixes: [Text], scope: Scope = Scop
     }
 
     measurements = read_report(root, report)
-    for path, measured in take measurements {
-      by_path.get_or_insert_by(path, () => List.filled(reports.size, Measurement {}))[suite] =
-        measured
+    for location, measured in take measurements {
+      by_location.get_or_insert_by(
+        location,
+        () => List.filled(reports.size, Measurement {}),
+      )[suite] = measured
     }
   }
 
-  named = Set.of(by_path.keys())
+  named = Set.of(by_location.keys())
   var files = List<SourceFile>()
-  for path, by_suite in take by_path { files.push(read_source(root, path, by_suite)) }
+  for location, by_suite in take by_location { files.push(read_source(root, location, by_suite)) }
   if files.all(file => file.source is :unreadable(_)) and files[0].source is :unreadable(reason) {
     fail Failure {
-      message: "none of the reports' source files can be read, such as {files[0].path.join("/")} ({reason}). Try --root or --strip",
+      message: "none of the reports' source files can be read, such as {files[0].location} ({reason}). Try --root or --strip",
     }
   }
 
@@ -50,7 +53,7 @@ pub fn read(reports: [Path], folder: Path, prefixes: [Text], scope: Scope = Scop
   Coverage.new(suite_names.of_reports(reports.map(report => report.display())), files, left_out)
 }
 
-fn read_report(root: Root, report: Path) -> Map<Text, Measurement> {
+fn read_report(root: Root, report: Path) -> Map<Location, Measurement> {
   bytes = io.reader(report).read_all()
   start = starting_folder.choose(root, report, bytes)
   lcov.parse(bytes, name => root.locate(WrittenPath.of(name), start)) catch lcov.Invalid(e) {
@@ -58,22 +61,20 @@ fn read_report(root: Root, report: Path) -> Map<Text, Measurement> {
   }
 }
 
-fn read_source(root: Root, located: Str, reports: [Measurement]) -> SourceFile {
-  var path = located.trim_prefix("/").split('/').map(name => Text(name))
-  inside = root.path.inside(located) else {
-    if path.has("..") {
-      return SourceFile { path, source: :unreadable("its path has a link that can't be followed") }
+fn read_source(root: Root, take location: Location, reports: [Measurement]) -> SourceFile {
+  reason: Text = match location.area {
+    :inside => {
+      bytes = io.read(root.path_to(location.names)) catch e {
+        return SourceFile { location, source: :unreadable("{e.reason}") }
+      }
+
+      return source_file.merge(location, bytes.utf8_lossy(), reports)
     }
-
-    if not spelling.is_drive(path[0]) { path[0].insert(0, "/") }
-    return SourceFile { path, source: :unreadable("it's outside the root"), is_outside_root: true }
+    :outside | :on_drive => "it's outside the root"
+    :past_dead_link => "its path has a link that can't be followed"
   }
 
-  bytes = io.read(inside) catch e {
-    return SourceFile { path, source: :unreadable("{e.reason}") }
-  }
-
-  source_file.merge(path, bytes.utf8_lossy(), reports)
+  SourceFile { location, source: :unreadable(reason) }
 }
 
 fn check_patterns(scope: Scope, shown: [SourceFile]) {

@@ -8,7 +8,7 @@ with Fs, Disk, FileInfo, FileControl = FakeDisk.new()
 
 fn write_project() { write_file("project/src/a.c", "one\ntwo\n") }
 
-fn paths(loaded: Coverage) -> List<Text> { loaded.files.map(file => file.path.join("/")) }
+fn paths(loaded: Coverage) -> List<Text> { loaded.files.map(file => file.location.text()) }
 
 test "a file is counted once, however the reports spell it" {
   write_project()
@@ -42,6 +42,17 @@ test "the .. after a link that can't be followed doesn't lead back to the link's
   expect loaded.files[0].counts.lines == Map.of_pairs([(1, [1, 0]), (2, [0, 0])])
   expect paths(loaded) == ["src/a.c", "src/build/../a.c"]
   expect loaded.files[1].source == :unreadable("its path has a link that can't be followed")
+}
+
+test "two paths that can't be read are two files, even if they're shown alike" {
+  write_project()
+  write_file("project/here", "")
+  file_details.make_symlink("project", "link")
+  file_details.make_symlink("gone", "project/dead")
+  path = each("here/link/dead/../a.c", "a\x00.c")
+  io.save("unit.info", record("src/a.c") + record(path) + record("/{path}"))
+  shown = paths(read(["unit.info"], "link", []))
+  expect shown.size == 3 and shown[1] == shown[2]
 }
 
 test "the .. after a folder that's gone, such as a build folder, leads to the one above" {
@@ -323,7 +334,7 @@ test "each report is credited to the files that the rule gives for it alone" (
     // Each record runs line 1 once.
     credited = loaded.files.flat_map(file => {
       runs = file.counts.lines.get(1).map(by_suite => Int(by_suite[suite])) else 0
-      List.filled(runs, "project/{file.path.join("/")}")
+      List.filled(runs, "project/{file.location}")
     })
 
     expect credited.sorted() == report.sources(present).sorted()

@@ -2,6 +2,7 @@
 // path that a report names. What can be told without the disk is in the module spelling.
 import io
 import system
+import ../location { Area, Location }
 import ../spelling { WrittenPath }
 
 internal type Root {
@@ -25,7 +26,8 @@ internal fn Root.new(folder: Path, prefixes: [Text]) -> Root {
 fn named_path_of(folder: Path) -> Text {
   written = folder.display()
   absolute = if written.starts_with("/") { written } else { "{io.real_path(".")}/{written}" }
-  named = spelling.absolute_path(spelling.names_in(absolute).map(name => Text(name)))
+  names = spelling.without_dot_dots(spelling.names_in(absolute).map(name => Text(name)))
+  named = names.map(name => "/{name}").join("")
   if not spelling.names_in(written).has("..") { return named }
 
   // After a link, .. doesn't go where it's spelled, so `named` could be some other folder. That
@@ -38,32 +40,51 @@ fn named_path_of(folder: Path) -> Text {
   if is_same { named } else { io.real_path(folder) }
 }
 
-// Returns one spelling for a file that a report names, so that its lines are never counted under
-// two names. That's its path below the root, or one that begins with / if it's somewhere else.
-// `start` is the report's starting folder.
-internal fn Root.locate(self, path: WrittenPath, start: Str) -> Text {
+// Returns the same location for a file however a report spells it, so that its lines are never
+// counted under two names. `start` is the report's starting folder.
+internal fn Root.locate(self, path: WrittenPath, start: Str) -> Location {
   if path.stripped(@prefixes) is some(rest) { return @locate_absolute("{@real_path}/{rest}") }
   match path.origin {
     :relative => @locate_absolute("{start}/{path.names.join("/")}")
     :slash => @locate_absolute("/{path.names.join("/")}")
-    :drive(drive) => "/{drive}" + spelling.absolute_path(path.names)
+    :drive(drive) => Location {
+      area: :on_drive,
+      names: [drive] + spelling.without_dot_dots(path.names),
+      starts_at_root: false,
+    }
   }
 }
 
-// The same for an absolute path, but only if it leads to a file that's there, inside the root.
-internal fn Root.locate_existing_file(self, path: Str) -> Text? {
-  // Most paths that are tried are missing, and those are slow to locate, so look first.
-  absolute = @resolve_dot_dots(path)
-  is_there = @has_file(spelling.below(@real_path, absolute) else @locate_absolute(absolute))
-  if is_there { @locate_absolute(absolute) } else { none }
+fn Root.locate_absolute(self, path: Str) -> Location {
+  real = @resolve(path)
+  below_root = spelling.below(@real_path, real)
+  names = (below_root else real).trim_prefix("/").split('/').map(name => Text(name))
+  area: Area = if below_root is some(rest) and @path.inside(rest) is not none {
+    :inside
+  } else if names.has("..") {
+    :past_dead_link
+  } else if spelling.is_drive(names[0]) {
+    :on_drive
+  } else {
+    :outside
+  }
+
+  Location { area, names, starts_at_root: below_root is not none }
 }
 
-fn Root.locate_absolute(self, path: Str) -> Text {
-  absolute = @resolve_dot_dots(path)
+// Returns the path to open, for the names of a location that's inside the root.
+internal fn Root.path_to(self, names: [Text]) -> Path {
+  @path.inside(names.join("/")) else panic("each name was located or listed inside the root")
+}
 
-  // If a link can't be followed, reading the file will fail too, and that's where it's reported.
-  real = @resolve_links(absolute) else absolute
-  spelling.below(@real_path, real) else real
+// Returns the real path of the file inside the root that an absolute path leads to, if there is
+// one.
+internal fn Root.find_file(self, path: Str) -> Text? {
+  // Most paths that are tried are missing, and those are slow to resolve, so look first.
+  absolute = @resolve_dot_dots(path)
+  rest =
+    spelling.below(@real_path, absolute) else try spelling.below(@real_path, @resolve(absolute))
+  if @has_file(rest) { @resolve(absolute) } else { none }
 }
 
 fn Root.has_file(self, path: Str) -> Bool {
@@ -74,6 +95,14 @@ fn Root.has_file(self, path: Str) -> Bool {
   }
 
   found?.kind == :file
+}
+
+// Returns where an absolute path really leads, as far as that can be told.
+fn Root.resolve(self, path: Str) -> Text {
+  absolute = @resolve_dot_dots(path)
+
+  // If a link can't be followed, reading the file will fail too, and that's where it's reported.
+  @resolve_links(absolute) else absolute
 }
 
 // Returns where an absolute path really leads, or none if it has a link that can't be followed.

@@ -1,5 +1,6 @@
 // Searches the root for the files that --include asks for, and that no report names.
 import io
+import ../location { Location }
 import ../scope { Scope }
 import ../source_file { SourceFile }
 import ./root { Root }
@@ -7,11 +8,11 @@ import ./root { Root }
 // The search couldn't list this folder, or tell what this name is.
 internal data Stopped { name: Text, error: io.Error }
 
-// Returns the files that the patterns keep, and whose paths aren't among those that reports name.
+// Returns the files that the patterns keep, and that aren't among those that reports name.
 internal fn find_unreported(
   root: Root,
   scope: Scope,
-  named: Set<Text>,
+  named: Set<Location>,
   suite_count: Size,
 ) -> List<SourceFile> {
   var found = List<SourceFile>(), waiting: List<List<Text>> = [[]]
@@ -21,8 +22,10 @@ internal fn find_unreported(
       :folder(names) => for name in names {
         if not name.starts_with(".") { waiting.push(path + [name]) }
       }
-      :file(on_disk) => if scope.keeps(path, false) and not named.has(path.join("/")) {
-        if read_unreported(path, on_disk, suite_count) is some(file) { found.push(file) }
+      :file(on_disk) => {
+        location = Location.inside(path)
+        if not scope.keeps(location) or named.has(location) { continue }
+        if read_unreported(location, on_disk, suite_count) is some(file) { found.push(file) }
       }
       :other => {}
     }
@@ -38,7 +41,7 @@ type DiskEntry = folder(names: List<Text>) | file(Path) | other
 fn look_at(root: Root, path: [Text]) -> DiskEntry {
   {
     if path.is_empty() { return :folder(io.list_names(root.path)) }
-    inside = root.path.inside(path.join("/")) else panic("each name is from a listing")
+    inside = root.path_to(path)
     match io.stat_no_follow(inside)?.kind {
       some(:folder) => DiskEntry.folder(io.list_names(inside))
       some(:file) => :file(inside)
@@ -51,12 +54,12 @@ fn look_at(root: Root, path: [Text]) -> DiskEntry {
 }
 
 // Returns none if the file has a zero byte, or no line to count.
-fn read_unreported(path: [Text], on_disk: Path, suite_count: Size) -> SourceFile? {
+fn read_unreported(take location: Location, on_disk: Path, suite_count: Size) -> SourceFile? {
   text = read_unless_binary(on_disk) catch e {
-    return SourceFile { path, source: :unreadable("{e.reason}") }
+    return SourceFile { location, source: :unreadable("{e.reason}") }
   }
 
-  file = source_file.unreported(path, try text, suite_count)
+  file = source_file.unreported(location, try text, suite_count)
   if file.counts.lines.is_empty() { none } else { file }
 }
 

@@ -15,9 +15,8 @@ internal fn choose(root: Root, report: Path, bytes: [u8]) -> Text {
   var best = copy root.real_path, most = 0
   for folder in folders {
     if folder == root.real_path and most == 0 { break }  // It's the root, whatever is found there.
-    found = Set.of(
-      relative.filter_map(path => root.locate_existing_file("{folder}/{path.names.join("/")}"))
-    ).size
+    found =
+      Set.of(relative.filter_map(path => root.find_file("{folder}/{path.names.join("/")}"))).size
     if found > most { (best, most) = (folder, found) }
   }
 
