@@ -52,7 +52,7 @@ pub Pattern is FromText {
 
 // Whether the pattern matches a file or a folder, or any folder above it.
 pub fn Pattern.matches(self, location: Location) -> Bool {
-  claim result == @is_match(location)
+  claim result == @matches_by_spec(location)
 
   @can_start(location.area)
     and fits_at(@head, location.names, 0)
@@ -61,28 +61,33 @@ pub fn Pattern.matches(self, location: Location) -> Bool {
 
 // Whether the pattern could match a path inside the root, or anything below it.
 pub fn Pattern.could_match_within(self, path: [Text]) -> Bool {
-  claim result == @is_possible_within(path)
+  claim result == @could_match_within_by_spec(path)
 
   @can_start(:inside) and fits_at(@head.first_items(path.size), path, 0)
 }
 
-// A claim about a whole set uses these two, since it's also about the patterns that were never
-// tried.
-pub spec fn Pattern.is_match(self, location: Location) -> Bool {
+// The specs of those two, which never run. A claim about a whole set uses them, since it's also
+// about the patterns that were never tried.
+pub spec fn Pattern.matches_by_spec(self, location: Location) -> Bool {
   @can_start(location.area)
     and is_at(@head, location.names, 0)
     and can_be_placed(@later, location.names, @head.size)
 }
 
-pub spec fn Pattern.is_possible_within(self, path: [Text]) -> Bool {
+pub spec fn Pattern.could_match_within_by_spec(self, path: [Text]) -> Bool {
   @can_start(:inside) and is_at(@head.first_items(path.size), path, 0)
 }
 
 // Matching a folder matches everything below it, and no folder above a match is ruled out.
 pub proof fn agrees_with_folders(pattern: Pattern, folder: List<Text>, path: List<Text>) {
   require folder.is_prefix_of(path)
-  claim if pattern.is_match(Location.inside(folder)) { pattern.is_match(Location.inside(path)) }
-  claim if pattern.is_match(Location.inside(path)) { pattern.is_possible_within(folder) }
+  claim if pattern.matches_by_spec(Location.inside(folder)) {
+    pattern.matches_by_spec(Location.inside(path))
+  }
+
+  claim if pattern.matches_by_spec(Location.inside(path)) {
+    pattern.could_match_within_by_spec(folder)
+  }
 
   fit_below_too(pattern.later, folder, path, pattern.head.size)
 }
@@ -111,12 +116,12 @@ pub spec fn has_anchor(names: [Text], anchor: [Text]) -> Bool {
 }
 
 pub proof fn matches_have_the_anchor(pattern: Pattern, location: Location) {
-  claim if pattern.is_match(location) { has_anchor(location.names, pattern.anchor()) }
+  claim if pattern.matches_by_spec(location) { has_anchor(location.names, pattern.anchor()) }
 }
 
 // A folder in which a pattern could match has its anchor, or is on the way to it.
 pub proof fn folders_lead_to_the_anchor(pattern: Pattern, folder: [Text]) {
-  claim if pattern.is_possible_within(folder) and not pattern.is_single_name() {
+  claim if pattern.could_match_within_by_spec(folder) and not pattern.is_single_name() {
     not pattern.is_absolute()
       and (has_anchor(folder, pattern.anchor()) or folder.is_prefix_of(pattern.anchor()))
   }

@@ -1,8 +1,10 @@
 import ./fixtures { lists_of, location_of, pattern_of }
 
-fn is_match(written: Str, shown: Str) -> Bool { pattern_of(written).matches(location_of(shown)) }
+fn matches_as_written(written: Str, shown: Str) -> Bool {
+  pattern_of(written).matches(location_of(shown))
+}
 
-test is_match {
+test matches_as_written {
   "a.c", "src/deep/a.c"         => true
   "src/", "lib/src/a.c"         => true
   "a.c/", "a.c"                 => true
@@ -45,8 +47,8 @@ test "an empty pattern, or one with .. as a name, is refused" {
 }
 
 test "many stars don't take long to fail" {
-  expect not is_match("**/a/".repeat(40) + "b", "a/".repeat(200) + "c")
-  expect not is_match("*a".repeat(40) + "b", "a".repeat(200))
+  expect not matches_as_written("**/a/".repeat(40) + "b", "a/".repeat(200) + "c")
+  expect not matches_as_written("*a".repeat(40) + "b", "a".repeat(200))
 }
 
 // Whether a pattern's names match all of a path's, trying every way that they could.

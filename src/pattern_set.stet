@@ -39,11 +39,11 @@ pub fn PatternSet.new(take all: List<Pattern> = []) -> PatternSet {
 
 // Whether any of the patterns matches a file or a folder, or any folder above it.
 pub fn PatternSet.matches(self, location: Location) -> Bool {
-  claim result == any pattern in @all { pattern.is_match(location) }
+  claim result == any pattern in @all { pattern.matches_by_spec(location) }
 
   // The patterns that are never tried couldn't have matched.
   prove every one in @all {
-    if one.is_match(location) { has_anchor(location.names, one.anchor()) }
+    if one.matches_by_spec(location) { has_anchor(location.names, one.anchor()) }
   } by {
     pattern.matches_have_the_anchor(one, location)
   }
@@ -53,10 +53,10 @@ pub fn PatternSet.matches(self, location: Location) -> Bool {
 
 // Whether any of the patterns could match a path inside the root, or anything below it.
 pub fn PatternSet.could_match_within(self, path: [Text]) -> Bool {
-  claim if any pattern in @all { pattern.is_possible_within(path) } { result }
+  claim if any pattern in @all { pattern.could_match_within_by_spec(path) } { result }
 
   prove every one in @all {
-    if one.is_possible_within(path) and not one.is_single_name() {
+    if one.could_match_within_by_spec(path) and not one.is_single_name() {
       @on_the_way.has(path) or has_anchor(path, one.anchor())
     }
   } by {

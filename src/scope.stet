@@ -8,7 +8,7 @@ pub data Scope { includes: PatternSet = PatternSet(), excludes: PatternSet = Pat
 
 // A file outside the root needs no --include: its mark may be the only sign of a forgotten --strip.
 pub fn Scope.keeps(self, location: Location) -> Bool {
-  claim result == not @leaves_out(location)
+  claim result == not @is_left_out_by_spec(location)
 
   if @excludes.matches(location) { return false }
   location.area.is_outside_root or @includes.all.is_empty() or @includes.matches(location)
@@ -27,31 +27,35 @@ pub proof fn search_reaches_what_is_kept(scope: Scope, folder: List<Text>, path:
   }
 
   prove every include in scope.includes.all {
-    if include.is_match(Location.inside(path)) { include.is_possible_within(folder) }
+    if include.matches_by_spec(Location.inside(path)) { include.could_match_within_by_spec(folder) }
   } by {
     pattern.agrees_with_folders(include, folder, path)
   }
 
   prove every exclude in scope.excludes.all {
-    if exclude.is_match(Location.inside(folder)) { exclude.is_match(Location.inside(path)) }
+    if exclude.matches_by_spec(Location.inside(folder)) {
+      exclude.matches_by_spec(Location.inside(path))
+    }
   } by {
     pattern.agrees_with_folders(exclude, folder, path)
   }
 }
 
-spec fn Scope.leaves_out(self, location: Location) -> Bool {
+spec fn Scope.is_left_out_by_spec(self, location: Location) -> Bool {
+  // The proof of `remove_left_out` only needs to know that `keeps` agrees with this. If the prover
+  // looks inside first, it gets lost in the patterns.
   opaque
-  (any exclude in @excludes.all { exclude.is_match(location) })
+  (any exclude in @excludes.all { exclude.matches_by_spec(location) })
     or (@includes.all.size > 0
       and not location.area.is_outside_root
-      and every include in @includes.all { not include.is_match(location) })
+      and every include in @includes.all { not include.matches_by_spec(location) })
 }
 
 // Removes the files that are left out, and returns how many there were.
-pub fn Scope.leave_out(self, edit files: List<SourceFile>) -> Size {
+pub fn Scope.remove_left_out(self, edit files: List<SourceFile>) -> Size {
   // Each file that stays is there once, exactly as it was.
-  claim identical(files, (old files).filter(file => not @leaves_out(file.location)))
-  claim result == (old files).count(file => @leaves_out(file.location))
+  claim identical(files, (old files).filter(file => not @is_left_out_by_spec(file.location)))
+  claim result == (old files).count(file => @is_left_out_by_spec(file.location))
 
   count = files.size
   files.retain(file => @keeps(file.location))

@@ -43,7 +43,7 @@ pub fn read(reports: [Path], folder: Path, prefixes: [Text], scope: Scope = Scop
   }
 
   // The patterns come last, so they can't change how a report is read or whether it's refused.
-  left_out = scope.leave_out(edit files)
+  left_out = scope.remove_left_out(edit files)
   unreported = search.find_unreported(root, scope, named, reports.size) catch search.Stopped(e) {
     fail Failure { message: "can't search {e.name}: {e.error.reason}" }
   }
