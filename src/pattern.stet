@@ -34,7 +34,7 @@ pub Pattern is FromText {
     }
 
     var pieces: List<Piece> = [[]]
-    if start is :name and names.size == 1 { pieces.push([]) }  // It matches at any depth.
+    if start is :name and names.size == 1 { pieces.push([]) }  // `a` is short for `**/a`.
     for name in names {
       if name == "**" {
         pieces.push([])
@@ -92,17 +92,12 @@ pub proof fn agrees_with_folders(pattern: Pattern, folder: List<Text>, path: Lis
   fit_below_too(pattern.later, folder, path, pattern.head.size)
 }
 
-// Returns the names that the pattern spells out, up to its first *. Each path that it matches
-// begins with them, or if the pattern is a single name, has that name somewhere.
+// Returns the names that the head spells out, up to its first *.
 pub fn Pattern.anchor(self) -> List<Text> {
-  claim if @is_single_name() {
-    result.size == 1 and @later[0][0] == :exact(result[0])
-  } else {
-    result.size <= @head.size and every at, text in result { @head[at] == :exact(text) }
-  }
+  claim result.size <= @head.size and every at, text in result { @head[at] == :exact(text) }
 
   var names = List<Text>()
-  for name in if @is_single_name() { @later[0] } else { @head } {
+  for name in @head {
     :exact(text) = name else break
     names.push(text)
   }
@@ -110,26 +105,26 @@ pub fn Pattern.anchor(self) -> List<Text> {
   names
 }
 
-// Whether a path with these names begins with the anchor, or has its only name.
-pub spec fn has_anchor(names: [Text], anchor: [Text]) -> Bool {
-  anchor.is_prefix_of(names) or (anchor.size == 1 and names.has(anchor[0]))
+// Returns the name after the first **, unless it has a *.
+pub fn Pattern.keyword(self) -> Text? {
+  :exact(text) = try (try @later.first()).first() else return none
+  text
 }
 
-pub proof fn matches_have_the_anchor(pattern: Pattern, location: Location) {
-  claim if pattern.matches_by_spec(location) { has_anchor(location.names, pattern.anchor()) }
-}
-
-// A folder in which a pattern could match has its anchor, or is on the way to it.
-pub proof fn folders_lead_to_the_anchor(pattern: Pattern, folder: [Text]) {
-  claim if pattern.could_match_within_by_spec(folder) and not pattern.is_single_name() {
-    not pattern.is_absolute()
-      and (has_anchor(folder, pattern.anchor()) or folder.is_prefix_of(pattern.anchor()))
+// A path that matches begins with the pattern's anchor, and has its keyword somewhere.
+pub proof fn matches_have_anchor_and_keyword(pattern: Pattern, location: Location) {
+  claim if pattern.matches_by_spec(location) {
+    pattern.anchor().is_prefix_of(location.names)
+      and (pattern.keyword() is not some(name) or location.names.has(name))
   }
 }
 
-// Whether it's one name with no *, which matches at any depth.
-pub fn Pattern.is_single_name(self) -> Bool {
-  @start is :name and @head.is_empty() and @later is [[:exact(_)]]
+// A folder in which a pattern could match begins with its anchor, or is on the way to it.
+pub proof fn folders_lead_to_the_anchor(pattern: Pattern, folder: [Text]) {
+  claim if pattern.could_match_within_by_spec(folder) {
+    not pattern.is_absolute()
+      and (pattern.anchor().is_prefix_of(folder) or folder.is_prefix_of(pattern.anchor()))
+  }
 }
 
 pub fn Pattern.is_absolute(self) -> Bool { @start is :slash }

@@ -1,31 +1,46 @@
-// Any number of patterns, filed by their anchors, so that a path is only tried against the few that
-// could match it. One with a * in its first name has an empty anchor, so it is always tried.
+// Any number of patterns, filed by their anchors and then by their keywords, so that a path is only
+// tried against the few that could match it. One that has neither, such as *.c, is always tried.
 import ./location { Location }
-import ./pattern { Pattern, has_anchor }
+import ./pattern { Pattern }
 import ./source_file { SourceFile }
+
+type ByKeyword = Map<Text?, List<Pattern>>
 
 pub type PatternSet {
   pub readonly all: List<Pattern>,  // As they were given, so there may be repeats.
-  by_anchor: Map<List<Text>, List<Pattern>>,
+  by_anchor: Map<List<Text>, ByKeyword>,
   on_the_way: Set<List<Text>>,  // The folders inside the root that lead to an anchor.
-  has_single_name: Bool,
 }
-  claim every pattern in @all {
-    @by_anchor.get(pattern.anchor()) is some(filed) and filed.has(pattern)
-  }
-  claim every _, filed in @by_anchor {
-    every pattern in filed { @all.has(pattern) }
-  }
+  claim every pattern in @all { is_filed(pattern, @by_anchor) }
+  claim holds_only(@by_anchor, @all)
   claim every pattern in @all {
     pattern.is_absolute()
       or every end in 0..pattern.anchor().size { @on_the_way.has(pattern.anchor()[..end]) }
   }
-  claim @has_single_name == any pattern in @all { pattern.is_single_name() }
+
+spec fn is_filed(pattern: Pattern, by_anchor: Map<List<Text>, ByKeyword>) -> Bool {
+  by_anchor.get(pattern.anchor()) is some(by_keyword)
+    and by_keyword.get(pattern.keyword()) is some(filed)
+    and filed.has(pattern)
+}
+
+spec fn holds_only(by_anchor: Map<List<Text>, ByKeyword>, all: [Pattern]) -> Bool {
+  every _, by_keyword in by_anchor {
+    every _, filed in by_keyword {
+      every pattern in filed { all.has(pattern) }
+    }
+  }
+}
 
 pub fn PatternSet.new(take all: List<Pattern> = []) -> PatternSet {
   claim result.all == old all
 
-  by_anchor = Set.of(all).keys().group_by(pattern => pattern.anchor())
+  // Most patterns with a keyword could match in any folder, so the search is quicker if it tries
+  // them first.
+  var distinct = Set.of(all).keys()
+  distinct.sort_by_int(pattern => Int(pattern.keyword() is none))
+  by_anchor = file_each(distinct)
+
   var on_the_way = Set<List<Text>>()
   for pattern in all {
     if pattern.is_absolute() { continue }
@@ -33,8 +48,23 @@ pub fn PatternSet.new(take all: List<Pattern> = []) -> PatternSet {
     for end in 0..anchor.size { on_the_way.add(anchor[..end]) }
   }
 
-  has_single_name = all.any(pattern => pattern.is_single_name())
-  PatternSet { all, by_anchor, on_the_way, has_single_name }
+  PatternSet { all, by_anchor, on_the_way }
+}
+
+fn file_each(patterns: [Pattern]) -> Map<List<Text>, ByKeyword> {
+  claim every pattern in patterns { is_filed(pattern, result) }
+  claim holds_only(result, patterns)
+
+  var by_anchor = Map<List<Text>, ByKeyword>()
+  for at, pattern in patterns {
+    invariant every done in patterns[..at] { is_filed(done, by_anchor) }
+    invariant holds_only(by_anchor, patterns)
+
+    edit by_keyword = by_anchor.get_or_insert(pattern.anchor(), Map())
+    by_keyword.get_or_insert(pattern.keyword(), []).push(pattern)
+  }
+
+  by_anchor
 }
 
 // Whether any of the patterns matches a file or a folder, or any folder above it.
@@ -43,12 +73,21 @@ pub fn PatternSet.matches(self, location: Location) -> Bool {
 
   // The patterns that are never tried couldn't have matched.
   prove every one in @all {
-    if one.matches_by_spec(location) { has_anchor(location.names, one.anchor()) }
+    if one.matches_by_spec(location) {
+      one.anchor().is_prefix_of(location.names)
+        and (one.keyword() is not some(name) or location.names.has(name))
+    }
   } by {
-    pattern.matches_have_the_anchor(one, location)
+    pattern.matches_have_anchor_and_keyword(one, location)
   }
 
-  @any_anchored_in(location.names, pattern => pattern.matches(location))
+  if @all.is_empty() { return false }
+  keywords = keywords_in(location.names)
+  anchors_in(location.names).any(
+    anchor => @by_anchor.get(anchor) is some(by_keyword) and keywords.any(keyword => {
+      by_keyword.get(keyword) is some(filed) and filed.any(pattern => pattern.matches(location))
+    })
+  )
 }
 
 // Whether any of the patterns could match a path inside the root, or anything below it.
@@ -56,58 +95,60 @@ pub fn PatternSet.could_match_within(self, path: [Text]) -> Bool {
   claim if any pattern in @all { pattern.could_match_within_by_spec(path) } { result }
 
   prove every one in @all {
-    if one.could_match_within_by_spec(path) and not one.is_single_name() {
-      @on_the_way.has(path) or has_anchor(path, one.anchor())
+    if one.could_match_within_by_spec(path) {
+      @on_the_way.has(path) or one.anchor().is_prefix_of(path)
     }
   } by {
     pattern.folders_lead_to_the_anchor(one, path)
   }
 
-  @has_single_name
-    or @on_the_way.has(path)
-    or @any_anchored_in(path, pattern => pattern.could_match_within(path))
+  // A keyword rules nothing out here, since it may be further down.
+  @on_the_way.has(path) or anchors_in(path).any(anchor => {
+    by_keyword = @by_anchor.get(anchor) else return false
+    by_keyword.any((_, filed) => filed.any(pattern => pattern.could_match_within(path)))
+  })
 }
 
 // Returns each pattern that matches none of these files.
 pub fn PatternSet.unmatched(self, files: [SourceFile]) -> List<Pattern> {
   var waiting = copy @by_anchor
   for file in files {
+    keywords = keywords_in(file.location.names)
     for anchor in anchors_in(file.location.names) {
-      edit filed = waiting.get(anchor) else continue
-      filed.retain(pattern => not pattern.matches(file.location))
+      edit by_keyword = waiting.get(anchor) else continue
+      for keyword in keywords {
+        edit filed = by_keyword.get(keyword) else continue
+        filed.retain(pattern => not pattern.matches(file.location))
+      }
     }
   }
 
-  left = Set.of(waiting.values().flat_map(filed => filed))
+  var left = Set<Pattern>()
+  for _, by_keyword in waiting {
+    for _, filed in by_keyword { left.extend(filed) }
+  }
+
   @all.filter(pattern => left.has(pattern))
-}
-
-fn PatternSet.any_anchored_in(self, names: [Text], passes: fn(Pattern) -> Bool) -> Bool {
-  claim if result {
-    any pattern in @all { passes(pattern) }
-  }
-
-  claim if any pattern in @all { has_anchor(names, pattern.anchor()) and passes(pattern) } {
-    result
-  }
-
-  if @all.is_empty() { return false }
-  anchors_in(names).any(anchor => @by_anchor.get(anchor) is some(filed) and filed.any(passes))
 }
 
 // Returns each anchor that a pattern could have, if it matches the path with these names.
 fn anchors_in(names: [Text]) -> List<[Text]> {
   claim every anchor: List<Text> {
-    if has_anchor(names, anchor) {
+    if anchor.is_prefix_of(names) {
       any found in result { found == anchor }
     }
   }
 
   var anchors: List<[Text]> = [names[..0]]
-  for at in 0..names.size {
-    anchors.push(names[..at + 1])
-    if at > 0 { anchors.push(names[at..at + 1]) }
-  }
-
+  for at in 0..names.size { anchors.push(names[..at + 1]) }
   anchors
+}
+
+// The same for keywords.
+fn keywords_in(names: [Text]) -> List<Text?> {
+  claim result.has(none) and every name in names { result.has(name) }
+
+  var keywords: List<Text?> = [none]
+  for name in names { keywords.push(name) }
+  keywords
 }
