@@ -42,11 +42,8 @@ pub fn Location.is_below(self, folder: [Text]) -> Bool {
   claim result == (@begins_with(folder) and folder.size < @names.size)
 
   if @names.size <= folder.size { return false }
-  if @area is :outside {
-    @shown()[..folder.size] == folder
-  } else {
-    @names[..folder.size] == folder
-  }
+  if @area is not :outside or folder.is_empty() { return @names[..folder.size] == folder }
+  @shown_name(0) == folder[0] and @names[1..folder.size] == folder[1..]
 }
 
 // Whether these are the first names that the browser shows for it.

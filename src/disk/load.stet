@@ -33,7 +33,6 @@ pub fn read(reports: [Path], folder: Path, prefixes: [Text], scope: Scope = Scop
     }
   }
 
-  named = Set.of(by_location.keys())
   var files = List<SourceFile>()
   for location, by_suite in take by_location { files.push(read_source(root, location, by_suite)) }
   if files.all(file => file.source is :unreadable(_)) and files[0].source is :unreadable(reason) {
@@ -44,7 +43,7 @@ pub fn read(reports: [Path], folder: Path, prefixes: [Text], scope: Scope = Scop
 
   // The patterns come last, so they can't change how a report is read or whether it's refused.
   left_out = scope.remove_left_out(edit files)
-  unreported = search.find_unreported(root, scope, named, reports.size) catch search.Stopped(e) {
+  unreported = search.find_unreported(root, scope, files, reports.size) catch search.Stopped(e) {
     fail Failure { message: "can't search {e.name}: {e.error.reason}" }
   }
 

@@ -8,13 +8,18 @@ import ./root { Root }
 // The search couldn't list this folder, or tell what this name is.
 internal data Stopped { name: Text, error: io.Error }
 
-// Returns the files that the patterns keep, and that aren't among those that reports name.
+// Returns the files that the patterns keep, apart from those that are already among the `reported`.
 internal fn find_unreported(
   root: Root,
   scope: Scope,
-  named: Set<Location>,
+  reported: [SourceFile],
   suite_count: Size,
 ) -> List<SourceFile> {
+  var named = Set<[Text]>()
+  for file in reported {
+    if file.location.area is :inside { named.add(file.location.names) }
+  }
+
   var found = List<SourceFile>(), waiting: List<List<Text>> = [[]]
   while waiting.pop() is some(path) {
     if not scope.is_searched(path) { continue }
@@ -22,9 +27,9 @@ internal fn find_unreported(
       :folder(names) => for name in names {
         if not name.starts_with(".") { waiting.push(path + [name]) }
       }
-      :file(on_disk) => {
+      :file(on_disk) => if not named.has(path) {
         location = Location.inside(path)
-        if not scope.keeps(location) or named.has(location) { continue }
+        if not scope.keeps(location) { continue }
         if read_unreported(location, on_disk, suite_count) is some(file) { found.push(file) }
       }
       :other => {}
