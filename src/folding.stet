@@ -1,5 +1,5 @@
 // Decides which lines of a file are shown, and which are folded away. Lines here count from 0.
-import ./source_file { Counts }
+import ./counts { Counts, is_reached }
 import ./tally
 
 // This many lines stay in view on each side of a gap.
@@ -15,10 +15,8 @@ pub fn Row.is_fold(self) -> Bool { @end > @start + 1 }
 
 // A gap is a line that's untested, or that has an untaken branch.
 pub spec fn is_gap(counts: Counts, is_on: [Bool], at: Int) -> Bool {
-  (any line, runs in counts.lines { line == at + 1 and not tally.is_reached(runs, is_on) })
-    or any branch, runs in counts.branches {
-      branch.line == at + 1 and not tally.is_reached(runs, is_on)
-    }
+  (any line, runs in counts.lines { line == at + 1 and not is_reached(runs, is_on) })
+    or any branch, runs in counts.branches { branch.line == at + 1 and not is_reached(runs, is_on) }
 }
 
 // Returns whether each line of a file is a gap.

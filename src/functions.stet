@@ -1,8 +1,9 @@
 // Divides a file's lines among its functions. Lines here count from 0, apart from a report's.
 import unicode
+import ./counts { Counts, Runs }
 import ./function_end { Guesser }
 import ./measurement { Function }
-import ./source_file { Counts, Runs, SourceFile }
+import ./source_file { SourceFile }
 
 pub data Part { name: Text, counts: Counts = Counts {} }
 

@@ -1,7 +1,8 @@
 // An open file's source, with its folds and its cursor. Lines here count from 0.
+import ./counts { Runs }
 import ./folding { Row }
 import ./ranking { Motion }
-import ./source_file { Runs, SourceFile }
+import ./source_file { SourceFile }
 
 const columns_per_scroll = 16
 

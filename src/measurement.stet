@@ -9,12 +9,15 @@ pub type Label =
   | numbers(Text)  // The block and the branch, as the report gives them.
   | rank(Size)     // Its place on its line, where the reports disagree on the numbers.
 
+// How often each branch that a report lists was taken.
+pub type Listed = Map<Branch, u64>
+
 // Many tools don't say where a function ends.
 pub data Function { name: Text, first_line: LineNumber, last_line: LineNumber? = none }
 
 pub data Measurement {
   lines: Map<LineNumber, u64> = Map(),  // How often each executable line ran.
-  branches: Map<Branch, u64> = Map(),   // How often each branch was taken.
+  branches: Listed = Map(),
   functions: List<Function> = [],
   stated_lengths: List<Int> = [],  // Each length, in lines, that the report gives the file.
 }

@@ -1,14 +1,10 @@
 // One source file, with every suite's report on it merged. A suite is known by its position among
 // the reports.
 import ./branches
+import ./branches_spec
+import ./counts { Counts, side_by_side }
 import ./location { Location }
-import ./measurement { Branch, Function, LineNumber, Measurement, Mismatch }
-
-// How often each suite ran one line, or took one branch.
-pub type Runs = List<u64>
-
-// A line or a branch is a key here, so it's counted once however many reports list it.
-pub data Counts { lines: Map<LineNumber, Runs> = Map(), branches: Map<Branch, Runs> = Map() }
+import ./measurement { Function, LineNumber, Measurement, Mismatch }
 
 pub type Source = text(Text) | unreadable(reason: Text)
 
@@ -48,7 +44,7 @@ pub fn merge(take location: Location, take text: Text, reports: [Measurement]) -
   }
 
   // A stale report adds no branch, and has no say in whether a line's numbers agree.
-  claim branches.is_merge_of(
+  claim branches_spec.is_merge_of(
     result.counts.branches,
     reports.map(report => if report.fits(text.lines().size) { report.branches } else { Map() }),
   )
@@ -113,23 +109,3 @@ pub fn unreported(take location: Location, take text: Text, suite_count: Size) -
 }
 
 fn is_blank(line: Str) -> Bool { line.bytes.all(byte => byte is ' ' | '\t') }
-
-// Turns a map for each suite into one map that has every suite's count.
-pub fn side_by_side<K: Key + Copy + Owned>(by_suite: [Map<K, u64>]) -> Map<K, Runs> {
-  claim every key: K {
-    result.has(key) == any counts in by_suite { counts.has(key) }
-  }
-
-  claim every key, runs in result {
-    identical(runs, by_suite.map(counts => counts.get(key) else 0))
-  }
-
-  var merged = Map<K, Runs>()
-  for listed in by_suite {
-    for key, _ in listed {
-      if not merged.has(key) { merged[key] = by_suite.map(counts => counts.get(key) else 0) }
-    }
-  }
-
-  merged
-}

@@ -1,4 +1,5 @@
 import ./fixtures { location_of }
+import ./measurement { Branch }
 
 fn ran(lines: [(LineNumber, u64)]) -> Measurement { Measurement { lines: Map.of_pairs(lines) } }
 

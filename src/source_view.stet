@@ -6,7 +6,7 @@ import ./folding { Row }
 import ./listing { Listing }
 import ./look
 import ./open_file { OpenFile }
-import ./source_file { Runs, SourceFile }
+import ./source_file { SourceFile }
 import ./suites_view { Notes, numbered_suites }
 import ./tally
 

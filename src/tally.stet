@@ -1,7 +1,8 @@
 // Counts what's covered, given which suites are on. `is_on` has an entry for each suite.
+import ./counts { Counts, Runs, is_reached }
 import ./location { Location }
 import ./measurement { LineNumber }
-import ./source_file { Counts, Runs }
+import ./source_file
 
 pub data Tally {
   lines: Size = 0,     // Executable lines, whichever suites are on.
@@ -20,10 +21,6 @@ pub data Share {
 pub data Summary { tally: Tally, shares: List<Share> }
 
 pub type Status = covered | revealed | never_run
-
-pub spec fn is_reached(runs: [u64], is_on: [Bool]) -> Bool {
-  any suite, count in runs { count > 0 and is_on.get(suite) == true }
-}
 
 spec fn is_revealed(runs: [u64], is_on: [Bool]) -> Bool {
   (any count in runs { count > 0 }) and not is_reached(runs, is_on)
