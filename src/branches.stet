@@ -1,94 +1,79 @@
-// Merges the suites' branches in one file. Some runners number a line's branches afresh in each
-// run. Where the reports disagree on a line's numbers, nothing says which branch is which, so each
-// report's are known by rank instead, with the taken ones first.
-import ./branches_spec {
-  has_some_on, has_the_most_of_any_one, is_disputed, is_merge_of, is_ranked_below, listed_on,
-  ranked_runs, ranks_give_the_most, taken_on,
-}
-import ./counts { Runs, side_by_side }
+// Merges the suites' branches in one file. branches_spec says what the answer has to be.
+import ./branches_spec
+import ./counts { Runs }
 import ./measurement { Branch, LineNumber, Listed }
 
-pub fn merge(by_suite: [Listed]) -> Map<Branch, Runs> {
-  claim is_merge_of(result, by_suite)
+// Returns each line's branches.
+pub fn merge(by_suite: [Listed]) -> Map<LineNumber, List<Runs>> {
+  claim branches_spec.is_merge_of(result, by_suite)
 
-  by_number = side_by_side(by_suite)
-  disputed = disputed_lines(by_suite, by_number.keys())
-  prove every line: LineNumber { disputed.has(line) == is_disputed(line, by_suite) }
-  if disputed.is_empty() { return by_number }
-
-  ranked = by_suite.map(listed => rank_on(disputed, listed))
-  merged = side_by_side(ranked)
-  prove every line in disputed { has_the_most_of_any_one(line, merged, by_suite) } by {
-    ranks_give_the_most(line, merged, ranked, by_suite)
+  lines = by_line(all_listed(by_suite))
+  prove every line, known in lines {
+    known.has(known[0]) and branches_spec.are_known_on(line, known, by_suite)
   }
+
+  var merged = Map<LineNumber, List<Runs>>()
+  for line, known in lines { merged[line] = merge_line(line, known, by_suite) }
 
   merged
 }
 
-// Returns the lines on which a report lists some of the `known` branches, but not all.
-fn disputed_lines(by_suite: [Listed], known: [Branch]) -> Set<LineNumber> {
-  claim every line: LineNumber {
-    result.has(line) == any listed in by_suite {
-      has_some_on(line, listed)
-        and any branch in known { branch.line == line and not listed.has(branch) }
-    }
+fn all_listed(by_suite: [Listed]) -> Set<Branch> {
+  claim every branch: Branch {
+    result.has(branch) == any listed in by_suite { listed.has(branch) }
   }
 
-  var disputed = Set<LineNumber>()
+  var all = Set<Branch>()
   for listed in by_suite {
-    lines = Set.of(listed.map((branch, _) => branch.line))
-    for branch in known {
-      if lines.has(branch.line) and not listed.has(branch) { disputed.add(branch.line) }
-    }
+    for branch, _ in listed { all.add(branch) }
   }
 
-  disputed
+  all
 }
 
-// Returns one report's branches, with ranks for labels on these lines.
-fn rank_on(lines: Set<LineNumber>, listed: Listed) -> Listed {
-  claim every branch: Branch {
-    result.get(branch)
-      == if lines.has(branch.line) { ranked_runs(branch, listed) } else { listed.get(branch) }
+fn by_line(all: Set<Branch>) -> Map<LineNumber, List<Branch>> {
+  claim every line: LineNumber {
+    result.has(line) == any branch in all { branch.line == line }
   }
 
-  var ranked = copy listed
-  ranked.retain((branch, _) => not lines.has(branch.line))
-  by_line = listed.entry_list().group_by(entry => entry.key.line)
-  prove every line: LineNumber { by_line.has(line) or listed_on(line, listed) == 0 }
-  for line, here in by_line {
-    invariant every branch: Branch {
-      ranked.get(branch)
-        == if not lines.has(branch.line) {
-          listed.get(branch)
-        } else if _rest.has(branch.line) {
-          none
-        } else {
-          ranked_runs(branch, listed)
-        }
+  claim every _, here in result { here.size > 0 and here.all_distinct(branch => branch) }
+  claim every line, here in result {
+    every branch: Branch {
+      here.has(branch) == (branch.line == line and all.has(branch))
     }
-
-    if not lines.has(line) { continue }
-    taken = here.count(entry => entry.value > 0)
-    prove here.size == listed_on(line, listed)
-    prove taken == taken_on(line, listed)
-    add_ranks(edit ranked, line, here.size, taken)
   }
 
+  all.keys().group_by(branch => branch.line)
+}
+
+// Branches are matched by their numbers if each report lists all of the line's, or none.
+fn merge_line(line: LineNumber, known: [Branch], by_suite: [Listed]) -> List<Runs> {
+  proved require branches_spec.are_known_on(line, known, by_suite)
+  claim branches_spec.is_merge_on(line, result, by_suite)
+
+  by_number = known.map(branch => by_suite.map(listed => listed.get(branch) else 0))
+  sizes = by_suite.map(listed => known.count(branch => listed.has(branch)))
+  proof branches_spec.sizes_tell_a_dispute(line, known, sizes, by_suite)
+  prove branches_spec.are_counts_of(known, by_number, by_suite)
+  if sizes.all(size => size == 0 or size == known.size) { return by_number }
+
+  ranked = by_rank(by_number, by_suite.size, sizes.max() else 0)
+  proof branches_spec.ranks_give_the_most(line, known, by_number, ranked, by_suite)
   ranked
 }
 
-fn add_ranks(edit ranked: Listed, line: LineNumber, count: Size, taken: Size) {
-  claim every branch: Branch {
-    ranked.get(branch)
-      == if branch.line == line and is_ranked_below(count, branch) {
-        u64(is_ranked_below(taken, branch))
-      } else {
-        (old ranked).get(branch)
-      }
-  }
+// Some runners number a line's branches afresh in each run, and then nothing says which is which.
+// So the first of `count` branches gets the first that each suite took, and so on.
+fn by_rank(by_number: [Runs], suite_count: Size, count: Size) -> List<Runs> {
+  claim result.size == count and branches_spec.has_taken_first(result, by_number, suite_count)
 
-  for rank in 0..count {
-    ranked[Branch { line, label: :rank(rank) }] = u64(rank < taken)
-  }
+  taken = List.filled_by(suite_count, suite => taken_by(suite, by_number))
+  List.filled_by(count, rank => taken.map(own => own.get(rank) else 0))
+}
+
+// Returns a suite's count for each branch that it took.
+fn taken_by(suite: Size, branches: [Runs]) -> List<u64> {
+  claim result.size == branches_spec.count_taken_by(suite, branches) and not result.has(0)
+
+  branches.filter_map(runs => if runs[suite] > 0 { runs[suite] } else { none })
 }

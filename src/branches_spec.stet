@@ -2,18 +2,26 @@
 import ./counts { Runs, is_reached }
 import ./measurement { Branch, LineNumber, Listed }
 
-pub spec fn is_merge_of(merged: Map<Branch, Runs>, by_suite: [Listed]) -> Bool {
-  (every _, runs in merged { runs.size == by_suite.size })
-    and (every branch: Branch {
-      is_disputed(branch.line, by_suite) or is_matched_by_number(branch, merged, by_suite)
-    })
-    and every line: LineNumber {
-      if is_disputed(line, by_suite) { has_the_most_of_any_one(line, merged, by_suite) }
+// Whether a line is there just if a report lists a branch on it, and has the right branches.
+pub spec fn is_merge_of(merged: Map<LineNumber, List<Runs>>, by_suite: [Listed]) -> Bool {
+  (every line: LineNumber {
+    merged.has(line) == any listed in by_suite { has_some_on(line, listed) }
+  }) and every line, here in merged { is_merge_on(line, here, by_suite) }
+}
+
+pub spec fn is_merge_on(line: Int, here: [Runs], by_suite: [Listed]) -> Bool {
+  (every runs in here { runs.size == by_suite.size })
+    and if is_disputed(line, by_suite) {
+      has_the_most_of_any_one(line, here, by_suite)
+    } else {
+      any known: List<Branch> {
+        are_known_on(line, known, by_suite) and are_counts_of(known, here, by_suite)
+      }
     }
 }
 
 // Whether one report lists a branch on this line that another, which has some there, doesn't.
-pub spec fn is_disputed(line: Int, by_suite: [Listed]) -> Bool {
+spec fn is_disputed(line: Int, by_suite: [Listed]) -> Bool {
   any one in by_suite {
     any branch, _ in one {
       branch.line == line
@@ -22,33 +30,30 @@ pub spec fn is_disputed(line: Int, by_suite: [Listed]) -> Bool {
   }
 }
 
-pub spec fn has_some_on(line: Int, listed: Listed) -> Bool {
+spec fn has_some_on(line: Int, listed: Listed) -> Bool {
   any branch, _ in listed { branch.line == line }
 }
 
-// Whether a branch is there just if a report lists it, with each suite's own count.
-spec fn is_matched_by_number(
-  branch: Branch,
-  merged: Map<Branch, Runs>,
-  by_suite: [Listed],
-) -> Bool {
-  runs = merged.get(branch) else return every listed in by_suite { not listed.has(branch) }
-  (any listed in by_suite { listed.has(branch) })
-    and every suite, listed in by_suite { runs.get(suite) == (listed.get(branch) else 0) }
+// Whether these are the branches that any report lists on a line, each once.
+pub spec fn are_known_on(line: Int, known: [Branch], by_suite: [Listed]) -> Bool {
+  known.all_distinct(branch => branch) and every branch: Branch {
+    known.has(branch) == (branch.line == line and any listed in by_suite { listed.has(branch) })
+  }
+}
+
+// Whether a line has just these branches, with each suite's own count for each.
+pub spec fn are_counts_of(known: [Branch], here: [Runs], by_suite: [Listed]) -> Bool {
+  here.size == known.size and every at, runs in here {
+    every suite, listed in by_suite { runs.get(suite) == (listed.get(known[at]) else 0) }
+  }
 }
 
 // Whether a line has as many branches as the most that any one report lists, and whichever suites
 // are on, as many taken as the most that any one of those took.
-pub spec fn has_the_most_of_any_one(
-  line: Int,
-  merged: Map<Branch, Runs>,
-  by_suite: [Listed],
-) -> Bool {
-  merged.count((branch, _) => branch.line == line) == most_listed(line, by_suite)
-    and every is_on: List<Bool> {
-      merged.count((branch, runs) => branch.line == line and is_reached(runs, is_on))
-        == most_taken(line, by_suite, is_on)
-    }
+spec fn has_the_most_of_any_one(line: Int, here: [Runs], by_suite: [Listed]) -> Bool {
+  here.size == most_listed(line, by_suite) and every is_on: List<Bool> {
+    here.count(runs => is_reached(runs, is_on)) == most_taken(line, by_suite, is_on)
+  }
 }
 
 spec fn most_listed(line: Int, by_suite: [Listed]) -> Int {
@@ -62,105 +67,146 @@ spec fn most_taken(line: Int, by_suite: [Listed], is_on: [Bool]) -> Int {
     else 0
 }
 
-pub spec fn listed_on(line: Int, listed: Listed) -> Int {
+spec fn listed_on(line: Int, listed: Listed) -> Int {
   listed.count((branch, _) => branch.line == line)
 }
 
-pub spec fn taken_on(line: Int, listed: Listed) -> Int {
+spec fn taken_on(line: Int, listed: Listed) -> Int {
   listed.count((branch, runs) => branch.line == line and runs > 0)
 }
 
 // Where the reports disagree, a line never shows more taken than one suite that's on took by
 // itself.
 pub proof fn never_overstates(
-  merged: Map<Branch, Runs>,
+  merged: Map<LineNumber, List<Runs>>,
   by_suite: [Listed],
   line: LineNumber,
   is_on: List<Bool>,
 ) {
   require is_merge_of(merged, by_suite), is_disputed(line, by_suite)
 
-  spec shown = merged.count((branch, runs) => branch.line == line and is_reached(runs, is_on))
+  spec shown = (merged.get(line) else []).count(runs => is_reached(runs, is_on))
   claim shown == 0 or any suite, listed in by_suite {
     is_on.get(suite) == true and shown <= taken_on(line, listed)
   }
 }
 
-pub spec fn ranked_runs(branch: Branch, listed: Listed) -> u64? {
-  if not is_ranked_below(listed_on(branch.line, listed), branch) { return none }
-  u64(is_ranked_below(taken_on(branch.line, listed), branch))
+// The rest proves that the code meets the spec.
+
+// Whether each suite took as many of the `ranked` branches as of the others, and those come first.
+pub spec fn has_taken_first(ranked: [Runs], by_number: [Runs], suite_count: Int) -> Bool {
+  every rank, runs in ranked {
+    runs.size == suite_count
+      and every suite, times in runs { (times > 0) == (rank < count_taken_by(suite, by_number)) }
+  }
 }
 
-pub spec fn is_ranked_below(count: Int, branch: Branch) -> Bool {
-  branch.label is :rank(rank) and rank < count
+pub spec fn count_taken_by(suite: Int, branches: [Runs]) -> Int {
+  branches.count(runs => (runs.get(suite) else 0) > 0)
+}
+
+// How many of the known branches each report lists is enough to tell whether a line is disputed.
+pub proof fn sizes_tell_a_dispute(
+  line: LineNumber,
+  known: [Branch],
+  sizes: [Int],
+  by_suite: [Listed],
+) {
+  require are_known_on(line, known, by_suite)
+  require sizes == by_suite.map(listed => known.count(branch => listed.has(branch)))
+  claim is_disputed(line, by_suite) == any size in sizes { size != 0 and size != known.size }
+  claim (sizes.max() else 0) == most_listed(line, by_suite)
+
+  prove every suite, listed in by_suite {
+    sizes[suite] == listed_on(line, listed)
+      and (sizes[suite] != 0) == has_some_on(line, listed)
+      and (sizes[suite] == known.size) == every branch in known { listed.has(branch) }
+  } by {
+    known_count_the_same(line, known, listed)
+  }
+
+  prove sizes == by_suite.map(listed => listed_on(line, listed))
 }
 
 pub proof fn ranks_give_the_most(
   line: LineNumber,
-  merged: Map<Branch, Runs>,
-  ranked: [Listed],
+  known: [Branch],
+  by_number: [Runs],
+  ranked: [Runs],
   by_suite: [Listed],
 ) {
-  require ranked.size == by_suite.size
-  require every suite, own in ranked {
-    every branch: Branch {
-      if branch.line == line { own.get(branch) == ranked_runs(branch, by_suite[suite]) }
-    }
-  }
+  require are_known_on(line, known, by_suite), are_counts_of(known, by_number, by_suite)
+  require ranked.size == most_listed(line, by_suite),
+    has_taken_first(ranked, by_number, by_suite.size)
+  claim has_the_most_of_any_one(line, ranked, by_suite)
 
-  require every branch: Branch {
-    merged.has(branch) == any own in ranked { own.has(branch) }
+  prove every suite, listed in by_suite {
+    count_taken_by(suite, by_number) == taken_on(line, listed)
+  } by {
+    known_count_the_same(line, known, listed)
+    counts_match(
+      known,
+      by_number,
+      branch => (listed.get(branch) else 0) > 0,
+      runs => (runs.get(suite) else 0) > 0,
+    )
   }
-
-  require every branch, runs in merged {
-    identical(runs, ranked.map(own => own.get(branch) else 0))
-  }
-
-  claim has_the_most_of_any_one(line, merged, by_suite)
 
   prove every listed in by_suite {
     0 <= taken_on(line, listed) <= listed_on(line, listed) <= most_listed(line, by_suite)
   }
 
-  prove every branch: Branch {
-    if branch.line == line {
-      merged.has(branch) == is_ranked_below(most_listed(line, by_suite), branch)
-    }
-  }
-
-  count_ranks(line, merged, most_listed(line, by_suite))
   prove every is_on: List<Bool> {
-    merged.count((branch, runs) => branch.line == line and is_reached(runs, is_on))
-      == most_taken(line, by_suite, is_on)
+    ranked.count(runs => is_reached(runs, is_on)) == most_taken(line, by_suite, is_on)
   } by {
-    prove every branch, runs in merged {
-      if branch.line == line {
-        is_reached(runs, is_on) == is_ranked_below(most_taken(line, by_suite, is_on), branch)
-      }
+    prove every rank, runs in ranked {
+      is_reached(runs, is_on) == (rank < most_taken(line, by_suite, is_on))
     }
 
-    count_ranks(line, merged, most_taken(line, by_suite, is_on))
+    count_first(ranked, most_taken(line, by_suite, is_on), runs => is_reached(runs, is_on))
   }
 }
 
-// A line that has each rank below `count` has exactly that many such branches.
-proof fn count_ranks(line: LineNumber, merged: Map<Branch, Runs>, count: Size) {
-  require every branch: Branch {
-    if branch.line == line and is_ranked_below(count, branch) { merged.has(branch) }
-  }
+// Going through a line's known branches finds as many of a report's as going through the report.
+proof fn known_count_the_same(line: LineNumber, known: [Branch], listed: Listed) {
+  require known.all_distinct(branch => branch)
+  require every branch, _ in listed { known.has(branch) == (branch.line == line) }
+  claim known.count(branch => listed.has(branch)) == listed_on(line, listed)
+  claim known.count(branch => (listed.get(branch) else 0) > 0) == taken_on(line, listed)
 
-  claim merged.count((branch, _) => branch.line == line and is_ranked_below(count, branch)) == count
+  count_by_keys(known, listed, 0)
+  count_by_keys(known, listed, 1)
+}
 
-  if count > 0 {
-    count_ranks(line, merged, count - 1)
-    last = Branch { line, label: :rank(count - 1) }
-    if merged.entry_list().find_where(entry => entry.key == last) is some(at) {
+proof fn count_by_keys(keys: [Branch], listed: Listed, least: Int) {
+  require keys.all_distinct(branch => branch)
+  claim keys.count(branch => listed.get(branch) is some(times) and times >= least)
+    == listed.count((branch, times) => keys.has(branch) and times >= least)
+
+  if keys.last() is some(last) {
+    earlier = keys[..keys.size - 1]
+    count_by_keys(earlier, listed, least)
+    if listed.entry_list().find_where(entry => entry.key == last) is some(at) {
       count_differs_at(
-        merged.entry_list(),
+        listed.entry_list(),
         at,
-        entry => entry.key.line == line and is_ranked_below(count, entry.key),
-        entry => entry.key.line == line and is_ranked_below(count - 1, entry.key),
+        entry => keys.has(entry.key) and entry.value >= least,
+        entry => earlier.has(entry.key) and entry.value >= least,
       )
     }
   }
+}
+
+proof fn counts_match<A: Exact, B: Exact>(a: [A], b: [B], f: fn(A) -> Bool, g: fn(B) -> Bool) {
+  require a.size == b.size, every at in 0..a.size { f(a[at]) == g(b[at]) }
+  claim a.count(f) == b.count(g)
+
+  if a.size > 0 { counts_match(a[..a.size - 1], b[..b.size - 1], f, g) }
+}
+
+proof fn count_first<T: Exact>(items: [T], first: Int, passes: fn(T) -> Bool) {
+  require first >= 0, every at, item in items { passes(item) == (at < first) }
+  claim items.count(passes) == min(first, items.size)
+
+  if items.size > 0 { count_first(items[..items.size - 1], first, passes) }
 }

@@ -16,7 +16,9 @@ pub fn Row.is_fold(self) -> Bool { @end > @start + 1 }
 // A gap is a line that's untested, or that has an untaken branch.
 pub spec fn is_gap(counts: Counts, is_on: [Bool], at: Int) -> Bool {
   (any line, runs in counts.lines { line == at + 1 and not is_reached(runs, is_on) })
-    or any branch, runs in counts.branches { branch.line == at + 1 and not is_reached(runs, is_on) }
+    or any line, here in counts.branches {
+      line == at + 1 and any runs in here { not is_reached(runs, is_on) }
+    }
 }
 
 // Returns whether each line of a file is a gap.
@@ -29,8 +31,8 @@ pub fn find_gaps(counts: Counts, is_on: [Bool], length: Size) -> List<Bool> {
     if tally.status(runs, is_on) is not :covered { gaps[line - 1] = true }
   }
 
-  for branch, runs in counts.branches {
-    if tally.status(runs, is_on) is not :covered { gaps[branch.line - 1] = true }
+  for line, here in counts.branches {
+    if here.any(runs => tally.status(runs, is_on) is not :covered) { gaps[line - 1] = true }
   }
 
   gaps

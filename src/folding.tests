@@ -1,5 +1,3 @@
-import ./measurement { Branch }
-
 // Takes a ! for each gap, and returns the rows with each fold as its length in brackets.
 fn folded(picture: Str, opened: [Row] = []) -> Text {
   rows = fold(picture.bytes.map(mark => mark == '!'), opened)
@@ -25,10 +23,7 @@ test "a fold that was opened stays open" {
 test "an untaken branch is a gap, even on a line that ran or isn't listed" {
   counts = Counts {
     lines: Map.of_pairs([(1, [1, 0]), (2, [0, 1]), (3, [1, 1])]),
-    branches: Map.of_pairs([
-      (Branch { line: 3, label: :numbers("a") }, [0, 1]),
-      (Branch { line: 4, label: :numbers("a") }, [0, 0]),
-    ]),
+    branches: Map.of_pairs([(3, [[0, 1]]), (4, [[0, 0]])]),
   }
 
   expect find_gaps(counts, [true, true], 5) == [false, false, false, true, false]

@@ -1,8 +1,8 @@
 // Divides a file's lines among its functions. Lines here count from 0, apart from a report's.
 import unicode
-import ./counts { Counts, Runs }
+import ./counts { Counts }
 import ./function_end { Guesser }
-import ./measurement { Function }
+import ./measurement { Function, LineNumber }
 import ./source_file { SourceFile }
 
 pub data Part { name: Text, counts: Counts = Counts {} }
@@ -13,14 +13,10 @@ pub data Outline { parts: List<Part>, owners: List<Size> }
 // Whether each counted line and branch is in its owner's part and no other, with the same runs.
 pub spec fn Outline.divides(self, counts: Counts) -> Bool {
   (every line, _ in counts.lines { @has_owner(line) })
-    and (every branch, _ in counts.branches { @has_owner(branch.line) })
+    and (every line, _ in counts.branches { @has_owner(line) })
     and every at, part in @parts {
       has_own(part.counts.lines, counts.lines, line => @owners.get(line - 1) == at)
-        and has_own(
-          part.counts.branches,
-          counts.branches,
-          branch => @owners.get(branch.line - 1) == at,
-        )
+        and has_own(part.counts.branches, counts.branches, line => @owners.get(line - 1) == at)
     }
 }
 
@@ -28,9 +24,13 @@ spec fn Outline.has_owner(self, line: Int) -> Bool {
   @owners.get(line - 1) is some(owner) and owner < @parts.size
 }
 
-spec fn has_own<K: Key>(part: Map<K, Runs>, whole: Map<K, Runs>, is_own: fn(K) -> Bool) -> Bool {
-  every key: K {
-    part.get(key) == if is_own(key) { whole.get(key) } else { none }
+spec fn has_own<V: Equal + Copy>(
+  part: Map<LineNumber, V>,
+  whole: Map<LineNumber, V>,
+  is_own: fn(LineNumber) -> Bool,
+) -> Bool {
+  every line: LineNumber {
+    part.get(line) == if is_own(line) { whole.get(line) } else { none }
   }
 }
 
@@ -71,9 +71,9 @@ pub fn outline(file: SourceFile, lines: [Text]) -> Outline {
     parts[owners[line - 1]].counts.lines[line] = runs
   }
 
-  for branch, runs in file.counts.branches {
+  for line, here in file.counts.branches {
     invariant every done, _ in file.counts.branches {
-      _rest.has(done) or Outline { parts, owners }.has_owner(done.line)
+      _rest.has(done) or Outline { parts, owners }.has_owner(done)
     }
 
     invariant every at, part in parts {
@@ -81,14 +81,14 @@ pub fn outline(file: SourceFile, lines: [Text]) -> Outline {
         and has_own(
           part.counts.branches,
           file.counts.branches,
-          done => not _rest.has(done) and owners.get(done.line - 1) == at,
+          done => not _rest.has(done) and owners.get(done - 1) == at,
         )
     }
 
     // Adding a branch moves no line. Without this, the proof takes a long search.
     invariant parts.sum(part => part.counts.lines.size) == file.counts.lines.size
 
-    parts[owners[branch.line - 1]].counts.branches[branch] = runs
+    parts[owners[line - 1]].counts.branches[line] = here
   }
 
   Outline { parts, owners }

@@ -103,10 +103,10 @@ fn Record.read_line_runs(edit self, line: Int, rest: [u8]) {
 
 // BRDA:line,block,branch,runs, where `branch` may hold commas, and - means that the line never ran.
 fn Record.read_branch(edit self, line: Int, rest: [u8]) {
-  (label, some(taken)) = rest.cut_last(',') else fail Problem.bad_field
+  (numbers, some(taken)) = rest.cut_last(',') else fail Problem.bad_field
   runs = if taken is "-" { 0 } else { run_count(taken) }
   if line >= 1 {
-    branch = Branch { line, label: :numbers(label.utf8_lossy()) }
+    branch = Branch { line, numbers: numbers.utf8_lossy() }
     add_runs(edit @measured.branches.get_or_insert(branch, 0), runs)
   }
 }

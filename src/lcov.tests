@@ -10,8 +10,8 @@ test "lines and branches are read, and summaries are ignored" {
   measured = read_record("DA:1,5\nDA:3,0,c2VjcmV0\nBRDA:1,0,0,5\nBRDA:1,0,a, b,-\nLF:9\nLH:9")
   expect measured.lines == Map.of_pairs([(1, 5), (3, 0)])
   expect measured.branches == Map.of_pairs([
-    (Branch { line: 1, label: :numbers("0,0") }, 5),
-    (Branch { line: 1, label: :numbers("0,a, b") }, 0),
+    (Branch { line: 1, numbers: "0,0" }, 5),
+    (Branch { line: 1, numbers: "0,a, b" }, 0),
   ])
 }
 

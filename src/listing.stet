@@ -1,5 +1,4 @@
 // An open file's source, with its folds and its cursor. Lines here count from 0.
-import ./counts { Runs }
 import ./folding { Row }
 import ./ranking { Motion }
 import ./source_file { SourceFile }
@@ -8,7 +7,6 @@ const columns_per_scroll = 16
 
 pub type Listing {
   pub readonly lines: Frozen<List<Text>>,
-  pub readonly branches: Frozen<Map<Int, List<Runs>>>,  // By the line that they're on.
   pub readonly gaps: Frozen<List<Bool>>,
   pub readonly rows: Frozen<List<Row>>,
   // This is a line and not a row, so that it stays put when the folds change.
@@ -40,11 +38,6 @@ pub fn Listing.new(file: SourceFile, is_on: [Bool]) -> Listing {
     []
   }
 
-  var branches = Map<Int, List<Runs>>()
-  for branch, runs in file.counts.branches {
-    branches.get_or_insert(branch.line - 1, []).push(runs)
-  }
-
   // A fold would suggest that a file is covered, when it has only stale reports.
   opened: List<Row> = if file.counts.lines.is_empty() {
     [Row { start: 0, end: lines.size }]
@@ -54,13 +47,7 @@ pub fn Listing.new(file: SourceFile, is_on: [Bool]) -> Listing {
 
   gaps = folding.find_gaps(file.counts, is_on, lines.size)
   rows = folding.fold(gaps, opened)
-  Listing {
-    lines: Frozen.of(lines),
-    branches: Frozen.of(branches),
-    gaps: Frozen.of(gaps),
-    rows: Frozen.of(rows),
-    opened,
-  }
+  Listing { lines: Frozen.of(lines), gaps: Frozen.of(gaps), rows: Frozen.of(rows), opened }
 }
 
 // Call this when a suite has been switched.

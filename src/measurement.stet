@@ -2,12 +2,8 @@
 
 pub type LineNumber = Int where it >= 1
 
-// One way out of a condition. `label` tells it from the others on its line.
-pub data Branch { line: LineNumber, label: Label }
-
-pub type Label =
-  | numbers(Text)  // The block and the branch, as the report gives them.
-  | rank(Size)     // Its place on its line, where the reports disagree on the numbers.
+// One way out of a condition. `numbers` is its block and its branch, as the report gives them.
+pub data Branch { line: LineNumber, numbers: Text }
 
 // How often each branch that a report lists was taken.
 pub type Listed = Map<Branch, u64>

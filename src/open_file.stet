@@ -133,7 +133,7 @@ fn OpenFile.function_rows(self, coverage: Coverage) -> List<Entry> {
   claim lists_parts(result, @outline.value, coverage.is_on)
 
   var rows = List.filled_by(@outline.parts.size, part => @entry_for(coverage, part))
-  if rows[0].summary.tally == tally.Tally {} { _ = rows.remove(0) }
+  if @outline.parts[0].counts.is_empty() { _ = rows.remove(0) }
   rows
 }
 

@@ -2,7 +2,7 @@
 // the reports.
 import ./branches
 import ./branches_spec
-import ./counts { Counts, side_by_side }
+import ./counts { Counts, Runs }
 import ./location { Location }
 import ./measurement { Function, LineNumber, Measurement, Mismatch }
 
@@ -109,3 +109,25 @@ pub fn unreported(take location: Location, take text: Text, suite_count: Size) -
 }
 
 fn is_blank(line: Str) -> Bool { line.bytes.all(byte => byte is ' ' | '\t') }
+
+// Turns a map for each suite into one map that has every suite's count.
+fn side_by_side(by_suite: [Map<LineNumber, u64>]) -> Map<LineNumber, Runs> {
+  claim every line: LineNumber {
+    result.has(line) == any counts in by_suite { counts.has(line) }
+  }
+
+  claim every line, runs in result {
+    identical(runs, by_suite.map(counts => counts.get(line) else 0))
+  }
+
+  var merged = Map<LineNumber, Runs>()
+  for listed in by_suite {
+    for line, _ in listed {
+      if not merged.has(line) {
+        merged[line] = by_suite.map(counts => counts.get(line) else 0)
+      }
+    }
+  }
+
+  merged
+}

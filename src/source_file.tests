@@ -16,7 +16,7 @@ test "a line that several suites list is kept once, with each suite's count" {
 test "a stale report adds nothing, even for the lines that the file still has" {
   old_report = Measurement {
     lines: Map.of_pairs([(1, 9), (2, 9), (4, 9)]),
-    branches: Map.of_pairs([(Branch { line: 1, label: :numbers("0,0") }, 9)]),
+    branches: Map.of_pairs([(Branch { line: 1, numbers: "0,0" }, 9)]),
     functions: [Function { name: "gone", first_line: 1 }],
   }
 
@@ -27,7 +27,7 @@ test "a stale report adds nothing, even for the lines that the file still has" {
 
 test "a branch or a function past the end makes a report stale too" {
   report = each(
-    Measurement { branches: Map.of_pairs([(Branch { line: 4, label: :numbers("0,0") }, 0)]) },
+    Measurement { branches: Map.of_pairs([(Branch { line: 4, numbers: "0,0" }, 0)]) },
     Measurement { functions: [Function { name: "f", first_line: 4 }] },
     Measurement { functions: [Function { name: "f", first_line: 1, last_line: 4 }] },
   )

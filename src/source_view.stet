@@ -27,7 +27,7 @@ pub fn draw(edit frame: Frame, coverage: Coverage, open: OpenFile) {
   for at in first..min(first + height, listing.rows.size) {
     row = listing.rows[at]
     screen_row = at - first + 1
-    cells = margin(coverage, file, listing, row)
+    cells = margin(coverage, file, row)
     margin_width = cells.sum(cell => tui.display_width(cell.text))
 
     // The code goes first, so that the margin covers whatever has been scrolled to the left.
@@ -65,7 +65,7 @@ fn status_of(coverage: Coverage, file: SourceFile, at: Size) -> tally.Status? {
   tally.status(try file.counts.lines.get(at + 1), coverage.is_on)
 }
 
-fn margin(coverage: Coverage, file: SourceFile, listing: Listing, row: Row) -> List<Run> {
+fn margin(coverage: Coverage, file: SourceFile, row: Row) -> List<Run> {
   number = if row.is_fold() { "⋮" } else { "{row.start + 1}" }
   var cells: List<Run> = [
     Run { text: number.pad_start("{file.length}".size + 1), style: look.muted },
@@ -86,7 +86,7 @@ fn margin(coverage: Coverage, file: SourceFile, listing: Listing, row: Row) -> L
     branches = if row.is_fold() {
       Run { text: "" }
     } else {
-      branch_count(coverage, listing, row.start)
+      branch_count(coverage, file, row.start)
     }
 
     cells.push(Run { text: (" " + branches.text).pad_start(branches_width), style: branches.style })
@@ -117,9 +117,9 @@ fn compact(count: i128) -> Text {
   "many"
 }
 
-fn branch_count(coverage: Coverage, listing: Listing, at: Size) -> Run {
-  branches = listing.branches.get(at) else return Run { text: "" }
-  taken = branches.count(runs => tally.status(runs, coverage.is_on) is :covered)
+fn branch_count(coverage: Coverage, file: SourceFile, at: Size) -> Run {
+  branches = file.counts.branches.get(at + 1) else return Run { text: "" }
+  taken = tally.count_taken(branches, coverage.is_on)
   Run {
     text: "{taken}/{branches.size}",
     style: if taken < branches.size { look.warning } else { look.muted },
@@ -155,14 +155,14 @@ fn suite_marks(reached: [Int], is_on: [Bool]) -> List<Run> {
 }
 
 // Says what each suite does for the cursor's row.
-pub fn notes(coverage: Coverage, file: SourceFile, listing: Listing, row: Row) -> Notes {
+pub fn notes(coverage: Coverage, file: SourceFile, row: Row) -> Notes {
   reached = lines_reached(coverage, file, row)
   about_each = List.filled_by(coverage.suites.size, suite => {
     if row.is_fold() {
       return Run { text: "reaches {reached[suite]} of these lines" }
     }
 
-    line_note(file, listing, row.start, suite)
+    line_note(file, row.start, suite)
   })
 
   subject = if row.is_fold() {
@@ -174,7 +174,7 @@ pub fn notes(coverage: Coverage, file: SourceFile, listing: Listing, row: Row) -
   Notes { subject, about_each }
 }
 
-fn line_note(file: SourceFile, listing: Listing, at: Size, suite: Size) -> Run {
+fn line_note(file: SourceFile, at: Size, suite: Size) -> Run {
   var parts = List<Text>()
   if file.counts.lines.get(at + 1) is some(runs) {
     parts.push(match runs[suite] {
@@ -184,7 +184,7 @@ fn line_note(file: SourceFile, listing: Listing, at: Size, suite: Size) -> Run {
     })
   }
 
-  if listing.branches.get(at) is some(branches) {
+  if file.counts.branches.get(at + 1) is some(branches) {
     parts.push(
       "took {branches.count(runs => runs[suite] > 0)} of {branches.size.with_noun("branch", "branches")}"
     )

@@ -72,18 +72,33 @@ fn is_alone(runs: [u64], is_on: [Bool], suite: Size) -> Bool {
 }
 
 pub fn count(counts: Counts, is_on: [Bool]) -> Tally {
-  claim result.lines == counts.lines.size and result.branches == counts.branches.size
+  claim result.lines == counts.lines.size
   claim result.covered == counts.lines.count((_, runs) => is_reached(runs, is_on))
-  claim result.taken == counts.branches.count((_, runs) => is_reached(runs, is_on))
   claim result.revealed == counts.lines.count((_, runs) => is_revealed(runs, is_on))
+  claim result.branches == counts.branches.values().sum(here => here.size)
+  claim result.taken
+    == counts.branches.values().sum(here => here.count(runs => is_reached(runs, is_on)))
+
+  var branches = 0, taken = 0
+  for _, here in counts.branches {
+    branches += here.size
+    taken += count_taken(here, is_on)
+  }
 
   Tally {
     lines: counts.lines.size,
     covered: counts.lines.count((_, runs) => status(runs, is_on) is :covered),
     revealed: counts.lines.count((_, runs) => status(runs, is_on) is :revealed),
-    branches: counts.branches.size,
-    taken: counts.branches.count((_, runs) => status(runs, is_on) is :covered),
+    branches,
+    taken,
   }
+}
+
+// Returns how many of a line's branches a suite that's on took.
+pub fn count_taken(branches: [Runs], is_on: [Bool]) -> Size {
+  claim result == branches.count(runs => is_reached(runs, is_on))
+
+  branches.count(runs => status(runs, is_on) is :covered)
 }
 
 pub fn summarize(counts: Counts, is_on: [Bool]) -> Summary {

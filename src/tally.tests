@@ -1,11 +1,6 @@
-import ./measurement { Branch }
-
 const sample = Counts {
   lines: Map.of_pairs([(1, [3, 4]), (2, [3, 0]), (3, [0, 4]), (4, [0, 4]), (5, [0, 0])]),
-  branches: Map.of_pairs([
-    (Branch { line: 1, label: :numbers("0,0") }, [3, 0]),
-    (Branch { line: 1, label: :numbers("0,1") }, [0, 4]),
-  ]),
+  branches: Map.of_pairs([(1, [[3, 0], [0, 4]])]),
 }
 
 test "a line that both suites reach is covered once" {

@@ -108,7 +108,7 @@ fn suite_notes(app: App) -> suites_view.Notes {
   selected = app.contents.current()
   var notes = suites_view.notes_on_entry(app.coverage, app.file?.choices?.current() else selected)
   if app.file is some(file) and file.choices is none and file.listing.current() is some(row) {
-    notes = source_view.notes(app.coverage, app.coverage.files[file.at], file.listing, row)
+    notes = source_view.notes(app.coverage, app.coverage.files[file.at], row)
   }
 
   if selected.target is :file(at) { notes.mark_stale(app.coverage.files[at]) }
