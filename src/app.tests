@@ -129,8 +129,8 @@ fn expect_file_as_modeled(file: OpenFile, facts: [Fact], is_on: [Bool]) {
   for line in 1..=file_length {
     here = totals(facts.filter(fact => fact.line == line), is_on)
     is_gap = here.covered < here.lines or here.taken < here.branches
-    expect file.listing.gaps[line - 1] == is_gap
-    expect not is_gap or file.listing.rows.any(row => row.start == line - 1 and row.end == line)
+    expect file.listing.gaps.at(line) == is_gap
+    expect not is_gap or file.listing.rows.any(row => row.first == line and row.last == line)
   }
 
   choices = file.choices else return
@@ -273,10 +273,10 @@ fn suite_note_for(suite: Int, app: App, facts: [Fact], is_on: [Bool]) -> (Text, 
   }
 
   row = file.listing.current() else panic("every file has lines")
-  here = facts.filter(fact => row.start < fact.line <= row.end)
-  if row.end == row.start + 1 { return ("line {row.end}", line_note_for(suite, here)) }
+  here = facts.filter(fact => row.first <= fact.line <= row.last)
+  if row.last == row.first { return ("line {row.last}", line_note_for(suite, here)) }
   reached = distinct(here, fact => fact.suite == suite and fact.branch is none and fact.runs > 0)
-  ("lines {row.start + 1} to {row.end}", "reaches {reached} of these lines")
+  ("lines {row.first} to {row.last}", "reaches {reached} of these lines")
 }
 
 fn expect_suites_on_screen(screen: [Text], app: App, facts: [Fact], is_on: [Bool]) {

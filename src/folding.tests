@@ -1,8 +1,12 @@
 // Takes a ! for each gap, and returns the rows with each fold as its length in brackets.
 fn folded(picture: Str, opened: [Row] = []) -> Text {
-  rows = fold(picture.bytes.map(mark => mark == '!'), opened)
+  rows = fold(ByLine.of(picture.bytes.map(mark => mark == '!')), opened)
   rows
-    .map(row => if row.is_fold() { "[{row.end - row.start}]" } else { picture[row.start..row.end] })
+    .map(row => if row.is_fold() {
+      "[{row.line_count()}]"
+    } else {
+      picture[row.first - 1..row.last]
+    })
     .join("")
 }
 
@@ -17,7 +21,7 @@ test "short stretches don't fold" {
 }
 
 test "a fold that was opened stays open" {
-  expect folded("........!.......", [Row { start: 0, end: 6 }]) == "........!..[5]"
+  expect folded("........!.......", [Row { first: 1, last: 6 }]) == "........!..[5]"
 }
 
 test "an untaken branch is a gap, even on a line that ran or isn't listed" {
@@ -26,6 +30,6 @@ test "an untaken branch is a gap, even on a line that ran or isn't listed" {
     branches: Map.of_pairs([(3, [[0, 1]]), (4, [[0, 0]])]),
   }
 
-  expect find_gaps(counts, [true, true], 5) == [false, false, false, true, false]
-  expect find_gaps(counts, [true, false], 5) == [false, true, true, true, false]
+  expect find_gaps(counts, [true, true], 5).in_order == [false, false, false, true, false]
+  expect find_gaps(counts, [true, false], 5).in_order == [false, true, true, true, false]
 }

@@ -1,32 +1,40 @@
 // Guesses where a function ends, for a report that says only where it starts. It goes by layout, so
-// that it needn't know the language. Lines here count from 0.
+// that it needn't know the language.
+import ./by_line { ByLine }
+import ./measurement { LineNumber }
 
 // Each of the three searches keeps its answers, by the line that it began at. One that comes to
 // such a line, in the state that the search from there began in, would go the same way, so it takes
 // that answer. Guess a file's last function first, and a run of them isn't read again for each.
 pub type Guesser {
-  lines: [Text],
-  starts: Set<Int>,  // Each function's first line.
-  callback_ends: Map<Int, Size> = Map(),
-  brace_ends: Map<Int, Size?> = Map(),
-  indented_ends: Map<Int, Size> = Map(),
+  lines: read ByLine<Text>,
+  starts: Set<LineNumber>,  // Each function's first line.
+  callback_ends: Map<LineNumber, LineNumber> = Map(),
+  brace_ends: Map<LineNumber, LineNumber?> = Map(),
+  indented_ends: Map<LineNumber, LineNumber> = Map(),
 }
 
-pub fn Guesser.new(lines: [Text], take starts: Set<Int>) -> Guesser { Guesser { lines, starts } }
+pub fn Guesser.new(lines: ByLine<Text>, take starts: Set<LineNumber>) -> Guesser {
+  Guesser { lines, starts }
+}
 
-// Returns the line after the function's last.
-pub fn Guesser.guess(edit self, start: Size, is_counted: fn(Size) -> Bool) -> Size {
-  if is_condition_with_call(@lines[start].trim()) {
+// Returns the function's last line.
+pub fn Guesser.guess(
+  edit self,
+  start: LineNumber,
+  is_counted: fn(LineNumber) -> Bool,
+) -> LineNumber {
+  if is_condition_with_call(@lines.at(start).trim()) {
     // This is a callback, and the block after the condition isn't part of it.
-    if not opens_callback_block(@lines[start]) { return start + 1 }
-    @callback_ends[start] = @after_callback_block(start)
+    if not opens_callback_block(@lines.at(start)) { return start }
+    @callback_ends[start] = @end_of_callback_block(start)
     return @callback_ends[start]
   }
 
-  @brace_ends[start] = @after_closing_brace(start)
+  @brace_ends[start] = @closing_brace(start)
   if @brace_ends[start] is some(end) { return end }
 
-  @indented_ends[start] = @after_indented_lines(start, is_counted)
+  @indented_ends[start] = @last_indented_line(start, is_counted)
   @indented_ends[start]
 }
 
@@ -34,14 +42,19 @@ fn opens_callback_block(text: Str) -> Bool {
   braces_opened(text) > 0 and text.count("(") > text.count(")")
 }
 
-fn Guesser.after_callback_block(self, start: Size) -> Size {
-  depth = indentation(@lines[start])
-  for at in start + 1..@lines.size {
-    if indentation(@lines[at]) <= depth and @lines[at].trim().starts_with("}") { return at + 1 }
-    if indentation(@lines[at]) == depth and @callback_ends.get(at) is some(end) { return end }
+fn Guesser.end_of_callback_block(self, start: LineNumber) -> LineNumber {
+  depth = indentation(@lines.at(start))
+  for line in start + 1..=@lines.length() {
+    if indentation(@lines.at(line)) <= depth and @lines.at(line).trim().starts_with("}") {
+      return line
+    }
+
+    if indentation(@lines.at(line)) == depth and @callback_ends.get(line) is some(end) {
+      return end
+    }
   }
 
-  @lines.size
+  @lines.length()
 }
 
 // Whether a line is like `} else if (f(`. A method such as `for(key) {` has no call in it.
@@ -56,52 +69,58 @@ fn is_condition_with_call(text: Str) -> Bool {
   )
 }
 
-// Returns the line after the } that closes the function, if there's one lined up with its start.
+// Returns the line of the } that closes the function, if there's one lined up with its start.
 // Only the braces on lines that aren't indented are counted, since others may be in a literal.
-fn Guesser.after_closing_brace(self, start: Size) -> Size? {
-  depth = indentation(@lines[start])
-  var open = braces_opened(@lines[start])
-  for at in start + 1..@lines.size {
-    text = @lines[at].trim()
-    if indentation(@lines[at]) > depth { continue }
-    is_level = indentation(@lines[at]) == depth
+fn Guesser.closing_brace(self, start: LineNumber) -> LineNumber? {
+  depth = indentation(@lines.at(start))
+  var open = braces_opened(@lines.at(start))
+  for line in start + 1..=@lines.length() {
+    text = @lines.at(line).trim()
+    if indentation(@lines.at(line)) > depth { continue }
+    is_level = indentation(@lines.at(line)) == depth
     if not text.is_empty() and not text.starts_with("//") {
       if open <= 0 and not (is_level and is_in_signature(text)) { return none }
-      if @starts.has(at) and braces_opened(text) > 0 { return none }
+      if @starts.has(line) and braces_opened(text) > 0 { return none }
 
       open += braces_opened(text)
       if open <= 0 and text.starts_with("}") {
-        return if is_level { at + 1 } else { none }
+        return if is_level { line } else { none }
       }
     }
 
-    if is_level and open == braces_opened(text) and @brace_ends.get(at) is some(end) { return end }
+    if is_level and open == braces_opened(text) and @brace_ends.get(line) is some(end) {
+      return end
+    }
   }
 
   none
 }
 
-// Returns the line after the last that's indented below the function's start, up to the next code.
-fn Guesser.after_indented_lines(self, start: Size, is_counted: fn(Size) -> Bool) -> Size {
-  depth = indentation(@lines[start])
-  var end = start + 1
-  for at in start + 1..@lines.size {
-    text = @lines[at].trim()
-    is_level = indentation(@lines[at]) == depth
+// Returns the last line that's indented below the function's start, up to the next code.
+fn Guesser.last_indented_line(
+  self,
+  start: LineNumber,
+  is_counted: fn(LineNumber) -> Bool,
+) -> LineNumber {
+  depth = indentation(@lines.at(start))
+  var end = start
+  for line in start + 1..=@lines.length() {
+    text = @lines.at(line).trim()
+    is_level = indentation(@lines.at(line)) == depth
     if text.is_empty() {
       // A blank line is only part of the function if more follows.
-    } else if indentation(@lines[at]) > depth
+    } else if indentation(@lines.at(line)) > depth
         or is_label(text)
         or (is_level and is_in_signature(text)) {
-      end = at + 1
+      end = line
     } else if text.starts_with("}") or text == "end" {
-      return if is_level { at + 1 } else { end }
-    } else if @starts.has(at) or is_counted(at) {
+      return if is_level { line } else { end }
+    } else if @starts.has(line) or is_counted(line) {
       break
     }
 
-    if is_level and @indented_ends.get(at) is some(later) {
-      return if later > at + 1 { later } else { end }
+    if is_level and @indented_ends.get(line) is some(later) {
+      return if later > line { later } else { end }
     }
   }
 

@@ -1,5 +1,6 @@
-// Divides a file's lines among its functions. Lines here count from 0, apart from a report's.
+// Divides a file's lines among its functions.
 import unicode
+import ./by_line { ByLine }
 import ./counts { Counts }
 import ./function_end { Guesser }
 import ./measurement { Function, LineNumber }
@@ -8,20 +9,20 @@ import ./source_file { SourceFile }
 pub data Part { name: Text, counts: Counts = Counts {} }
 
 // `owners` has the position in `parts` for each line. Part 0 is what's outside any function.
-pub data Outline { parts: List<Part>, owners: List<Size> }
+pub data Outline { parts: List<Part>, owners: ByLine<Size> }
 
 // Whether each counted line and branch is in its owner's part and no other, with the same runs.
 pub spec fn Outline.divides(self, counts: Counts) -> Bool {
   (every line, _ in counts.lines { @has_owner(line) })
     and (every line, _ in counts.branches { @has_owner(line) })
     and every at, part in @parts {
-      has_own(part.counts.lines, counts.lines, line => @owners.get(line - 1) == at)
-        and has_own(part.counts.branches, counts.branches, line => @owners.get(line - 1) == at)
+      has_own(part.counts.lines, counts.lines, line => @owners.on(line) == at)
+        and has_own(part.counts.branches, counts.branches, line => @owners.on(line) == at)
     }
 }
 
 spec fn Outline.has_owner(self, line: Int) -> Bool {
-  @owners.get(line - 1) is some(owner) and owner < @parts.size
+  @owners.on(line) is some(owner) and owner < @parts.size
 }
 
 spec fn has_own<V: Equal + Copy>(
@@ -35,14 +36,14 @@ spec fn has_own<V: Equal + Copy>(
 }
 
 // A line belongs to the innermost function around it.
-pub fn outline(file: SourceFile, lines: [Text]) -> Outline {
+pub fn outline(file: SourceFile, lines: ByLine<Text>) -> Outline {
   claim result.divides(file.counts)
 
   // The parts add up to the file.
   claim result.parts.sum(part => part.counts.lines.size) == file.counts.lines.size
 
   functions = one_for_each_start(file.functions)
-  owners = innermost(spans_of(functions, lines, file.counts), lines.size)
+  owners = innermost(spans_of(functions, lines, file.counts), lines.length())
   var parts: List<Part> = [Part { name: "(outside any function)" }]
   for name in names_of(functions, lines) {
     invariant every part in parts {
@@ -62,13 +63,13 @@ pub fn outline(file: SourceFile, lines: [Text]) -> Outline {
         and has_own(
           part.counts.lines,
           file.counts.lines,
-          done => not _rest.has(done) and owners.get(done - 1) == at,
+          done => not _rest.has(done) and owners.on(done) == at,
         )
     }
 
     invariant parts.sum(part => part.counts.lines.size) + _rest.size() == file.counts.lines.size
 
-    parts[owners[line - 1]].counts.lines[line] = runs
+    parts[owners.at(line)].counts.lines[line] = runs
   }
 
   for line, here in file.counts.branches {
@@ -77,33 +78,32 @@ pub fn outline(file: SourceFile, lines: [Text]) -> Outline {
     }
 
     invariant every at, part in parts {
-      has_own(part.counts.lines, file.counts.lines, line => owners.get(line - 1) == at)
+      has_own(part.counts.lines, file.counts.lines, line => owners.on(line) == at)
         and has_own(
           part.counts.branches,
           file.counts.branches,
-          done => not _rest.has(done) and owners.get(done - 1) == at,
+          done => not _rest.has(done) and owners.on(done) == at,
         )
     }
 
     // Adding a branch moves no line. Without this, the proof takes a long search.
     invariant parts.sum(part => part.counts.lines.size) == file.counts.lines.size
 
-    parts[owners[line - 1]].counts.branches[line] = here
+    parts[owners.at(line)].counts.branches[line] = here
   }
 
   Outline { parts, owners }
 }
 
-// A function's lines, from `start` up to but not including `end`.
-data Span { start: Size, end: Size }
+data Span { first: LineNumber, last: LineNumber }
 
-fn spans_of(functions: [Function], lines: [Text], counts: Counts) -> List<Span> {
-  var guesser = Guesser.new(lines, Set.of(functions.map(function => function.first_line - 1)))
+fn spans_of(functions: [Function], lines: ByLine<Text>, counts: Counts) -> List<Span> {
+  var guesser = Guesser.new(lines, Set.of(functions.map(function => function.first_line)))
   var spans = List<Span>()
   for function in reverse functions {
-    start = function.first_line - 1
-    end = function.last_line else guesser.guess(start, at => counts.lines.has(at + 1))
-    spans.push(Span { start, end })
+    first = function.first_line
+    last = function.last_line else guesser.guess(first, line => counts.lines.has(line))
+    spans.push(Span { first, last })
   }
 
   spans.reversed()
@@ -111,19 +111,19 @@ fn spans_of(functions: [Function], lines: [Text], counts: Counts) -> List<Span> 
 
 // Returns, for each line, the last span to start of those around it, counting from 1, or else 0.
 // The spans are in order, and no two start together.
-fn innermost(spans: [Span], length: Size) -> List<Size> {
+fn innermost(spans: [Span], length: Size) -> ByLine<Size> {
   var owners = List<Size>(), open = List<Size>(), started = 0
-  for at in 0..length {
-    if spans.get(started)?.start == at {
+  for line in 1..=length {
+    if spans.get(started)?.first == line {
       started += 1
       open.push(started)
     }
 
-    while open.last() is some(last) and spans[last - 1].end <= at { _ = open.pop() }
+    while open.last() is some(inner) and spans[inner - 1].last < line { _ = open.pop() }
     owners.push(open.last() else 0)
   }
 
-  owners
+  ByLine.of(owners)
 }
 
 // Each suite lists the same functions, and a generic one is listed for each of its instances. Of
@@ -136,10 +136,10 @@ fn one_for_each_start(functions: [Function]) -> List<Function> {
 
 // A function with no name of its own, such as the body of an `async fn`, most likely belongs to the
 // nearest one above that has. The functions are in order.
-fn names_of(functions: [Function], lines: [Text]) -> List<Text> {
+fn names_of(functions: [Function], lines: ByLine<Text>) -> List<Text> {
   var names = List<Text>(), above = ""
   for function in functions {
-    name = readable_name(function.name, lines[function.first_line - 1])
+    name = readable_name(function.name, lines.at(function.first_line))
     if says_nothing(name) {
       names.push("{above}(line {function.first_line})")
     } else {

@@ -11,7 +11,7 @@ fn outline_of(lines: [Text], functions: [Function]) -> Outline {
 
   outline(
     source_file.merge(location_of("a"), lines.map(line => line + "\n").join(""), [report]),
-    lines,
+    ByLine.of(copy lines),
   )
 }
 
@@ -25,7 +25,7 @@ test "a line belongs to the innermost function, and a repeated function is liste
     Function { name: "outer", first_line: 2 },
     Function { name: "outer", first_line: 2, last_line: 6 },
   ])
-  expect found.owners == [0, 1, 2, 2, 1, 1, 0]
+  expect found.owners.in_order == [0, 1, 2, 2, 1, 1, 0]
   expect found.parts.map(part => (part.name, part.counts.lines.keys()))
     == [("(outside any function)", [1, 7]), ("outer", [2, 5, 6]), ("inner", [3, 4])]
 }
@@ -43,7 +43,8 @@ test "a function with no stated end is followed by its indentation" {
     "}",
     "run();",
   ]
-  expect outline_of(javascript, starting_at([1, 4, 7])).owners == [1, 1, 1, 2, 2, 2, 3, 1, 1, 0]
+  expect outline_of(javascript, starting_at([1, 4, 7])).owners.in_order
+    == [1, 1, 1, 2, 2, 2, 3, 1, 1, 0]
   c: List<Text> = [
     "int f(void)",
     `{`,
@@ -54,9 +55,9 @@ test "a function with no stated end is followed by its indentation" {
     `int g() { return 1; }`,
     "int x = 1;",
   ]
-  expect outline_of(c, starting_at([1, 7])).owners == [1, 1, 1, 1, 1, 1, 2, 0]
+  expect outline_of(c, starting_at([1, 7])).owners.in_order == [1, 1, 1, 1, 1, 1, 2, 0]
   python: List<Text> = ["def f(", "  a,", "):", "  pass", "", "  pass", "try:", "  f()"]
-  expect outline_of(python, starting_at([1])).owners == [1, 1, 1, 1, 1, 1, 0, 0]
+  expect outline_of(python, starting_at([1])).owners.in_order == [1, 1, 1, 1, 1, 1, 0, 0]
 }
 
 // Returns the owners in a file whose one function starts on its first line, and has no stated end.
@@ -66,7 +67,10 @@ fn guessed_owners(lines: [Text], counted: [Int]) -> List<Size> {
     functions: starting_at([1]),
   }
 
-  outline(source_file.merge(location_of("a"), "x\n".repeat(lines.size), [report]), lines).owners
+  outline(
+    source_file.merge(location_of("a"), "x\n".repeat(lines.size), [report]),
+    ByLine.of(copy lines),
+  ).owners.in_order
 }
 
 test "a guessed end doesn't depend on the lines around it being executable" {
@@ -110,7 +114,7 @@ test "a line's function is the last to start of those around it" (ends: List<(Li
   found = outline_of(List.filled(9, "x"), functions)
   for line in 1..=9 {
     starts = ends.filter(((a, b)) => min(a, b) <= line <= max(a, b)).map(((a, b)) => min(a, b))
-    expect found.parts[found.owners[line - 1]].name
+    expect found.parts[found.owners.at(line)].name
       == if starts.max() is some(start) { "from {start}" } else { "(outside any function)" }
   }
 }
@@ -194,23 +198,23 @@ const cart_js: List<Text> = [
 ]
 
 test "a callback in a condition doesn't take the block after it" {
-  expect outline_of(cart_js, starting_at([1, 3, 6, 12])).owners[..11]
+  expect outline_of(cart_js, starting_at([1, 3, 6, 12])).owners.in_order[..11]
     == [1, 1, 2, 1, 1, 3, 1, 1, 1, 1, 0]
 }
 
 test "a callback doesn't go on past a line that's indented less" {
   lines: List<Text> = ["if (", "  xs.some(x => x)", `) {`, "  if (a &&", `    b) {`, "  }", "}"]
-  expect outline_of(lines, starting_at([2])).owners == [0, 1, 0, 0, 0, 0, 0]
+  expect outline_of(lines, starting_at([2])).owners.in_order == [0, 1, 0, 0, 0, 0, 0]
 }
 
 test "a string or a comment that isn't indented doesn't end a function" {
-  expect outline_of(cart_js, starting_at([1, 3, 6, 12])).owners[10..]
+  expect outline_of(cart_js, starting_at([1, 3, 6, 12])).owners.in_order[10..]
     == [0, 4, 4, 4, 4, 4, 4, 4, 0, 0]
 }
 
 test "a body that's indented with tabs stays in a function that's indented with spaces" {
   cpp: List<Text> = ["    int total()", `    {`, "\treturn n;", "    }", "};"]
-  expect outline_of(cpp, starting_at([1])).owners == [1, 1, 1, 1, 0]
+  expect outline_of(cpp, starting_at([1])).owners.in_order == [1, 1, 1, 1, 0]
 }
 
 // Source lines, in which ƒ marks where a function starts and ¶ where one ends. A line that begins
@@ -267,7 +271,7 @@ test "a guessed end is the real one, however functions and blocks are nested" (
 
   lines = marked.map(line => line.replace("ƒ", "").replace("¶", ""))
   guessed = functions.map(function => Function { ..function, last_line: none })
-  expect outline_of(lines, guessed).owners == outline_of(lines, functions).owners
+  expect outline_of(lines, guessed).owners.in_order == outline_of(lines, functions).owners.in_order
 }
 
 table Fragment | source: Str {
@@ -288,12 +292,13 @@ table Fragment | source: Str {
 data DrawnLine { is_indented: Bool, fragment: Fragment, is_start: Bool, is_counted: Bool }
 
 test "the answers that a guesser keeps never change a guess" (drawn: List<DrawnLine>) {
-  lines = drawn.map(line => " ".repeat(Int(line.is_indented)) + line.fragment.source)
-  starts = List.filled_by(drawn.size, at => Int(at)).filter(at => drawn[at].is_start)
+  lines = ByLine.of(drawn.map(line => " ".repeat(Int(line.is_indented)) + line.fragment.source))
+  marked = ByLine.of(drawn)
+  starts = marked.lines_where(line => line.is_start)
   var guesser = Guesser.new(lines, Set.of(starts))
   for start in reverse starts {
     var fresh = Guesser.new(lines, Set.of(starts))
-    expect guesser.guess(start, at => drawn[at].is_counted)
-      == fresh.guess(start, at => drawn[at].is_counted)
+    expect guesser.guess(start, line => marked.at(line).is_counted)
+      == fresh.guess(start, line => marked.at(line).is_counted)
   }
 }

@@ -19,13 +19,13 @@ fn file_like(picture: Str) -> SourceFile {
 
 test "jumps go to the start of each run of gaps, and around the ends" {
   file = file_like("1! !1!!1")
-  var listing = Listing.new(file, [true, true]), visited = List<Size>()
+  var listing = Listing.new(file, [true, true]), visited = List<LineNumber>()
   for direction in [Direction.forward, :forward, :forward, :backward, :backward] {
     listing.jump(file, direction)
     visited.push(listing.cursor)
   }
 
-  expect visited == [1, 5, 1, 5, 1]
+  expect visited == [2, 6, 2, 6, 2]
 }
 
 test "a jump finds a gap on the first line" {
@@ -33,7 +33,7 @@ test "a jump finds a gap on the first line" {
   var listing = Listing.new(file, [true, true])
   listing.move(:last)
   listing.jump(file, each(Direction.all))
-  expect listing.cursor == 0
+  expect listing.cursor == 1
 }
 
 test "switching a suite off unfolds its lines, and the cursor stays on its line" {
@@ -42,8 +42,8 @@ test "switching a suite off unfolds its lines, and the cursor stays on its line"
   listing.move(:last)
   expect listing.rows.size == 4
   listing.recount(file, [true, false])
-  expect listing.rows.has(Row { start: 8, end: 9 })
-    and listing.current() == Row { start: 17, end: 18 }
+  expect listing.rows.has(Row { first: 9, last: 9 })
+    and listing.current() == Row { first: 18, last: 18 }
 }
 
 test "one fold opens, or all of them, and then they close again" {

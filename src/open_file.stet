@@ -77,7 +77,7 @@ fn OpenFile.has_functions(self) -> Bool { @outline.parts.size > 1 }
 // Returns the name of the function that the cursor is in, unless it's on a fold.
 pub fn OpenFile.current_function(self) -> Text? {
   row = try @listing.current()
-  part = @outline.owners[row.start]
+  part = @outline.owners.at(row.first)
   if part == 0 or row.is_fold() { none } else { @outline.parts[part].name }
 }
 
@@ -95,7 +95,7 @@ pub fn OpenFile.open(edit self) {
 // to go back to in this file.
 pub fn OpenFile.back(edit self, coverage: Coverage) -> Bool {
   if @choices is not none or not @has_functions() { return false }
-  @list_functions(coverage, selecting: @entry_for(coverage, @outline.owners[@listing.cursor]))
+  @list_functions(coverage, selecting: @entry_for(coverage, @outline.owners.at(@listing.cursor)))
   true
 }
 
@@ -147,10 +147,5 @@ fn OpenFile.show_choice(edit self) {
 }
 
 fn OpenFile.show_part(edit self, part: Size) {
-  var lines = List<Size>()
-  for at, owner in @outline.owners {
-    if owner == part { lines.push(at) }
-  }
-
-  @listing.show(lines)
+  @listing.show(@outline.owners.lines_where(owner => owner == part))
 }

@@ -5,6 +5,7 @@ import ./coverage { Coverage }
 import ./folding { Row }
 import ./listing { Listing }
 import ./look
+import ./measurement { LineNumber }
 import ./open_file { OpenFile }
 import ./source_file { SourceFile }
 import ./suites_view { Notes, numbered_suites }
@@ -41,40 +42,40 @@ pub fn draw(edit frame: Frame, coverage: Coverage, open: OpenFile) {
 }
 
 fn title(open: OpenFile) -> Text {
-  if open.listing.lines.is_empty() { return "Source" }
-  var place = "Source · line {open.listing.cursor + 1} of {open.listing.lines.size}"
+  if open.listing.lines.length() == 0 { return "Source" }
+  var place = "Source · line {open.listing.cursor} of {open.listing.lines.length()}"
   if open.listing.first_column > 0 { place.add(", from column {open.listing.first_column + 1}") }
   if open.current_function() is some(name) { "{place} · {name}" } else { place }
 }
 
 fn code_for(coverage: Coverage, file: SourceFile, listing: Listing, row: Row) -> Run {
   if row.is_fold() {
-    return Run { text: "⋯ {row.end - row.start} lines folded, nothing untested", style: look.muted }
+    return Run { text: "⋯ {row.line_count()} lines folded, nothing untested", style: look.muted }
   }
 
-  style = match status_of(coverage, file, row.start) {
+  style = match status_of(coverage, file, row.first) {
     some(:never_run) => look.untested
     some(:revealed) => look.revealed
     else => look.plain
   }
 
-  Run { text: listing.lines[row.start], style }
+  Run { text: listing.lines.at(row.first), style }
 }
 
-fn status_of(coverage: Coverage, file: SourceFile, at: Size) -> tally.Status? {
-  tally.status(try file.counts.lines.get(at + 1), coverage.is_on)
+fn status_of(coverage: Coverage, file: SourceFile, line: LineNumber) -> tally.Status? {
+  tally.status(try file.counts.lines.get(line), coverage.is_on)
 }
 
 fn margin(coverage: Coverage, file: SourceFile, row: Row) -> List<Run> {
-  number = if row.is_fold() { "⋮" } else { "{row.start + 1}" }
+  number = if row.is_fold() { "⋮" } else { "{row.first}" }
   var cells: List<Run> = [
     Run { text: number.pad_start("{file.length}".size + 1), style: look.muted },
   ]
-  count = if row.is_fold() { Run { text: "" } } else { run_count(coverage, file, row.start) }
+  count = if row.is_fold() { Run { text: "" } } else { run_count(coverage, file, row.first) }
   cells.push(Run { text: count.text.pad_start(runs_width) + " ", style: count.style })
 
   marks = suite_marks(lines_reached(coverage, file, row), coverage.is_on)
-  if row.is_fold() or file.counts.lines.has(row.start + 1) {
+  if row.is_fold() or file.counts.lines.has(row.first) {
     cells.push(Run { text: "[", style: look.muted })
     cells.append(marks)
     cells.push(Run { text: "]", style: look.muted })
@@ -86,7 +87,7 @@ fn margin(coverage: Coverage, file: SourceFile, row: Row) -> List<Run> {
     branches = if row.is_fold() {
       Run { text: "" }
     } else {
-      branch_count(coverage, file, row.start)
+      branch_count(coverage, file, row.first)
     }
 
     cells.push(Run { text: (" " + branches.text).pad_start(branches_width), style: branches.style })
@@ -96,8 +97,8 @@ fn margin(coverage: Coverage, file: SourceFile, row: Row) -> List<Run> {
   cells
 }
 
-fn run_count(coverage: Coverage, file: SourceFile, at: Size) -> Run {
-  runs = file.counts.lines.get(at + 1) else return Run { text: "" }
+fn run_count(coverage: Coverage, file: SourceFile, line: LineNumber) -> Run {
+  runs = file.counts.lines.get(line) else return Run { text: "" }
   match tally.status(runs, coverage.is_on) {
     :covered => Run { text: compact(tally.total_runs(runs, coverage.is_on)), style: look.covered }
     :revealed => Run { text: "✗ 0", style: look.revealed }
@@ -117,8 +118,8 @@ fn compact(count: i128) -> Text {
   "many"
 }
 
-fn branch_count(coverage: Coverage, file: SourceFile, at: Size) -> Run {
-  branches = file.counts.branches.get(at + 1) else return Run { text: "" }
+fn branch_count(coverage: Coverage, file: SourceFile, line: LineNumber) -> Run {
+  branches = file.counts.branches.get(line) else return Run { text: "" }
   taken = tally.count_taken(branches, coverage.is_on)
   Run {
     text: "{taken}/{branches.size}",
@@ -129,8 +130,8 @@ fn branch_count(coverage: Coverage, file: SourceFile, at: Size) -> Run {
 // Returns how many of the row's lines each suite ran.
 fn lines_reached(coverage: Coverage, file: SourceFile, row: Row) -> List<Int> {
   var reached = List.filled(coverage.suites.size, 0)
-  for at in row.start..row.end {
-    runs = file.counts.lines.get(at + 1) else continue
+  for line in row.first..=row.last {
+    runs = file.counts.lines.get(line) else continue
     for suite, count in runs { reached[suite] += Int(count > 0) }
   }
 
@@ -162,21 +163,17 @@ pub fn notes(coverage: Coverage, file: SourceFile, row: Row) -> Notes {
       return Run { text: "reaches {reached[suite]} of these lines" }
     }
 
-    line_note(file, row.start, suite)
+    line_note(file, row.first, suite)
   })
 
-  subject = if row.is_fold() {
-    "lines {row.start + 1} to {row.end}"
-  } else {
-    "line {row.start + 1}"
-  }
+  subject = if row.is_fold() { "lines {row.first} to {row.last}" } else { "line {row.first}" }
 
   Notes { subject, about_each }
 }
 
-fn line_note(file: SourceFile, at: Size, suite: Size) -> Run {
+fn line_note(file: SourceFile, line: LineNumber, suite: Size) -> Run {
   var parts = List<Text>()
-  if file.counts.lines.get(at + 1) is some(runs) {
+  if file.counts.lines.get(line) is some(runs) {
     parts.push(match runs[suite] {
       0 => "never ran it"
       1 => "ran it once"
@@ -184,7 +181,7 @@ fn line_note(file: SourceFile, at: Size, suite: Size) -> Run {
     })
   }
 
-  if file.counts.branches.get(at + 1) is some(branches) {
+  if file.counts.branches.get(line) is some(branches) {
     parts.push(
       "took {branches.count(runs => runs[suite] > 0)} of {branches.size.with_noun("branch", "branches")}"
     )
