@@ -8,8 +8,28 @@ import ./source_file { SourceFile }
 
 pub data Part { name: Text, counts: Counts = Counts {} }
 
-// `owners` has the position in `parts` for each line. Part 0 is what's outside any function.
+// `owners` has the position in `parts` for each line.
 pub data Outline { parts: List<Part>, owners: ByLine<Size> }
+
+// The first part has the lines that are outside any function. The functions' parts follow in order.
+pub const outside_part = 0
+
+pub fn Outline.has_functions(self) -> Bool { @parts.size > outside_part + 1 }
+
+pub fn Outline.function_name_at(self, line: LineNumber) -> Text? {
+  part = @owners.at(line)
+  if part == outside_part { none } else { @parts[part].name }
+}
+
+pub fn Outline.lines_of(self, part: Size) -> List<LineNumber> {
+  @owners.lines_where(owner => owner == part)
+}
+
+// Every function is listed, but what's outside them only is if it has something to count.
+pub fn Outline.listed_parts(self) -> List<Size> {
+  parts = List.filled_by(@parts.size, part => Size(part))
+  parts.filter(part => part != outside_part or not @parts[part].counts.is_empty())
+}
 
 // Whether each counted line and branch is in its owner's part and no other, with the same runs.
 pub spec fn Outline.divides(self, counts: Counts) -> Bool {
@@ -95,32 +115,32 @@ pub fn outline(file: SourceFile, lines: ByLine<Text>) -> Outline {
   Outline { parts, owners }
 }
 
-data Span { first: LineNumber, last: LineNumber }
+data Span { part: Size, first: LineNumber, last: LineNumber }
 
 fn spans_of(functions: [Function], lines: ByLine<Text>, counts: Counts) -> List<Span> {
   var guesser = Guesser.new(lines, Set.of(functions.map(function => function.first_line)))
   var spans = List<Span>()
-  for function in reverse functions {
+  for at, function in reverse functions {
     first = function.first_line
     last = function.last_line else guesser.guess(first, line => counts.lines.has(line))
-    spans.push(Span { first, last })
+    spans.push(Span { part: outside_part + 1 + at, first, last })
   }
 
   spans.reversed()
 }
 
-// Returns, for each line, the last span to start of those around it, counting from 1, or else 0.
-// The spans are in order, and no two start together.
+// Returns, for each line, the part of the last span to start of those around it. The spans are in
+// order, and no two start together.
 fn innermost(spans: [Span], length: Size) -> ByLine<Size> {
-  var owners = List<Size>(), open = List<Size>(), started = 0
+  var owners = List<Size>(), open = List<Span>(), next = 0
   for line in 1..=length {
-    if spans.get(started)?.first == line {
-      started += 1
-      open.push(started)
+    if spans.get(next) is some(span) and span.first == line {
+      open.push(span)
+      next += 1
     }
 
-    while open.last() is some(inner) and spans[inner - 1].last < line { _ = open.pop() }
-    owners.push(open.last() else 0)
+    while open.last() is some(inner) and inner.last < line { _ = open.pop() }
+    owners.push(open.last()?.part else outside_part)
   }
 
   ByLine.of(owners)

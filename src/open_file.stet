@@ -63,22 +63,19 @@ pub fn OpenFile.new(coverage: Coverage, at: Size) -> OpenFile {
   listing = Listing.new(coverage.files[at], coverage.is_on)
   outline = Frozen.of(functions.outline(coverage.files[at], listing.lines.value))
   var file = OpenFile { at, listing, outline }
-  if file.has_functions() {
+  if file.outline.has_functions() {
     file.list_functions(coverage, selecting: none)
   } else {
-    file.show_part(0)
+    file.show_part(functions.outside_part)
   }
 
   file
 }
 
-fn OpenFile.has_functions(self) -> Bool { @outline.parts.size > 1 }
-
 // Returns the name of the function that the cursor is in, unless it's on a fold.
 pub fn OpenFile.current_function(self) -> Text? {
   row = try @listing.current()
-  part = @outline.owners.at(row.first)
-  if part == 0 or row.is_fold() { none } else { @outline.parts[part].name }
+  if row.is_fold() { none } else { @outline.function_name_at(row.first) }
 }
 
 pub fn OpenFile.move(edit self, motion: Motion) {
@@ -94,7 +91,7 @@ pub fn OpenFile.open(edit self) {
 // Goes from the source back to the function that the cursor is in. Returns false if there's nothing
 // to go back to in this file.
 pub fn OpenFile.back(edit self, coverage: Coverage) -> Bool {
-  if @choices is not none or not @has_functions() { return false }
+  if @choices is not none or not @outline.has_functions() { return false }
   @list_functions(coverage, selecting: @entry_for(coverage, @outline.owners.at(@listing.cursor)))
   true
 }
@@ -132,9 +129,7 @@ fn OpenFile.list_functions(edit self, coverage: Coverage, selecting: Entry?) {
 fn OpenFile.function_rows(self, coverage: Coverage) -> List<Entry> {
   claim lists_parts(result, @outline.value, coverage.is_on)
 
-  var rows = List.filled_by(@outline.parts.size, part => @entry_for(coverage, part))
-  if @outline.parts[0].counts.is_empty() { _ = rows.remove(0) }
-  rows
+  @outline.listed_parts().map(part => @entry_for(coverage, part))
 }
 
 fn OpenFile.entry_for(self, coverage: Coverage, part: Size) -> Entry {
@@ -146,6 +141,4 @@ fn OpenFile.show_choice(edit self) {
   if @choices is some(choices) and choices.current().target is :function(part) { @show_part(part) }
 }
 
-fn OpenFile.show_part(edit self, part: Size) {
-  @listing.show(@outline.owners.lines_where(owner => owner == part))
-}
+fn OpenFile.show_part(edit self, part: Size) { @listing.show(@outline.lines_of(part)) }
