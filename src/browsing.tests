@@ -300,6 +300,19 @@ test "the demo shows the README's numbers" {
     == ["Project › src › checkout › payment.c", "56.3% of 16 lines covered, 7 untested"]
 }
 
+test "the README's walk leads to an untested line, and switching a suite off reveals three more" {
+  write_demo()
+  walk = "\r\r\r{down}\r{down}"
+  rows = rows_for(demo_reports, keys: walk)
+  expect rows[2].starts_with("─ Source · line 6 of 26 · pay ─")
+  expect rows[8] == "6 ✗ 0 [···] │ return -1;" and rows[10] == "8 1 [·2·] │ account->declined++;"
+
+  switched = rows_for(demo_reports, keys: "{walk}2")
+  expect switched[1] == "37.5% of 16 lines covered, 10 untested (3 revealed)"
+  expect switched[10..13].all(row => row.contains("✗ 0 [·2·]"))
+  expect rows_for(demo_reports, keys: "{walk}22") == rows
+}
+
 test "each way to open, move and go back works in the demo" {
   write_demo()
   opened = "{right}l "
