@@ -124,8 +124,6 @@ pub proof fn sizes_tell_a_dispute(
   } by {
     known_count_the_same(line, known, listed)
   }
-
-  prove sizes == by_suite.map(listed => listed_on(line, listed))
 }
 
 pub proof fn ranks_give_the_most(
@@ -144,12 +142,6 @@ pub proof fn ranks_give_the_most(
     count_taken_by(suite, by_number) == taken_on(line, listed)
   } by {
     known_count_the_same(line, known, listed)
-    counts_match(
-      known,
-      by_number,
-      branch => (listed.get(branch) else 0) > 0,
-      runs => (runs.get(suite) else 0) > 0,
-    )
   }
 
   prove every listed in by_suite {
@@ -159,6 +151,7 @@ pub proof fn ranks_give_the_most(
   prove every is_on: List<Bool> {
     ranked.count(runs => is_reached(runs, is_on)) == most_taken(line, by_suite, is_on)
   } by {
+    // Each suite took the first so many, so together they took as many as the one that took most.
     prove every rank, runs in ranked {
       is_reached(runs, is_on) == (rank < most_taken(line, by_suite, is_on))
     }
@@ -195,13 +188,6 @@ proof fn count_by_keys(keys: [Branch], listed: Listed, least: Int) {
       )
     }
   }
-}
-
-proof fn counts_match<A: Exact, B: Exact>(a: [A], b: [B], f: fn(A) -> Bool, g: fn(B) -> Bool) {
-  require a.size == b.size, every at in 0..a.size { f(a[at]) == g(b[at]) }
-  claim a.count(f) == b.count(g)
-
-  if a.size > 0 { counts_match(a[..a.size - 1], b[..b.size - 1], f, g) }
 }
 
 proof fn count_first<T: Exact>(items: [T], first: Int, passes: fn(T) -> Bool) {

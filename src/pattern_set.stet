@@ -94,6 +94,7 @@ pub fn PatternSet.matches(self, location: Location) -> Bool {
 pub fn PatternSet.could_match_within(self, path: [Text]) -> Bool {
   claim if any pattern in @all { pattern.could_match_within_by_spec(path) } { result }
 
+  // A pattern that could match here is either tried below, or has its anchor further down.
   prove every one in @all {
     if one.could_match_within_by_spec(path) {
       @on_the_way.has(path) or one.anchor().is_prefix_of(path)

@@ -32,6 +32,7 @@ pub proof fn search_reaches_what_is_kept(scope: Scope, folder: List<Text>, path:
     pattern.agrees_with_folders(include, folder, path)
   }
 
+  // No folder on the way is excluded, since the file would be too.
   prove every exclude in scope.excludes.all {
     if exclude.matches_by_spec(Location.inside(folder)) {
       exclude.matches_by_spec(Location.inside(path))
