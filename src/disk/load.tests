@@ -55,6 +55,14 @@ test "two paths that can't be read are two files, even if they're shown alike" {
   expect shown.size == 3 and shown[1] == shown[2]
 }
 
+test "a path on a drive is one file with or without a slash in front, whatever the root" {
+  write_project()
+  names: List<Text> = ["/here/project/src/a.c", `C:\x.c`, "/C:/x.c"]
+  io.save("unit.info", names.map(name => record(name)).join(""))
+  roots: List<Path> = ["project", "/"]
+  expect paths(read(["unit.info"], each(roots), []))[1..] == ["C:/x.c"]
+}
+
 test "the .. after a folder that's gone, such as a build folder, leads to the one above" {
   write_project()
   io.save(

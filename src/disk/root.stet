@@ -57,9 +57,9 @@ internal fn Root.locate(self, path: WrittenPath, start: Str) -> Location {
 
 fn Root.locate_absolute(self, path: Str) -> Location {
   real = @resolve(path)
-  below_root = spelling.below(@real_path, real)
-  names = (below_root else real).trim_prefix("/").split('/').map(name => Text(name))
-  area: Area = if below_root is some(rest) and @path.inside(rest) is not none {
+  shortened = spelling.below(@real_path, real) else real
+  names = shortened.trim_prefix("/").split('/').map(name => Text(name))
+  area: Area = if @path.inside(shortened) is not none {
     :inside
   } else if names.has("..") {
     :past_dead_link
@@ -69,7 +69,7 @@ fn Root.locate_absolute(self, path: Str) -> Location {
     :outside
   }
 
-  Location { area, names, starts_at_root: below_root is not none }
+  Location { area, names, starts_at_root: not shortened.starts_with("/") }
 }
 
 // Returns the path to open, for the names of a location that's inside the root.
