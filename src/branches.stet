@@ -52,7 +52,7 @@ fn merge_line(line: LineNumber, known: [Branch], by_suite: [Listed]) -> List<Run
   claim branches_spec.is_merge_on(line, result, by_suite)
 
   by_number = known.map(branch => by_suite.map(listed => listed.get(branch) else 0))
-  sizes = by_suite.map(listed => known.count(branch => listed.has(branch)))
+  sizes = by_suite.map(listed => count_listed(known, listed))
   proof branches_spec.sizes_tell_a_dispute(line, known, sizes, by_suite)
   prove branches_spec.are_counts_of(known, by_number, by_suite)
   if sizes.all(size => size == 0 or size == known.size) { return by_number }
@@ -60,6 +60,13 @@ fn merge_line(line: LineNumber, known: [Branch], by_suite: [Listed]) -> List<Run
   ranked = by_rank(by_number, by_suite.size, sizes.max() else 0)
   proof branches_spec.ranks_give_the_most(line, known, by_number, ranked, by_suite)
   ranked
+}
+
+fn count_listed(known: [Branch], listed: Listed) -> Int {
+  claim result == known.count(branch => listed.has(branch))
+
+  if listed.is_empty() { return 0 }  // With a report for each package, nearly all are.
+  known.count(branch => listed.has(branch))
 }
 
 // Some runners number a line's branches afresh in each run, and then nothing says which is which.

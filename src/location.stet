@@ -11,8 +11,8 @@ pub table Area   | is_outside_root: Bool {
 pub data Location {
   area: Area,
   names: List<Text>,  // The folders, and then the file's own name. None holds a slash.
-  // Whether the names start at the root, and not at the top of the disk. That's all that tells some
-  // paths that can't be read apart.
+  // Whether the names start at the root, and not at the top of the disk. Two files that can't be
+  // read may differ in nothing else.
   starts_at_root: Bool,
 }
 

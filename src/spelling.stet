@@ -37,8 +37,9 @@ pub fn is_drive(name: Str) -> Bool { name.bytes is [letter, ':'] and letter.is_l
 pub fn names_in(path: Str) -> List<Str> { path.split('/').filter(name => name is not "" | ".") }
 
 // Returns the rest of a path that begins with this folder.
-pub fn below(folder: Str, path: Str) -> Text? {
-  try path.strip_prefix("{folder.trim_suffix("/")}/")
+pub fn below(folder: Str, path: Str) -> Str? {
+  rest = try path.strip_prefix(folder.trim_suffix("/"))
+  rest.strip_prefix("/")
 }
 
 // Returns where the names of an absolute path lead. A .. at the top goes nowhere.

@@ -144,7 +144,8 @@ fn Root.resolve_dot_dots(self, absolute: Str) -> Text {
     if name == ".." and @resolve_links(path) is some(real) {
       path = real.cut_last('/').0
     } else {
-      path.add("/{name}")
+      path.push('/')
+      path.add(name)
     }
   }
 

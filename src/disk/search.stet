@@ -15,6 +15,8 @@ internal fn find_unreported(
   reported: [SourceFile],
   suite_count: Size,
 ) -> List<SourceFile> {
+  if not scope.is_searched([]) { return [] }
+
   var named = Set<[Text]>()
   for file in reported {
     if file.location.area is :inside { named.add(file.location.names) }
